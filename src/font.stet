@@ -1,0 +1,44 @@
+// The saved typeface, and the edits that can be made to it.
+import server/saved_state
+import server/store
+import ./parts { Name, Part, Shape }
+import ./refusal
+
+pub const max_parts = 4_096
+
+pub type Font { pub readonly parts: store.Table<Name, Part> = store.Table(max_rows: max_parts) }
+
+pub Font is store.Tables
+
+pub Font is saved_state.Stored {
+  fn rules(_before: Font, _after: Font, edit _tx: saved_state.Tx) {}
+}
+
+pub const database = saved_state.Database<Font>.new()
+
+pub fn Font.new() -> Font { Font {} }
+
+pub fn Font.part(self, name: Name) -> Part {
+  @parts.get(name) else fail refusal.missing("there's no part named {name}")
+}
+
+pub type Edit = draw(Shape)
+
+pub fn Font.apply(edit self, request: Edit) {
+  match request {
+    :draw(shape) => @draw(shape)
+  }
+}
+
+fn Font.draw(edit self, shape: Shape) {
+  name = shape.name.part
+  if @parts.has(name) or shape.name.alternate is not none {
+    var part = @part(name)
+    part.put(shape)
+    @parts.put(name, part)
+  } else if @parts.size() >= max_parts {
+    fail refusal.full("a font can have {max_parts} parts")
+  } else {
+    @parts.insert(name, Part { shapes: [shape] })
+  }
+}

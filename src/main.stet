@@ -1,0 +1,37 @@
+// workshop --port N [--data DIR]
+//
+// An editing console for a fixed-width pixel typeface. README.md lists the commands.
+import cli
+import net
+import system
+import tasks
+import server/listener
+import server/saved_state
+import ./font { database }
+import ./talk
+
+data Options is cli.Cli {
+  port: net.Port,   // where to listen, on this machine
+  data: cli.File?,  // the folder that holds the font (data by default)
+}
+
+fn main() {
+  system.private_file_modes()
+  options = cli.read<Options>("workshop")
+  folder: Path = options.data?.path() else "data"
+  with saved_state.Store = database.open_in(folder) {
+    database.upkeep().run(() => listen(options.port))
+  }
+}
+
+fn listen(port: net.Port) {
+  has_listened = listener.serve(
+    "127.0.0.1",
+    port,
+    talk.options,
+    number => Console.line("listening on 127.0.0.1:{number}"),
+    connection => talk.handle_connection(edit connection),
+    talk.send_goodbye,
+  )
+  if not has_listened { tasks.quit(1) }
+}

@@ -1,0 +1,74 @@
+// Parses what the designer types. A request is one line, apart from a drawing, which runs from
+// `draw` to `save`.
+import unicode
+import ./font { Edit }
+import ./ink { Height, Ink, Width, max_height, max_width }
+import ./parts { Name, Shape, ShapeName, max_name_size }
+import ./refusal { Refusal }
+
+pub type Request = ask(Query) | change(Edit) | discard_drawing | quit
+pub type Query = help | part(Name)
+
+pub table Command | usage: Str              | purpose: Str {
+  draw            | "draw PART[/ALTERNATE]" | "then rows of # and . and then save, or cancel"
+  part            | "part PART"             | "print a part's shapes"
+  help            | "help"                  | "print this list"
+  quit            | "quit"                  | "close the connection"
+}
+
+pub fn is_ignored(line: Str) -> Bool { line.is_blank() or line.trim().starts_with("//") }
+pub fn opens_drawing(line: Str) -> Bool { line.words().first() == "draw" }
+pub fn closes_drawing(line: Str) -> Bool { line.trim() is "save" | "cancel" }
+
+// `drawing` is the lines that followed a `draw`, up to and including the one that closed it.
+pub fn parse(line: Str, drawing: [Text] = []) -> Request fails Refusal {
+  words = line.words().list()
+  match words[..] {
+    ["draw", ..] if drawing.last() != "save" => :discard_drawing
+    ["draw", name] =>
+      :change(:draw(parse_shape(parse_shape_name(name), drawing[..drawing.size - 1])))
+    ["part", name] => :ask(:part(parse_name(name)))
+    ["help"] => :ask(:help)
+    ["quit"] => :quit
+    [word, ..] if Command.from_name(word) is some(command) =>
+      fail refusal.invalid("write {command.usage}")
+    else => fail Refusal { kind: :unknown, message: "that isn't a command; try help" }
+  }
+}
+
+// One bad line refuses the whole drawing, so that a shape is never saved with a row missing.
+fn parse_shape(name: ShapeName, lines: [Text]) -> Shape {
+  var rows = List<Str>()
+  for index, line in lines {
+    match line.words().list()[..] {
+      [row] if row.bytes.all(dot => dot is '#' | '.') => rows.push(row)
+      else => fail refusal.invalid("line {index + 1} of the drawing isn't a row of # and .")
+    }
+  }
+
+  height = Height.of(rows.size) else fail refusal.invalid("a drawing has 1 to {max_height} rows")
+  width = Width.of(rows[0].size) else fail refusal.invalid("a row has 1 to {max_width} dots")
+  if rows.find_where(row => row.size != width) is some(index) {
+    fail refusal.invalid("row {index + 1} has {rows[index].size} dots, but the first has {width}")
+  }
+
+  Shape { name, ink: Ink.from_rows(rows), width, height }
+}
+
+fn parse_shape_name(word: Str) -> ShapeName {
+  (part, alternate) = word.cut('/')
+  ShapeName { part: parse_name(part), alternate: alternate.map(name => parse_name(name)) }
+}
+
+// A name is normalized, so that "diéresis" is the same name however a keyboard sends its é.
+fn parse_name(word: Str) -> Name {
+  if not word.chars.all(c => is_visible(c) and c is not '/' | ':') {
+    fail refusal.invalid("a name can't have a /, a : or an invisible character")
+  }
+
+  Name.of(unicode.nfc(word)) else fail refusal.invalid("a name has 1 to {max_name_size} bytes")
+}
+
+fn is_visible(c: Char) -> Bool {
+  unicode.is_printable(c) and not c.is_space() and not unicode.is_default_ignorable(c)
+}

@@ -1,0 +1,13 @@
+// Why a request wasn't carried out. The client gets "ERR", the kind and the message.
+
+pub type Kind =
+  | unknown  // There's no such command.
+  | invalid  // The request is malformed, or a number is out of range.
+  | missing  // It names something that doesn't exist.
+  | full     // It would go over a quota.
+
+pub data Refusal { kind: Kind, message: Text }
+
+pub fn invalid(message: Str) -> Refusal { Refusal { kind: :invalid, message } }
+pub fn missing(message: Str) -> Refusal { Refusal { kind: :missing, message } }
+pub fn full(message: Str) -> Refusal { Refusal { kind: :full, message } }

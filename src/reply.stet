@@ -1,0 +1,20 @@
+// A reply is any number of indented lines, and then a status line that isn't indented.
+import ./refusal { Refusal }
+
+pub type Reply { body: Text = "" }
+
+pub fn Reply.new() -> Reply { Reply {} }
+
+pub fn Reply.add(edit self, line: Str) { @body.add("  {line}\n") }
+
+pub fn Reply.add_all(edit self, lines: [Text]) {
+  for line in lines { @add(line) }
+}
+
+pub fn Reply.finish(take self, status: Str) -> Text {
+  var text = take @body
+  text.add("{status}\n")
+  text
+}
+
+pub fn refused(refusal: Refusal) -> Text { "ERR {refusal.kind.name}: {refusal.message}\n" }

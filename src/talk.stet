@@ -1,0 +1,96 @@
+// Handles one connection. An edit gets its reply only once it's on disk.
+import error
+import net
+import server/listener
+import server/rules
+import ./font { database, Edit }
+import ./protocol { Request }
+import ./queries
+import ./refusal { Refusal }
+import ./reply
+
+const max_line_size = 4_096
+const max_drawing_lines = 256
+
+// A designer may think for a long time between two requests.
+pub const options: listener.Options = listener.Options {
+  idle_timeout: 8h,
+  request_read_timeout: 1m,
+  shutdown_timeout: 4s,
+  files_per_connection: 0,
+  memory_per_connection: max_drawing_lines * max_line_size,
+}
+
+pub fn handle_connection(edit connection: listener.Connection) {
+  var is_first = true
+  loop {
+    line = read_line(edit connection)
+    drawing = if protocol.opens_drawing(line) { read_drawing(edit connection) } else { [] }
+    request = protocol.parse(line, drawing) catch reason {
+      connection.send(reply.refused(reason))
+
+      // A client that doesn't begin with a command may be speaking another protocol, so its later
+      // lines mustn't run. After that, it's a person who has mistyped.
+      if is_first and reason.kind is :unknown { return }
+      is_first = false
+      continue
+    }
+
+    is_first = false
+    connection.send(respond(request))
+    if request is :quit { return }
+  }
+}
+
+fn respond(request: Request) -> Text {
+  match request {
+    :ask(query) => queries.answer(database.state(), query)
+    :change(change) => save(change)
+    :discard_drawing => "OK nothing saved\n"
+    :quit => "OK bye\n"
+  } catch e {
+    match e {
+      Refusal(reason) => reply.refused(reason)
+      error.Error(failure) => describe_save_failure(failure)
+    }
+  }
+}
+
+// Skips blank lines and comments.
+fn read_line(edit connection: listener.Connection) -> Text {
+  loop {
+    connection.mark_idle()  // A shutdown doesn't wait for someone to type.
+    line = connection.read_line(max_line_size).utf8_lossy()
+    if not protocol.is_ignored(line) { return line.trim() }
+  }
+}
+
+fn read_drawing(edit connection: listener.Connection) -> List<Text> {
+  var lines = List<Text>()
+  while lines.size < max_drawing_lines {
+    line = read_line(edit connection)
+    lines.push(line)
+    if protocol.closes_drawing(line) { return lines }
+  }
+
+  fail listener.EndReason.too_long
+}
+
+fn save(request: Edit) -> Text {
+  database.change(rules.no_caller(), (font, _) => font.apply(request))
+  "OK saved\n"
+}
+
+fn describe_save_failure(failure: error.Error) -> Text {
+  Log.line("can't save an edit: {failure}")
+  outcome = if failure.had_no_effect() { "wasn't saved" } else { "may not have been saved" }
+  "ERR storage: the edit {outcome}\n"
+}
+
+pub fn send_goodbye(socket: net.Conn, reason: listener.EndReason) {
+  match reason {
+    :full => _ = Net.write(socket, "ERR busy: try again later\n")
+    :too_long => _ = Net.write(socket, "ERR invalid: that line or drawing is too long\n")
+    :draining | :idle | :stopped(_) | :closed | :aborted => {}
+  }
+}
