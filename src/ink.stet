@@ -6,10 +6,21 @@ pub const max_height = 64
 pub type Width = Int where 1 <= it <= max_width
 pub type Height = Int where 1 <= it <= max_height
 
+pub data Dot { x: i16, y: i16 }
+
+// The grid that every character occupies.
+pub data Cell { width: Width, height: Height }
+
+pub spec fn Cell.has(self, x: Int, y: Int) -> Bool { 0 <= x < @width and 0 <= y < @height }
+
 // Bit x of rows[y] is the dot at (x, y), so equal values are equal pictures.
 pub data Ink { rows: [u32; max_height] = [0; max_height] }
 
+pub spec fn Ink.has(self, x: Int, y: Int) -> Bool { 0 <= y < max_height and has_bit32(@rows[y], x) }
+
 pub fn Ink.is_inked(self, x: Int, y: Int) -> Bool {
+  claim result == @has(x, y)
+
   0 <= x < max_width and 0 <= y < max_height and ((@rows[y] >> x) & 1) == 1
 }
 
@@ -36,4 +47,79 @@ pub fn Ink.to_rows(self, width: Width, height: Height) -> List<Text> {
 
     row
   })
+}
+
+// Whether all of the ink is inside the cell, when its top left corner is put at `at`.
+pub fn Ink.fits(self, at: Dot, cell: Cell) -> Bool {
+  claim result == every x: Int, y: Int {
+    if @has(x, y) { cell.has(x + at.x, y + at.y) }
+  }
+
+  for y, row in @rows {
+    if row == 0 { continue }
+    if not (0 <= y + at.y < cell.height and row_fits(row, at.x, cell.width)) { return false }
+  }
+
+  true
+}
+
+fn row_fits(row: u32, left: Int, width: Width) -> Bool {
+  require row != 0
+  claim result == every x in 0..max_width {
+    if has_bit32(row, x) { 0 <= left + x < width }
+  }
+
+  left + row.trailing_zeros() >= 0 and left + max_width - row.leading_zeros() <= width
+}
+
+// This drops whatever leaves the largest grid, so ask `fits` first.
+pub fn Ink.moved(self, by: Dot) -> Ink {
+  claim every x in 0..max_width, y in 0..max_height { result.has(x, y) == @has(x - by.x, y - by.y) }
+
+  var moved = Ink {}
+  for y in 0..max_height {
+    if 0 <= y - by.y < max_height { moved.rows[y] = move_row(@rows[y - by.y], by.x) }
+  }
+
+  moved
+}
+
+fn move_row(row: u32, by: Int) -> u32 {
+  claim every x in 0..max_width { has_bit32(result, x) == has_bit32(row, x - by) }
+
+  if by <= -max_width or by >= max_width { return 0 }
+  if by >= 0 { row <<% by } else { row >> -by }
+}
+
+pub fn Ink.union(self, other: Ink) -> Ink {
+  claim every x: Int, y: Int { result.has(x, y) == (@has(x, y) or other.has(x, y)) }
+
+  var both = Ink {}
+  for y in 0..max_height { both.rows[y] = @rows[y] | other.rows[y] }
+  both
+}
+
+// Whether the two share a dot, or have dots that meet at a side or a corner.
+pub fn Ink.touches(self, other: Ink) -> Bool {
+  claim result == any x: Int, y: Int, other_x: Int, other_y: Int {
+    @has(x, y) and other.has(other_x, other_y) and are_near(x, other_x) and are_near(y, other_y)
+  }
+
+  for y, row in @rows {
+    if rows_touch(row, other.rows[y]) { return true }
+    if y > 0 and rows_touch(row, other.rows[y - 1]) { return true }
+    if y + 1 < max_height and rows_touch(row, other.rows[y + 1]) { return true }
+  }
+
+  false
+}
+
+pub spec fn are_near(a: Int, b: Int) -> Bool { -1 <= a - b <= 1 }
+
+fn rows_touch(row: u32, other: u32) -> Bool {
+  claim result == any x in 0..max_width, other_x in 0..max_width {
+    has_bit32(row, x) and has_bit32(other, other_x) and are_near(x, other_x)
+  }
+
+  (row & (other | (other <<% 1) | (other >> 1))) != 0
 }
