@@ -1,7 +1,7 @@
 // The saved typeface, and the edits that can be made to it.
 import server/saved_state
 import server/store
-import ./parts { Name, Part, Shape }
+import ./parts { Mark, Name, Part, Shape, ShapeName }
 import ./refusal
 
 pub const max_parts = 4_096
@@ -22,11 +22,12 @@ pub fn Font.part(self, name: Name) -> Part {
   @parts.get(name) else fail refusal.missing("there's no part named {name}")
 }
 
-pub type Edit = draw(Shape)
+pub type Edit = draw(Shape) | mark(shape: ShapeName, mark: Mark)
 
 pub fn Font.apply(edit self, request: Edit) {
   match request {
     :draw(shape) => @draw(shape)
+    :mark(shape, mark) => @mark(shape, mark)
   }
 }
 
@@ -41,4 +42,11 @@ fn Font.draw(edit self, shape: Shape) {
   } else {
     @parts.insert(name, Part { shapes: [shape] })
   }
+}
+
+fn Font.mark(edit self, shape: ShapeName, mark: Mark) {
+  var part = @part(shape.part)
+  index = part.find(shape)
+  part.shapes[index].mark(mark)
+  @parts.put(shape.part, part)
 }

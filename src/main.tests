@@ -22,10 +22,21 @@ test "a drawing survives a power failure, and prints as it would be typed" {
   })
 }
 
+test "points are marked in a drawing or afterward" {
+  with_server(() => {
+    expect send("client", "draw n\nat 1 4\n##\nanchor top 0 -2\nsave") == "OK saved"
+    expect send("client", "mark n anchor top 1 -3") == "OK saved"
+    expect send("client", "mark n hook right 0 0") == "OK saved"
+    expect send("client", "mark n/short at 0 0") == "ERR missing: there's no shape named n/short"
+    expect send("client", "part n")
+      == "  draw n\n  ##\n  at 1 4\n  anchor top 1 -3\n  hook right 0 0\n  save\nOK"
+  })
+}
+
 test "a drawing that's bad or canceled gets one reply, and isn't saved" {
   with_server(() => {
     expect send("client", "draw n\n##\n#o\n##\nsave")
-      == "ERR invalid: line 2 of the drawing isn't a row of # and ."
+      == "ERR invalid: line 2 of the drawing isn't a row of # and . or a mark"
     expect send("client", "draw n\n##\ncancel") == "OK nothing saved"
     expect send("client", "draw n/short\n##\nsave") == "ERR missing: there's no part named n"
     expect send("client", "part n") == "ERR missing: there's no part named n"

@@ -3,17 +3,18 @@
 import unicode
 import ./font { Edit }
 import ./ink { Height, Ink, Width, max_height, max_width }
-import ./parts { Name, Shape, ShapeName, max_name_size }
+import ./parts { Hook, Mark, Name, Point, Shape, ShapeName, max_name_size }
 import ./refusal { Refusal }
 
 pub type Request = ask(Query) | change(Edit) | discard_drawing | quit
 pub type Query = help | part(Name)
 
-pub table Command | usage: Str              | purpose: Str {
-  draw            | "draw PART[/ALTERNATE]" | "then rows of # and . and then save, or cancel"
-  part            | "part PART"             | "print a part's shapes"
-  help            | "help"                  | "print this list"
-  quit            | "quit"                  | "close the connection"
+pub table Command | usage: Str        | purpose: Str {
+  draw            | "draw SHAPE"      | "then rows of # and ., any marks, and save or cancel"
+  mark            | "mark SHAPE MARK" | "set at X Y, anchor NAME X Y or hook NAME X Y"
+  part            | "part PART"       | "print a part's shapes"
+  help            | "help"            | "print this list"
+  quit            | "quit"            | "close the connection"
 }
 
 pub fn is_ignored(line: Str) -> Bool { line.is_blank() or line.trim().starts_with("//") }
@@ -27,6 +28,7 @@ pub fn parse(line: Str, drawing: [Text] = []) -> Request fails Refusal {
     ["draw", ..] if drawing.last() != "save" => :discard_drawing
     ["draw", name] =>
       :change(:draw(parse_shape(parse_shape_name(name), drawing[..drawing.size - 1])))
+    ["mark", name, _, ..] => :change(:mark(parse_shape_name(name), parse_mark(words[2..])))
     ["part", name] => :ask(:part(parse_name(name)))
     ["help"] => :ask(:help)
     ["quit"] => :quit
@@ -38,11 +40,14 @@ pub fn parse(line: Str, drawing: [Text] = []) -> Request fails Refusal {
 
 // One bad line refuses the whole drawing, so that a shape is never saved with a row missing.
 fn parse_shape(name: ShapeName, lines: [Text]) -> Shape {
-  var rows = List<Str>()
+  var rows = List<Str>(), marks = List<Mark>()
   for index, line in lines {
-    match line.words().list()[..] {
+    words = line.words().list()
+    match words[..] {
       [row] if row.bytes.all(dot => dot is '#' | '.') => rows.push(row)
-      else => fail refusal.invalid("line {index + 1} of the drawing isn't a row of # and .")
+      ["at" | "anchor" | "hook", ..] => marks.push(parse_mark(words))
+      else =>
+        fail refusal.invalid("line {index + 1} of the drawing isn't a row of # and . or a mark")
     }
   }
 
@@ -52,7 +57,27 @@ fn parse_shape(name: ShapeName, lines: [Text]) -> Shape {
     fail refusal.invalid("row {index + 1} has {rows[index].size} dots, but the first has {width}")
   }
 
-  Shape { name, ink: Ink.from_rows(rows), width, height }
+  if marks.count(mark => mark is :hook(_)) > 1 { fail refusal.invalid("a shape has only one hook") }
+
+  var shape = Shape { name, ink: Ink.from_rows(rows), width, height }
+  for mark in marks { shape.mark(mark) }
+  shape
+}
+
+fn parse_mark(words: [Str]) -> Mark {
+  match words {
+    ["at", x, y] => :at(parse_point(x, y))
+    ["anchor", name, x, y] => :anchor(parse_name(name), parse_point(x, y))
+    ["hook", name, x, y] => :hook(Hook { anchor: parse_name(name), point: parse_point(x, y) })
+    else => fail refusal.invalid("a mark is at X Y, anchor NAME X Y or hook NAME X Y")
+  }
+}
+
+fn parse_point(x: Str, y: Str) -> Point { Point { x: parse_coordinate(x), y: parse_coordinate(y) } }
+
+fn parse_coordinate(word: Str) -> i8 {
+  if word.to_int() is some(number) and i8.of(number) is some(coordinate) { return coordinate }
+  fail refusal.invalid("a coordinate is a whole number from -128 to 127")
 }
 
 fn parse_shape_name(word: Str) -> ShapeName {

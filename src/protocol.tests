@@ -14,6 +14,17 @@ test "a drawing that wouldn't be kept whole is refused" {
   expect objection("draw n\n##\n###\nsave") == "row 2 has 3 dots, but the first has 2"
 }
 
+test "marks" {
+  expect objection("mark n at -128 127") == ""
+  expect objection("mark n at 0 128") == "a coordinate is a whole number from -128 to 127"
+  expect objection("mark n anchor 1 2") == "a mark is at X Y, anchor NAME X Y or hook NAME X Y"
+  expect objection("draw n\n#\nhook a 0 0\nhook b 0 0\nsave") == "a shape has only one hook"
+
+  anchors = List.filled_by(17, i => "anchor a{i} 0 0")
+  expect objection("draw n\n#\n{anchors[..16].join("\n")}\nsave") == ""
+  expect objection("draw n\n#\n{anchors.join("\n")}\nsave") == "a shape can have 16 anchors"
+}
+
 test "names" {
   expect parse("part die\u{301}resis") == parse("part diéresis")
   expect objection("part a\u{1b}b") == "a name can't have a /, a : or an invisible character"

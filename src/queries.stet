@@ -1,6 +1,6 @@
 // The requests that only read the font.
 import ./font { Font }
-import ./parts { Name }
+import ./parts { Hook, Name }
 import ./protocol { Command, Query }
 import ./reply { Reply }
 
@@ -23,6 +23,9 @@ fn print_part(font: Font, name: Name) -> Text {
   for shape in font.part(name).shapes {
     reply.add("draw {shape.name.text()}")
     reply.add_all(shape.ink.to_rows(shape.width, shape.height))
+    if shape.at.x != 0 or shape.at.y != 0 { reply.add("at {shape.at.x} {shape.at.y}") }
+    for anchor, point in shape.anchors { reply.add("anchor {anchor} {point.x} {point.y}") }
+    if shape.hook is some(Hook { anchor, point }) { reply.add("hook {anchor} {point.x} {point.y}") }
     reply.add("save")
   }
 
