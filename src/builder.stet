@@ -1,0 +1,115 @@
+// Builds a character from its parts, and tries their alternate shapes when space runs out.
+import ./glyph { Fault, Glyph, Piece }
+import ./ink { Cell, Dot }
+import ./parts { Part, Point, Shape }
+
+// The first component is the letter, and the rest are its accents, from the innermost outward.
+// `may_touch` lets an accent touch the component that it hangs from.
+pub data Component { part: Part, may_touch: Bool = false }
+
+// An index into each component's shapes.
+pub type Choice = List<Size>
+
+pub type Outcome =
+  | built(Glyph)
+  | no_room(pieces: List<Piece>, fault: Fault)
+  | unattached(accent: Size)  // It has no hook, or there's no anchor for its hook.
+
+pub data Attempt { choice: Choice, outcome: Outcome }
+
+// Returns the first attempt that fits, or else the one with the main shapes.
+pub fn build(cell: Cell, components: [Component]) -> Attempt {
+  claim result.outcome == try_shapes(cell, components, result.choice)
+
+  // Alternates are used only if the main shapes have no room, and only if the alternates do.
+  claim result.choice == main_shapes(components)
+    or (try_shapes(cell, components, main_shapes(components)) is :no_room(_, _)
+      and result.outcome is :built(_))
+
+  main = main_shapes(components)
+  first = Attempt { choice: main, outcome: try_shapes(cell, components, main) }
+
+  // A missing anchor is a mistake and not a lack of space, so an alternate mustn't hide it.
+  if first.outcome is not :no_room(_, _) { return first }
+
+  for choice in all_choices(components)[1..] {
+    outcome = try_shapes(cell, components, choice)
+    if outcome is :built(_) { return Attempt { choice, outcome } }
+  }
+
+  first
+}
+
+fn main_shapes(components: [Component]) -> Choice { List.filled(components.size, 0) }
+
+// The choices in order of preference. The outermost accent gives way first, and the letter last.
+pub fn all_choices(components: [Component]) -> List<Choice> {
+  var choices: List<Choice> = [[]]
+  for component in components {
+    choices = choices.flat_map(
+      start => List.filled_by(component.part.shapes.size, index => start + [Size(index)])
+    )
+  }
+
+  choices
+}
+
+pub fn try_shapes(cell: Cell, components: [Component], choice: [Size]) -> Outcome {
+  // The glyph is made of the chosen shapes, whole, and touches only where that was allowed.
+  claim if result is :built(built) {
+    built.cell == cell and are_pieces_of(built.pieces, components, choice)
+  }
+
+  pieces = lay_out(components, choice) catch e { return :unattached(e.accent) }
+  :built(glyph.assemble(cell, pieces) catch fault { return :no_room(pieces, fault) })
+}
+
+spec fn are_pieces_of(pieces: [Piece], components: [Component], choice: [Size]) -> Bool {
+  pieces.size == components.size and every i, piece in pieces {
+    choice.get(i) is some(index)
+      and components[i].part.shapes.get(index)?.ink == piece.ink
+      and (piece.may_touch is none or components[i].may_touch)
+  }
+}
+
+data Unattached { accent: Size }
+
+// Puts the letter where it was drawn, and each accent's hook on its anchor.
+fn lay_out(components: [Component], choice: [Size]) -> List<Piece> fails Unattached {
+  claim if succeeds { are_pieces_of(result, components, choice) }
+
+  var pieces = List<Piece>()
+  for index, component in components {
+    invariant are_pieces_of(pieces, components[..index], choice)
+
+    shape = component.part.shapes[choice[index]]
+    if index == 0 {
+      pieces.push(Piece { ink: shape.ink, at: Dot { x: shape.at.x, y: shape.at.y } })
+      continue
+    }
+
+    host = find_host(components[..index], component) else fail Unattached { accent: index }
+    at = hang(shape, components[host].part.shapes[choice[host]], pieces[host].at)
+      else fail Unattached { accent: index }
+    pieces.push(Piece {
+      ink: shape.ink,
+      at,
+      may_touch: if component.may_touch { host } else { none },
+    })
+  }
+
+  pieces
+}
+
+// An accent hangs from the nearest earlier component that has its anchor, which is how accents
+// stack. The main shapes decide, so that an alternate can't change what an accent may touch.
+pub fn find_host(earlier: [Component], accent: Component) -> Size? {
+  hook = try accent.part.shapes[0].hook
+  earlier.find_last_where(component => component.part.shapes[0].anchors.has(hook.anchor))
+}
+
+fn hang(accent: Shape, host: Shape, host_at: Dot) -> Dot? {
+  hook = try accent.hook
+  anchor: Point = try host.anchors.get(hook.anchor)
+  Dot { x: host_at.x + anchor.x - hook.point.x, y: host_at.y + anchor.y - hook.point.y }
+}
