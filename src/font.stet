@@ -1,12 +1,20 @@
 // The saved typeface, and the edits that can be made to it.
 import server/saved_state
 import server/store
+import ./builder { Component }
+import ./characters { Character, Recipe, label }
+import ./ink { Cell }
 import ./parts { Mark, Name, Part, Shape, ShapeName }
 import ./refusal
 
 pub const max_parts = 4_096
+pub const max_characters = 4_096
 
-pub type Font { pub readonly parts: store.Table<Name, Part> = store.Table(max_rows: max_parts) }
+pub type Font {
+  pub readonly cell: Cell = Cell { width: 8, height: 16 },
+  pub readonly parts: store.Table<Name, Part> = store.Table(max_rows: max_parts),
+  pub readonly characters: store.Table<Char, Character> = store.Table(max_rows: max_characters),
+}
 
 pub Font is store.Tables
 
@@ -22,12 +30,30 @@ pub fn Font.part(self, name: Name) -> Part {
   @parts.get(name) else fail refusal.missing("there's no part named {name}")
 }
 
-pub type Edit = draw(Shape) | mark(shape: ShapeName, mark: Mark)
+pub fn Font.character(self, c: Char) -> Character {
+  @characters.get(c) else fail refusal.missing("{label(c)} isn't defined")
+}
+
+// The character's parts as they are now.
+pub fn Font.components(self, character: Character) -> List<Component> {
+  character.recipe.map(ingredient => Component {
+    part: @parts.get(ingredient.part) else panic("a recipe's parts exist"),
+    may_touch: ingredient.may_touch,
+  })
+}
+
+// ## Edits
+
+pub type Edit =
+  | draw(Shape)
+  | mark(shape: ShapeName, mark: Mark)
+  | define(character: Char, recipe: Recipe)
 
 pub fn Font.apply(edit self, request: Edit) {
   match request {
     :draw(shape) => @draw(shape)
     :mark(shape, mark) => @mark(shape, mark)
+    :define(c, recipe) => @define(c, recipe)
   }
 }
 
@@ -49,4 +75,14 @@ fn Font.mark(edit self, shape: ShapeName, mark: Mark) {
   index = part.find(shape)
   part.shapes[index].mark(mark)
   @parts.put(shape.part, part)
+}
+
+fn Font.define(edit self, c: Char, recipe: Recipe) {
+  for ingredient in recipe { _ = @part(ingredient.part) }
+
+  if @characters.size() >= max_characters and not @characters.has(c) {
+    fail refusal.full("a font can have {max_characters} characters")
+  }
+
+  @characters.put(c, Character { recipe })
 }

@@ -1,20 +1,23 @@
 // Parses what the designer types. A request is one line, apart from a drawing, which runs from
 // `draw` to `save`.
 import unicode
+import ./characters { Ingredient, Recipe, is_visible, max_accents }
 import ./font { Edit }
 import ./ink { Height, Ink, Width, max_height, max_width }
 import ./parts { Hook, Mark, Name, Point, Shape, ShapeName, max_name_size }
 import ./refusal { Refusal }
 
 pub type Request = ask(Query) | change(Edit) | discard_drawing | quit
-pub type Query = help | part(Name)
+pub type Query = help | part(Name) | show(Char)
 
-pub table Command | usage: Str        | purpose: Str {
-  draw            | "draw SHAPE"      | "then rows of # and ., any marks, and save or cancel"
-  mark            | "mark SHAPE MARK" | "set at X Y, anchor NAME X Y or hook NAME X Y"
-  part            | "part PART"       | "print a part's shapes"
-  help            | "help"            | "print this list"
-  quit            | "quit"            | "close the connection"
+pub table Command | usage: Str                     | purpose: Str {
+  draw            | "draw SHAPE"                   | "then rows of # and ., any marks, and save or cancel"
+  mark            | "mark SHAPE MARK"              | "set at X Y, anchor NAME X Y or hook NAME X Y"
+  part            | "part PART"                    | "print a part's shapes"
+  define          | "define CHAR LETTER ACCENT..." | "build a character; ACCENT:touch allows contact"
+  show            | "show CHAR"                    | "print a character, or why it doesn't fit"
+  help            | "help"                         | "print this list"
+  quit            | "quit"                         | "close the connection"
 }
 
 pub fn is_ignored(line: Str) -> Bool { line.is_blank() or line.trim().starts_with("//") }
@@ -30,6 +33,8 @@ pub fn parse(line: Str, drawing: [Text] = []) -> Request fails Refusal {
       :change(:draw(parse_shape(parse_shape_name(name), drawing[..drawing.size - 1])))
     ["mark", name, _, ..] => :change(:mark(parse_shape_name(name), parse_mark(words[2..])))
     ["part", name] => :ask(:part(parse_name(name)))
+    ["define", c, _, ..] => :change(:define(parse_character(c), parse_recipe(words[2..])))
+    ["show", c] => :ask(:show(parse_character(c)))
     ["help"] => :ask(:help)
     ["quit"] => :quit
     [word, ..] if Command.from_name(word) is some(command) =>
@@ -94,6 +99,29 @@ fn parse_name(word: Str) -> Name {
   Name.of(unicode.nfc(word)) else fail refusal.invalid("a name has 1 to {max_name_size} bytes")
 }
 
-fn is_visible(c: Char) -> Bool {
-  unicode.is_printable(c) and not c.is_space() and not unicode.is_default_ignorable(c)
+fn parse_character(word: Str) -> Char {
+  c = if word.strip_prefix("U+") is some(digits) {
+    from_code(digits)
+  } else {
+    characters.from_text(word)
+  }
+
+  c else fail refusal.invalid("write one character, or its code, as in ñ or U+00F1")
+}
+
+fn from_code(digits: Str) -> Char? { Char.of(try u32.of(try digits.parse_digits(16))) }
+
+fn parse_recipe(words: [Str]) -> Recipe {
+  ingredients = words.map(word => Ingredient {
+    part: parse_name(word.trim_suffix(":touch")),
+    may_touch: word.ends_with(":touch"),
+  })
+
+  recipe =
+    Recipe.of(ingredients) else fail refusal.invalid("a character can have {max_accents} accents")
+  if recipe[0].may_touch {
+    fail refusal.invalid(":touch goes on an accent, not on the letter")
+  }
+
+  recipe
 }

@@ -25,6 +25,15 @@ test "marks" {
   expect objection("draw n\n#\n{anchors.join("\n")}\nsave") == "a shape can have 16 anchors"
 }
 
+test "characters and recipes" {
+  expect parse("show U+00f1") == :ask(:show('ñ')) and parse("show n\u{303}") == :ask(:show('ñ'))
+  expect objection("show {each("ch", "U+", "U+D800", "U+110000", "U+FFFFFFFFFFFFFFFFF")}")
+    == "write one character, or its code, as in ñ or U+00F1"
+  expect objection("define x a b c:touch d") == ""
+  expect objection("define x a b c d e") == "a character can have 3 accents"
+  expect objection("define x a:touch b") == ":touch goes on an accent, not on the letter"
+}
+
 test "names" {
   expect parse("part die\u{301}resis") == parse("part diéresis")
   expect objection("part a\u{1b}b") == "a name can't have a /, a : or an invisible character"

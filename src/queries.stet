@@ -1,4 +1,7 @@
 // The requests that only read the font.
+import ./builder { Attempt }
+import ./characters { label }
+import ./explain
 import ./font { Font }
 import ./parts { Hook, Name }
 import ./protocol { Command, Query }
@@ -8,6 +11,7 @@ pub fn answer(font: Font, query: Query) -> Text {
   match query {
     :help => help()
     :part(name) => print_part(font, name)
+    :show(c) => show(font, c)
   }
 }
 
@@ -30,4 +34,27 @@ fn print_part(font: Font, name: Name) -> Text {
   }
 
   reply.finish("OK")
+}
+
+fn show(font: Font, c: Char) -> Text {
+  var reply = Reply()
+  character = font.character(c)
+  components = font.components(character)
+  attempt = builder.build(font.cell, components)
+  reply.add("{label(c)} = {character.recipe_text()}")
+
+  // Say what was wrong with each choice of shapes that was passed over.
+  for choice in builder.all_choices(components) {
+    tried = Attempt { choice, outcome: builder.try_shapes(font.cell, components, choice) }
+    reply.add("{explain.shapes(components, tried)}: {explain.outcome(components, tried)}")
+    if tried.outcome is :built(_) or attempt.outcome is :unattached(_) { break }
+  }
+
+  match attempt.outcome {
+    :built(glyph) => reply.add_all(glyph.ink.to_rows(font.cell.width, font.cell.height))
+    :no_room(pieces, fault) => reply.add_all(explain.collision(font.cell, pieces, fault))
+    :unattached(_) => {}
+  }
+
+  reply.finish(if attempt.outcome is :built(_) { "OK built" } else { "OK unbuilt" })
 }
