@@ -36,6 +36,12 @@ pub fn Font.character(self, c: Char) -> Character {
 
 // The character's parts as they are now.
 pub fn Font.components(self, character: Character) -> List<Component> {
+  claim result.size == character.recipe.size
+  claim every i, ingredient in character.recipe {
+    @parts.row(ingredient.part) is some(part)
+      and identical(result[i], Component { part, may_touch: ingredient.may_touch })
+  }
+
   character.recipe.map(ingredient => Component {
     part: @parts.get(ingredient.part) else panic("a recipe's parts exist"),
     may_touch: ingredient.may_touch,

@@ -68,3 +68,11 @@ test "a full disk is reported, and the edit isn't seen" {
     expect send("client", "part n") == "ERR missing: there's no part named n"
   })
 }
+
+test "twins are reported after every edit, without being asked for" {
+  with_server(() => {
+    expect send("client", "draw bar\n#\n#\nsave\ndefine l bar") == "OK saved\nOK saved"
+    expect send("client", "define I bar") == "  identical: I l\nOK saved"
+    expect send("client", "draw other\n#\nsave") == "  identical: I l\nOK saved"
+  })
+}

@@ -8,7 +8,7 @@ import ./parts { Hook, Mark, Name, Point, Shape, ShapeName, max_name_size }
 import ./refusal { Refusal }
 
 pub type Request = ask(Query) | change(Edit) | discard_drawing | quit
-pub type Query = help | part(Name) | show(Char)
+pub type Query = help | part(Name) | show(Char) | list | check
 
 pub table Command | usage: Str                     | purpose: Str {
   draw            | "draw SHAPE"                   | "then rows of # and ., any marks, and save or cancel"
@@ -16,6 +16,8 @@ pub table Command | usage: Str                     | purpose: Str {
   part            | "part PART"                    | "print a part's shapes"
   define          | "define CHAR LETTER ACCENT..." | "build a character; ACCENT:touch allows contact"
   show            | "show CHAR"                    | "print a character, or why it doesn't fit"
+  list            | "list"                         | "list the parts and the characters"
+  check           | "check"                        | "list the unbuilt and the identical characters"
   help            | "help"                         | "print this list"
   quit            | "quit"                         | "close the connection"
 }
@@ -35,6 +37,8 @@ pub fn parse(line: Str, drawing: [Text] = []) -> Request fails Refusal {
     ["part", name] => :ask(:part(parse_name(name)))
     ["define", c, _, ..] => :change(:define(parse_character(c), parse_recipe(words[2..])))
     ["show", c] => :ask(:show(parse_character(c)))
+    ["list"] => :ask(:list)
+    ["check"] => :ask(:check)
     ["help"] => :ask(:help)
     ["quit"] => :quit
     [word, ..] if Command.from_name(word) is some(command) =>

@@ -1,17 +1,20 @@
 // The requests that only read the font.
 import ./builder { Attempt }
-import ./characters { label }
+import ./characters { label, labels }
 import ./explain
 import ./font { Font }
 import ./parts { Hook, Name }
 import ./protocol { Command, Query }
 import ./reply { Reply }
+import ./survey
 
 pub fn answer(font: Font, query: Query) -> Text {
   match query {
     :help => help()
     :part(name) => print_part(font, name)
     :show(c) => show(font, c)
+    :list => list(font)
+    :check => check(font)
   }
 }
 
@@ -56,5 +59,30 @@ fn show(font: Font, c: Char) -> Text {
     :unattached(_) => {}
   }
 
+  for group in survey.twins(survey.of(font)) {
+    if group.has(c) { reply.add("identical: {labels(group)}") }
+  }
+
   reply.finish(if attempt.outcome is :built(_) { "OK built" } else { "OK unbuilt" })
+}
+
+fn list(font: Font) -> Text {
+  var reply = Reply()
+  reply.add("cell {font.cell.width} {font.cell.height}")
+  for part in font.parts.all().values() {
+    reply.add("part {part.shapes.map(shape => shape.name.text()).join(" ")}")
+  }
+
+  for (c, character) in font.characters.all().to_list() {
+    reply.add("{label(c)} = {character.recipe_text()}")
+  }
+
+  reply.finish("OK")
+}
+
+fn check(font: Font) -> Text {
+  var reply = Reply()
+  warnings = survey.warnings(survey.of(font))
+  reply.add_all(warnings)
+  reply.finish("OK {warnings.size.with_noun("warning", "warnings")}")
 }

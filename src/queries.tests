@@ -58,3 +58,14 @@ test "a recipe can't name a part that isn't drawn" {
   expect apply(edit font, ["define ü u dieresis"]) fails Refusal { kind: :missing, .. }
   expect answer(font, :show('ü')) fails Refusal { kind: :missing, .. }
 }
+
+test "list, check and show" {
+  var font = small_font()
+  expect ask(font, :check) == ["OK 0 warnings"]
+
+  apply(edit font, ["draw n/short; #", "define m n"])
+  expect ask(font, :list)
+    == ["cell 8 16", "part n n/short", "part tilde", "m = n", "n = n", "ñ (U+00F1) = n tilde", "OK"]
+  expect ask(font, :check) == ["identical: m n", "OK 1 warning"]
+  expect ask(font, :show('n')).has("identical: m n")
+}

@@ -7,7 +7,8 @@ import ./font { database, Edit }
 import ./protocol { Request }
 import ./queries
 import ./refusal { Refusal }
-import ./reply
+import ./reply { Reply }
+import ./survey
 
 const max_line_size = 4_096
 const max_drawing_lines = 256
@@ -77,8 +78,14 @@ fn read_drawing(edit connection: listener.Connection) -> List<Text> {
 }
 
 fn save(request: Edit) -> Text {
-  database.change(rules.no_caller(), (font, _) => font.apply(request))
-  "OK saved\n"
+  after = database.change(rules.no_caller(), (font, _) => {
+    font.apply(request)
+    survey.of(font)
+  })
+
+  var answer = Reply()
+  answer.add_all(survey.warnings(after))
+  answer.finish("OK saved")
 }
 
 fn describe_save_failure(failure: error.Error) -> Text {

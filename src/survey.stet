@@ -1,0 +1,94 @@
+// Builds every character of the font, and finds what the designer has to be told about.
+import ./builder
+import ./characters { Character, label, labels }
+import ./explain
+import ./font { Font }
+import ./ink { Ink }
+
+pub type Look = built(Ink) | unbuilt(reason: Text)
+
+pub fn Look.ink(self) -> Ink? {
+  if self is :built(ink) { ink } else { none }
+}
+
+// Each character's look, in the order of their codes.
+pub type Survey = Map<Char, Look>
+
+pub fn look_of(font: Font, character: Character) -> Look {
+  // A character's pixels are always those of a Glyph, made from its parts as they are now.
+  claim match builder.build(font.cell, font.components(character)).outcome {
+    :built(glyph) => result.ink() == glyph.ink
+    else => result.ink() is none
+  }
+
+  components = font.components(character)
+  attempt = builder.build(font.cell, components)
+  :built(glyph) = attempt.outcome else return :unbuilt(explain.outcome(components, attempt))
+  :built(glyph.ink)
+}
+
+pub fn of(font: Font) -> Survey {
+  claim every c: Char { result.has(c) == (font.characters.row(c) is not none) }
+  claim every c, look in result {
+    font.characters.row(c) is some(character) and look == look_of(font, character)
+  }
+
+  var survey = Survey()
+  for (c, character) in font.characters.all().to_list() { survey[c] = look_of(font, character) }
+  survey
+}
+
+// The groups of different characters that have the same pixels.
+pub fn twins(survey: Survey) -> List<List<Char>> {
+  // No pair is missed.
+  claim every a: Char, b: Char {
+    if a != b and are_identical(survey, a, b) {
+      any group in result { group.has(a) and group.has(b) }
+    }
+  }
+
+  // No pair is made up.
+  claim every group in result {
+    group.size >= 2 and every a in group, b in group { are_identical(survey, a, b) }
+  }
+
+  built = survey.keys().filter(c => survey.get(c)?.ink() is not none)
+  groups = built.group_by(c => survey.get(c)?.ink())
+  prove every ink, group in groups {
+    ink is not none and every c in group { survey.get(c)?.ink() == ink }
+  }
+
+  prove every group in groups.values() {
+    every a in group, b in group { are_identical(survey, a, b) }
+  }
+
+  prove every a: Char, b: Char {
+    if a != b and are_identical(survey, a, b) {
+      built.has(a)
+        and built.has(b)
+        and groups.get(survey.get(a)?.ink()) is some(group)
+        and group.has(a)
+        and group.has(b)
+        and group.size >= 2
+        and groups.values().has(group)
+    }
+  }
+
+  groups.values().filter(group => group.size >= 2)
+}
+
+spec fn are_identical(survey: Survey, a: Char, b: Char) -> Bool {
+  survey.get(a) is some(:built(first)) and survey.get(b) is some(:built(second)) and first == second
+}
+
+// A line for each character that can't be built, and for each group of twins.
+pub fn warnings(survey: Survey) -> List<Text> {
+  var lines = List<Text>()
+  for c, look in survey {
+    if look is :unbuilt(reason) { lines.push("unbuilt: {label(c)}: {reason}") }
+  }
+
+  for group in twins(survey) { lines.push("identical: {labels(group)}") }
+
+  lines
+}

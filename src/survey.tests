@@ -1,0 +1,28 @@
+import ./helpers { apply, small_font }
+
+test "twins are found by their pixels, however they were made" {
+  var font = small_font()
+  expect warnings(of(font)).is_empty()
+
+  apply(edit font, [
+    "draw whole; ..##; .#..; ....; .##.; .#.#; at -1 0",
+    "define ŋ whole",
+    "draw blank; .",
+    "define U+A0 blank",
+    "define U+20 blank",
+    "define п n",
+    "define h n",
+  ])
+  expect warnings(of(font))
+    == ["identical: U+0020 U+00A0", "identical: h n п (U+043F)", "identical: ñ (U+00F1) ŋ (U+014B)"]
+}
+
+test "characters with no pixels are reported, but aren't twins" {
+  var font = small_font()
+  apply(edit font, ["define m n", "mark n at 6 3"])
+  expect warnings(of(font)) == [
+    "unbuilt: m: n leaves the cell",
+    "unbuilt: n: n leaves the cell",
+    "unbuilt: ñ (U+00F1): n leaves the cell",
+  ]
+}
