@@ -1,4 +1,5 @@
 // These tests run the real main on a simulated network, disk and clock.
+import tasks
 import server/scenarios { power_loss, set_disk_fault, start, write_bytes }
 
 with scenarios
@@ -74,5 +75,112 @@ test "twins are reported after every edit, without being asked for" {
     expect send("client", "draw bar\n#\n#\nsave\ndefine l bar") == "OK saved\nOK saved"
     expect send("client", "define I bar") == "  identical: I l\nOK saved"
     expect send("client", "draw other\n#\nsave") == "  identical: I l\nOK saved"
+  })
+}
+
+fn status(reply: Str) -> Text { reply.lines().last() else "" }
+
+// Defines n and ñ.
+fn set_up() {
+  replies = send(
+    "setup",
+    """
+      draw n
+      ##.
+      #.#
+      at 0 3
+      anchor top 1 -2
+      save
+      draw tilde
+      .##
+      #..
+      hook top 1 1
+      save
+      define n n
+      define ñ n tilde
+      """,
+  )
+  expect replies == "OK saved\nOK saved\nOK saved\nOK saved"
+}
+
+const bolder_n = "draw n\n###\n#.#\nat 0 3\nanchor top 1 -2\nsave"
+const two_changes = "PREVIEW 2 characters would change; confirm or cancel"
+
+fn is_bolder(c: Str) -> Bool { send("reader", "show {c}").contains("###.....\n  #.#.....") }
+
+test "saving a letter previews its characters, and changes them only when confirmed" {
+  with_server(() => {
+    set_up()
+    preview = send("ana", bolder_n)
+    expect preview.lines()[..6] == [
+      "  n                      ñ (U+00F1)",
+      "  ........   ........    .##.....   .##.....",
+      "  ........   ........    #.......   #.......",
+      "  ........   ........    ........   ........",
+      "  ##......   ###.....    ##......   ###.....",
+      "  #.#.....   #.#.....    #.#.....   #.#.....",
+    ]
+    expect status(preview) == two_changes
+    expect not is_bolder("n") and not is_bolder("ñ")
+    expect send("other", "confirm") == "ERR missing: there's no preview waiting"
+
+    expect send("ana", "confirm") == "OK saved"
+    expect is_bolder("n") and is_bolder("ñ")
+  })
+}
+
+test "a preview ends with cancel or with the next edit" {
+  with_server(() => {
+    set_up()
+    _ = send("ana", bolder_n)
+    (request, reply) = each(
+      ("cancel", "OK nothing saved"),
+      ("draw o\n#\nsave", "  the last preview wasn't confirmed, so it's dropped\nOK saved"),
+    )
+    expect send("ana", request) == reply
+    expect send("ana", "confirm") == "ERR missing: there's no preview waiting"
+    expect not is_bolder("n")
+  })
+}
+
+test "a preview warns of what the edit would break" {
+  with_server(() => {
+    set_up()
+    expect send("ana", "mark n at 0 2").contains("unbuilt: ñ (U+00F1): tilde leaves the cell")
+    expect send("ana", "define ñ n").contains("identical: n ñ (U+00F1)")
+  })
+}
+
+test "a character that's added after a preview is shown before it's changed" {
+  with_server(() => {
+    set_up()
+    expect status(send("ana", bolder_n)) == two_changes
+    _ = send("other", "define m n")
+    expect status(send("ana", "confirm")) == "PREVIEW 3 characters would change; confirm or cancel"
+    expect not is_bolder("m")
+
+    _ = send("other", "draw unrelated\n#\nsave")
+    expect status(send("ana", "confirm")) == "OK saved"
+    expect is_bolder("m")
+  })
+}
+
+test "when two designers confirm at once, the second sees a new preview" {
+  with_server(() => {
+    set_up()
+    expect status(send("client-0", bolder_n)) == two_changes
+    expect status(send("client-1", "mark n at 1 3")) == two_changes
+    replies =
+      simulate(only: [], () => tasks.map_index(2, i => status(send("client-{i}", "confirm"))))
+    expect replies.sorted() == ["OK saved", two_changes]
+  })
+}
+
+test "whatever fails, an edit reaches all of its characters or none, and a saved one is kept" {
+  with_server(() => {
+    set_up()
+    reply = simulate(() => send("ana", "{bolder_n}\nconfirm"))
+    expect is_bolder("n") == is_bolder("ñ")
+    if status(reply) == "OK saved" { expect is_bolder("n") }
   })
 }

@@ -7,7 +7,7 @@ import ./ink { Height, Ink, Width, max_height, max_width }
 import ./parts { Hook, Mark, Name, Point, Shape, ShapeName, max_name_size }
 import ./refusal { Refusal }
 
-pub type Request = ask(Query) | change(Edit) | discard_drawing | quit
+pub type Request = ask(Query) | change(Edit) | confirm | cancel | discard_drawing | quit
 pub type Query = help | part(Name) | show(Char) | list | check
 
 pub table Command | usage: Str                     | purpose: Str {
@@ -15,6 +15,8 @@ pub table Command | usage: Str                     | purpose: Str {
   mark            | "mark SHAPE MARK"              | "set at X Y, anchor NAME X Y or hook NAME X Y"
   part            | "part PART"                    | "print a part's shapes"
   define          | "define CHAR LETTER ACCENT..." | "build a character; ACCENT:touch allows contact"
+  confirm         | "confirm"                      | "save the edit that was previewed"
+  cancel          | "cancel"                       | "drop the edit that was previewed"
   show            | "show CHAR"                    | "print a character, or why it doesn't fit"
   list            | "list"                         | "list the parts and the characters"
   check           | "check"                        | "list the unbuilt and the identical characters"
@@ -37,6 +39,8 @@ pub fn parse(line: Str, drawing: [Text] = []) -> Request fails Refusal {
     ["part", name] => :ask(:part(parse_name(name)))
     ["define", c, _, ..] => :change(:define(parse_character(c), parse_recipe(words[2..])))
     ["show", c] => :ask(:show(parse_character(c)))
+    ["confirm"] => :confirm
+    ["cancel"] => :cancel
     ["list"] => :ask(:list)
     ["check"] => :ask(:check)
     ["help"] => :ask(:help)

@@ -1,14 +1,9 @@
-// Handles one connection. An edit gets its reply only once it's on disk.
-import error
+// Handles one connection: it reads each request, parses it, and sends the reply.
 import net
 import server/listener
-import server/rules
-import ./font { database, Edit }
-import ./protocol { Request }
-import ./queries
-import ./refusal { Refusal }
-import ./reply { Reply }
-import ./survey
+import ./protocol
+import ./reply
+import ./session { Session }
 
 const max_line_size = 4_096
 const max_drawing_lines = 256
@@ -23,7 +18,7 @@ pub const options: listener.Options = listener.Options {
 }
 
 pub fn handle_connection(edit connection: listener.Connection) {
-  var is_first = true
+  var session = Session(), is_first = true
   loop {
     line = read_line(edit connection)
     drawing = if protocol.opens_drawing(line) { read_drawing(edit connection) } else { [] }
@@ -38,22 +33,8 @@ pub fn handle_connection(edit connection: listener.Connection) {
     }
 
     is_first = false
-    connection.send(respond(request))
+    connection.send(session.respond(request))
     if request is :quit { return }
-  }
-}
-
-fn respond(request: Request) -> Text {
-  match request {
-    :ask(query) => queries.answer(database.state(), query)
-    :change(change) => save(change)
-    :discard_drawing => "OK nothing saved\n"
-    :quit => "OK bye\n"
-  } catch e {
-    match e {
-      Refusal(reason) => reply.refused(reason)
-      error.Error(failure) => describe_save_failure(failure)
-    }
   }
 }
 
@@ -75,23 +56,6 @@ fn read_drawing(edit connection: listener.Connection) -> List<Text> {
   }
 
   fail listener.EndReason.too_long
-}
-
-fn save(request: Edit) -> Text {
-  after = database.change(rules.no_caller(), (font, _) => {
-    font.apply(request)
-    survey.of(font)
-  })
-
-  var answer = Reply()
-  answer.add_all(survey.warnings(after))
-  answer.finish("OK saved")
-}
-
-fn describe_save_failure(failure: error.Error) -> Text {
-  Log.line("can't save an edit: {failure}")
-  outcome = if failure.had_no_effect() { "wasn't saved" } else { "may not have been saved" }
-  "ERR storage: the edit {outcome}\n"
 }
 
 pub fn send_goodbye(socket: net.Conn, reason: listener.EndReason) {

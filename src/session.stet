@@ -1,0 +1,88 @@
+// Carries out one client's requests. An edit gets its reply only once it's on disk.
+import error
+import server/rules
+import ./font { database, Edit }
+import ./pictures
+import ./protocol { Request }
+import ./queries
+import ./refusal { Refusal }
+import ./reply { Reply }
+import ./review { Change, Preview }
+import ./survey
+
+// An edit that has been previewed, and is waiting for `confirm`.
+data Pending { request: Edit, changes: List<Change> }
+
+pub type Session { pending: Pending? = none }
+
+pub fn Session.new() -> Session { Session {} }
+
+pub fn Session.respond(edit self, request: Request) -> Text {
+  match request {
+    :ask(query) => queries.answer(database.state(), query)
+    :change(change) => @propose(change)
+    :confirm => @confirm()
+    :cancel => {
+      _ = @pending.take() else fail nothing_pending()
+      "OK nothing saved\n"
+    }
+    :discard_drawing => "OK nothing saved\n"
+    :quit => "OK bye\n"
+  } catch e {
+    match e {
+      Refusal(reason) => reply.refused(reason)
+      error.Error(failure) => describe_save_failure(failure)
+    }
+  }
+}
+
+fn Session.propose(edit self, request: Edit) -> Text {
+  var answer = Reply()
+  if @pending is not none {
+    answer.add("the last preview wasn't confirmed, so it's dropped")
+  }
+
+  @pending = save(request, [], edit answer)
+  answer.finish(@status())
+}
+
+fn Session.confirm(edit self) -> Text {
+  pending = @pending else fail nothing_pending()
+  var answer = Reply()
+  @pending = save(pending.request, pending.changes, edit answer)
+  if @pending is not none {
+    answer.add("the font has been edited since the last preview")
+  }
+
+  answer.finish(@status())
+}
+
+fn Session.status(self) -> Text {
+  pending = @pending else return "OK saved"
+  count = pending.changes.size.with_noun("character", "characters")
+  "PREVIEW {count} would change; confirm or cancel"
+}
+
+// Saves the edit, or else previews it and returns it. The review is inside the store's change, so
+// no other edit can come between it and the save.
+fn save(request: Edit, approved: [Change], edit answer: Reply) -> Pending? {
+  after = database.change(
+    rules.no_caller(),
+    (font, _) => review.apply(edit font, request, approved),
+  ) catch Preview(preview) {
+    answer.add_all(pictures.before_and_after(preview))
+    answer.add_all(survey.warnings(preview.after))
+    return Pending { request, changes: preview.changes }
+  }
+
+  answer.add_all(survey.warnings(after))
+  none
+}
+
+fn nothing_pending() -> Refusal { refusal.missing("there's no preview waiting") }
+
+fn describe_save_failure(failure: error.Error) -> Text {
+  Log.line("can't save an edit: {failure}")
+  outcome = if failure.had_no_effect() { "wasn't saved" } else { "may not have been saved" }
+  "ERR storage: the edit {outcome}\n"
+}
