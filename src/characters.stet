@@ -1,5 +1,7 @@
-// A character is a recipe that names its parts. Its pixels aren't saved, so they can't go stale.
+// A character is a recipe that names its parts. Unless it's detached, its pixels aren't saved,
+// so they can't go stale.
 import unicode
+import ./ink { Ink }
 import ./parts { Name }
 
 pub const max_accents = 3
@@ -10,11 +12,17 @@ pub data Ingredient { part: Name, may_touch: Bool = false }
 // A letter, and then its accents from the innermost outward.
 pub type Recipe = List<Ingredient> where 1 <= it.size <= 1 + max_accents
 
-pub data Character { recipe: Recipe }
+pub data Character {
+  recipe: Recipe,
+  detached: Ink? = none,  // The pixels that it had when it was detached from its parts.
+}
 
-// The recipe as it would be typed.
-pub fn Character.recipe_text(self) -> Text {
-  @recipe.map(it => if it.may_touch { "{it.part}:touch" } else { "{it.part}" }).join(" ")
+pub fn Character.has_part(self, name: Name) -> Bool { @recipe.any(it => it.part == name) }
+
+// The recipe as it would be typed, and whether it's detached.
+pub fn Character.describe(self) -> Text {
+  words = @recipe.map(it => if it.may_touch { "{it.part}:touch" } else { "{it.part}" }).join(" ")
+  if @detached is none { words } else { "{words} (detached)" }
 }
 
 // Anything beyond ASCII comes with its code, since a Cyrillic А looks just like a Latin A.

@@ -3,7 +3,7 @@ import server/saved_state
 import server/store
 import ./builder { Component }
 import ./characters { Character, Recipe, label }
-import ./ink { Cell }
+import ./ink { Cell, Ink, max_height, max_width }
 import ./parts { Mark, Name, Part, Shape, ShapeName }
 import ./refusal
 
@@ -34,18 +34,38 @@ pub fn Font.character(self, c: Char) -> Character {
   @characters.get(c) else fail refusal.missing("{label(c)} isn't defined")
 }
 
-// The character's parts as they are now.
+// What the character is built from: its parts as they are now, or if it's detached, its own pixels.
 pub fn Font.components(self, character: Character) -> List<Component> {
-  claim result.size == character.recipe.size
-  claim every i, ingredient in character.recipe {
-    @parts.row(ingredient.part) is some(part)
-      and identical(result[i], Component { part, may_touch: ingredient.may_touch })
+  claim match character.detached {
+    some(ink) => identical(result, own_drawing(ink))
+    none => result.size == character.recipe.size and every i, ingredient in character.recipe {
+      @parts.row(ingredient.part) is some(part)
+        and identical(result[i], Component { part, may_touch: ingredient.may_touch })
+    }
   }
 
+  if character.detached is some(ink) { return own_drawing(ink) }
   character.recipe.map(ingredient => Component {
     part: @parts.get(ingredient.part) else panic("a recipe's parts exist"),
     may_touch: ingredient.may_touch,
   })
+}
+
+// Detached pixels go through the builder like any others, since the cell may have shrunk.
+fn own_drawing(ink: Ink) -> List<Component> {
+  shape = Shape {
+    name: ShapeName { part: "its own drawing" },
+    ink,
+    width: max_width,
+    height: max_height,
+  }
+
+  [Component { part: Part { shapes: [shape] } }]
+}
+
+// The characters whose recipes name this part, whether or not they're detached.
+pub fn Font.users_of(self, name: Name) -> List<(Char, Character)> {
+  @characters.all().to_list().filter(((_, character)) => character.has_part(name))
 }
 
 // ## Edits
@@ -54,12 +74,30 @@ pub type Edit =
   | draw(Shape)
   | mark(shape: ShapeName, mark: Mark)
   | define(character: Char, recipe: Recipe)
+  | detach(Char)
+  | attach(Char)
+
+// The part whose shapes this edit changes.
+pub fn Edit.part(self) -> Name? {
+  match self {
+    :draw(shape) => shape.name.part
+    :mark(shape, _) => shape.part
+    :define(_, _) | :detach(_) | :attach(_) => none
+  }
+}
 
 pub fn Font.apply(edit self, request: Edit) {
+  // Editing a part doesn't detach, attach or redefine any character.
+  claim if request.part() is not none {
+    @cell == old @cell and every c: Char { identical(@characters.row(c), (old @characters).row(c)) }
+  }
+
   match request {
     :draw(shape) => @draw(shape)
     :mark(shape, mark) => @mark(shape, mark)
     :define(c, recipe) => @define(c, recipe)
+    :detach(c) => @detach(c)
+    :attach(c) => @characters.put(c, Character { ..@character(c), detached: none })
   }
 }
 
@@ -91,4 +129,11 @@ fn Font.define(edit self, c: Char, recipe: Recipe) {
   }
 
   @characters.put(c, Character { recipe })
+}
+
+fn Font.detach(edit self, c: Char) {
+  character = @character(c)
+  :built(glyph) = builder.build(@cell, @components(character)).outcome
+    else fail refusal.invalid("{label(c)} is unbuilt, so it has no pixels to keep")
+  @characters.put(c, Character { ..character, detached: glyph.ink })
 }

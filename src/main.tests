@@ -184,3 +184,21 @@ test "whatever fails, an edit reaches all of its characters or none, and a saved
     if status(reply) == "OK saved" { expect is_bolder("n") }
   })
 }
+
+test "a detached character keeps its pixels, through a restart, until it's attached" {
+  with_server(() => {
+    set_up()
+    expect send("ana", "detach ñ") == "OK saved"
+    expect send("ana", bolder_n)
+      .contains("  detached, so left alone: ñ (U+00F1)\nPREVIEW 1 character ")
+    expect send("ana", "confirm") == "OK saved"
+
+    power_loss()
+    start([])
+    expect is_bolder("n") and not is_bolder("ñ")
+    expect send("later", "detach ñ") == "OK saved"
+    expect status(send("later", "attach ñ")).starts_with("PREVIEW 1 character ")
+    expect send("later", "confirm") == "OK saved"
+    expect is_bolder("ñ")
+  })
+}

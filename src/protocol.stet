@@ -15,6 +15,8 @@ pub table Command | usage: Str                     | purpose: Str {
   mark            | "mark SHAPE MARK"              | "set at X Y, anchor NAME X Y or hook NAME X Y"
   part            | "part PART"                    | "print a part's shapes"
   define          | "define CHAR LETTER ACCENT..." | "build a character; ACCENT:touch allows contact"
+  detach          | "detach CHAR"                  | "keep its pixels, whatever its parts become"
+  attach          | "attach CHAR"                  | "have it follow its parts again"
   confirm         | "confirm"                      | "save the edit that was previewed"
   cancel          | "cancel"                       | "drop the edit that was previewed"
   show            | "show CHAR"                    | "print a character, or why it doesn't fit"
@@ -39,6 +41,8 @@ pub fn parse(line: Str, drawing: [Text] = []) -> Request fails Refusal {
     ["part", name] => :ask(:part(parse_name(name)))
     ["define", c, _, ..] => :change(:define(parse_character(c), parse_recipe(words[2..])))
     ["show", c] => :ask(:show(parse_character(c)))
+    ["detach", c] => :change(:detach(parse_character(c)))
+    ["attach", c] => :change(:attach(parse_character(c)))
     ["confirm"] => :confirm
     ["cancel"] => :cancel
     ["list"] => :ask(:list)

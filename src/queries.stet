@@ -44,7 +44,7 @@ fn show(font: Font, c: Char) -> Text {
   character = font.character(c)
   components = font.components(character)
   attempt = builder.build(font.cell, components)
-  reply.add("{label(c)} = {character.recipe_text()}")
+  reply.add("{label(c)} = {character.describe()}")
 
   // Say what was wrong with each choice of shapes that was passed over.
   for choice in builder.all_choices(components) {
@@ -74,7 +74,7 @@ fn list(font: Font) -> Text {
   }
 
   for (c, character) in font.characters.all().to_list() {
-    reply.add("{label(c)} = {character.recipe_text()}")
+    reply.add("{label(c)} = {character.describe()}")
   }
 
   reply.finish("OK")

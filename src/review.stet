@@ -7,7 +7,13 @@ import ./survey { Survey }
 pub data Change { character: Char, before: Ink?, after: Ink? }
 
 // What an edit would do.
-pub data Preview { changes: List<Change>, old_cell: Cell, new_cell: Cell, after: Survey }
+pub data Preview {
+  changes: List<Change>,
+  left_alone: List<Char>,  // The detached characters that would otherwise have followed the part.
+  old_cell: Cell,
+  new_cell: Cell,
+  after: Survey,
+}
 
 // Makes the edit and returns the font's new survey, or else fails with a Preview. `approved` is the
 // changes that she has seen, so a preview that another client has made stale no longer counts.
@@ -32,10 +38,16 @@ pub fn apply(edit font: Font, request: Edit, approved: [Change]) -> Survey {
   new_survey = survey.of(font)
   found = changes(old_survey, new_survey)
   if not found.is_empty() and found != approved {
-    fail Preview { changes: found, old_cell, new_cell: font.cell, after: new_survey }
+    left_alone = detached_users(font, request)
+    fail Preview { changes: found, left_alone, old_cell, new_cell: font.cell, after: new_survey }
   }
 
   new_survey
+}
+
+fn detached_users(font: Font, request: Edit) -> List<Char> {
+  users = font.users_of(request.part() else return [])
+  users.filter(((_, character)) => character.detached is not none).map(((c, _)) => c)
 }
 
 // A new character isn't a change, since it replaces nothing.

@@ -1,6 +1,7 @@
 // Carries out one client's requests. An edit gets its reply only once it's on disk.
 import error
 import server/rules
+import ./characters { labels }
 import ./font { database, Edit }
 import ./pictures
 import ./protocol { Request }
@@ -70,13 +71,21 @@ fn save(request: Edit, approved: [Change], edit answer: Reply) -> Pending? {
     rules.no_caller(),
     (font, _) => review.apply(edit font, request, approved),
   ) catch Preview(preview) {
-    answer.add_all(pictures.before_and_after(preview))
-    answer.add_all(survey.warnings(preview.after))
+    describe_preview(preview, edit answer)
     return Pending { request, changes: preview.changes }
   }
 
   answer.add_all(survey.warnings(after))
   none
+}
+
+fn describe_preview(preview: Preview, edit answer: Reply) {
+  answer.add_all(pictures.before_and_after(preview))
+  if not preview.left_alone.is_empty() {
+    answer.add("detached, so left alone: {labels(preview.left_alone)}")
+  }
+
+  answer.add_all(survey.warnings(preview.after))
 }
 
 fn nothing_pending() -> Refusal { refusal.missing("there's no preview waiting") }

@@ -27,6 +27,14 @@ pub fn look_of(font: Font, character: Character) -> Look {
   :built(glyph.ink)
 }
 
+// A detached character looks the same whatever becomes of the parts.
+pub proof fn detached_ignores_parts(before: Font, after: Font, character: Character) {
+  require before.cell == after.cell, character.detached is not none
+  claim if look_of(before, character) returns first {
+    if look_of(after, character) returns second { first.ink() == second.ink() }
+  }
+}
+
 pub fn of(font: Font) -> Survey {
   claim every c: Char { result.has(c) == (font.characters.row(c) is not none) }
   claim every c, look in result {

@@ -26,3 +26,9 @@ test "characters with no pixels are reported, but aren't twins" {
     "unbuilt: ñ (U+00F1): n leaves the cell",
   ]
 }
+
+test "a detached character can be a twin" {
+  var font = small_font()
+  apply(edit font, ["define ŋ n tilde", "detach ŋ"])
+  expect warnings(of(font)) == ["identical: ñ (U+00F1) ŋ (U+014B)"]
+}
