@@ -2,10 +2,10 @@
 import server/saved_state
 import server/store
 import ./builder { Component }
-import ./characters { Character, Recipe, label }
+import ./characters { Character, Recipe, label, labels }
 import ./ink { Cell, Ink, max_height, max_width }
 import ./parts { Mark, Name, Part, Shape, ShapeName }
-import ./refusal
+import ./refusal { Refusal }
 
 pub const max_parts = 4_096
 pub const max_characters = 4_096
@@ -19,7 +19,20 @@ pub type Font {
 pub Font is store.Tables
 
 pub Font is saved_state.Stored {
-  fn rules(_before: Font, _after: Font, edit _tx: saved_state.Tx) {}
+  fn rules(before: Font, after: Font, edit tx: saved_state.Tx) {
+    recipes_have_parts = after.characters.all_new_values(
+      before.characters,
+      character => character.recipe,
+      recipe => recipe.all(ingredient => after.parts.has(ingredient.part)),
+    )
+    tx.guard_rule("a recipe names only parts that exist", recipes_have_parts)
+
+    used_parts_remain = after.parts.all_changes(
+      before.parts,
+      (name, _, part) => part is not none or after.users_of(name).is_empty(),
+    )
+    tx.guard_rule("a part stays while a recipe names it", used_parts_remain)
+  }
 }
 
 pub const database = saved_state.Database<Font>.new()
@@ -76,13 +89,16 @@ pub type Edit =
   | define(character: Char, recipe: Recipe)
   | detach(Char)
   | attach(Char)
+  | undefine(Char)
+  | erase(ShapeName)
+  | resize(Cell)
 
 // The part whose shapes this edit changes.
 pub fn Edit.part(self) -> Name? {
   match self {
     :draw(shape) => shape.name.part
-    :mark(shape, _) => shape.part
-    :define(_, _) | :detach(_) | :attach(_) => none
+    :mark(shape, _) | :erase(shape) => shape.part
+    :define(_, _) | :detach(_) | :attach(_) | :undefine(_) | :resize(_) => none
   }
 }
 
@@ -98,6 +114,12 @@ pub fn Font.apply(edit self, request: Edit) {
     :define(c, recipe) => @define(c, recipe)
     :detach(c) => @detach(c)
     :attach(c) => @characters.put(c, Character { ..@character(c), detached: none })
+    :undefine(c) => {
+      _ = @character(c)
+      @characters.remove(c)
+    }
+    :erase(shape) => @erase(shape)
+    :resize(cell) => @cell = cell
   }
 }
 
@@ -119,6 +141,24 @@ fn Font.mark(edit self, shape: ShapeName, mark: Mark) {
   index = part.find(shape)
   part.shapes[index].mark(mark)
   @parts.put(shape.part, part)
+}
+
+// Erasing the main shape erases the whole part.
+fn Font.erase(edit self, shape: ShapeName) {
+  var part = @part(shape.part)
+  index = part.find(shape)
+  if index > 0 {
+    _ = part.shapes.remove(index)
+    @parts.put(shape.part, part)
+    return
+  }
+
+  users = @users_of(shape.part).map(((c, _)) => c)
+  if not users.is_empty() {
+    fail Refusal { kind: :in_use, message: "{shape.part} is part of {labels(users)}" }
+  }
+
+  @parts.remove(shape.part)
 }
 
 fn Font.define(edit self, c: Char, recipe: Recipe) {

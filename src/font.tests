@@ -12,3 +12,23 @@ test "defining a detached character again attaches it" {
   apply(edit font, ["detach ñ", "define ñ n tilde"])
   expect font.character('ñ').detached is none
 }
+
+test "a part can't be erased while a character names it, even a detached one" {
+  var font = small_font()
+  apply(edit font, ["detach ñ", "draw tilde/flat; #", "erase tilde/flat"])
+  expect font.part("tilde").shapes.size == 1
+  expect apply(edit font, ["erase tilde"]) fails Refusal {
+    kind: :in_use,
+    message: "tilde is part of ñ (U+00F1)",
+  }
+
+  apply(edit font, ["undefine ñ", "erase tilde"])
+  expect font.parts.all().keys() == ["n"] and font.characters.all().keys() == ['n']
+}
+
+test "a part has room for three alternates, which keep their order when they're redrawn" {
+  var font = small_font()
+  apply(edit font, ["draw n/c; #", "draw n/a; #", "draw n/b; #", "draw n/c; ##"])
+  expect font.part("n").shapes.map(shape => shape.name.text()) == ["n", "n/c", "n/a", "n/b"]
+  expect apply(edit font, ["draw n/d; #"]) fails Refusal { kind: :full, .. }
+}

@@ -3,7 +3,7 @@
 import unicode
 import ./characters { Ingredient, Recipe, is_visible, max_accents }
 import ./font { Edit }
-import ./ink { Height, Ink, Width, max_height, max_width }
+import ./ink { Cell, Height, Ink, Width, max_height, max_width }
 import ./parts { Hook, Mark, Name, Point, Shape, ShapeName, max_name_size }
 import ./refusal { Refusal }
 
@@ -17,6 +17,9 @@ pub table Command | usage: Str                     | purpose: Str {
   define          | "define CHAR LETTER ACCENT..." | "build a character; ACCENT:touch allows contact"
   detach          | "detach CHAR"                  | "keep its pixels, whatever its parts become"
   attach          | "attach CHAR"                  | "have it follow its parts again"
+  undefine        | "undefine CHAR"                | "remove a character"
+  erase           | "erase SHAPE"                  | "remove an alternate, or an unused part"
+  cell            | "cell WIDTH HEIGHT"            | "resize the cell"
   confirm         | "confirm"                      | "save the edit that was previewed"
   cancel          | "cancel"                       | "drop the edit that was previewed"
   show            | "show CHAR"                    | "print a character, or why it doesn't fit"
@@ -43,6 +46,9 @@ pub fn parse(line: Str, drawing: [Text] = []) -> Request fails Refusal {
     ["show", c] => :ask(:show(parse_character(c)))
     ["detach", c] => :change(:detach(parse_character(c)))
     ["attach", c] => :change(:attach(parse_character(c)))
+    ["undefine", c] => :change(:undefine(parse_character(c)))
+    ["erase", name] => :change(:erase(parse_shape_name(name)))
+    ["cell", width, height] => :change(:resize(parse_cell(width, height)))
     ["confirm"] => :confirm
     ["cancel"] => :cancel
     ["list"] => :ask(:list)
@@ -95,6 +101,15 @@ fn parse_point(x: Str, y: Str) -> Point { Point { x: parse_coordinate(x), y: par
 fn parse_coordinate(word: Str) -> i8 {
   if word.to_int() is some(number) and i8.of(number) is some(coordinate) { return coordinate }
   fail refusal.invalid("a coordinate is a whole number from -128 to 127")
+}
+
+fn parse_cell(width: Str, height: Str) -> Cell {
+  read_cell(width, height)
+    else fail refusal.invalid("a cell is from 1 by 1 to {max_width} by {max_height}")
+}
+
+fn read_cell(width: Str, height: Str) -> Cell? {
+  Cell { width: try Width.of(try width.to_int()), height: try Height.of(try height.to_int()) }
 }
 
 fn parse_shape_name(word: Str) -> ShapeName {

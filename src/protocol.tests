@@ -34,6 +34,12 @@ test "characters and recipes" {
   expect objection("define x a:touch b") == ":touch goes on an accent, not on the letter"
 }
 
+test "cell sizes" {
+  expect objection("cell {each("1 1", "32 64")}") == ""
+  expect objection("cell {each("0 8", "33 8", "8 65", "8 x")}")
+    == "a cell is from 1 by 1 to 32 by 64"
+}
+
 test "names" {
   expect parse("part die\u{301}resis") == parse("part diéresis")
   expect objection("part a\u{1b}b") == "a name can't have a /, a : or an invisible character"

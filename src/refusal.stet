@@ -4,6 +4,7 @@ pub type Kind =
   | unknown  // There's no such command.
   | invalid  // The request is malformed, or a number is out of range.
   | missing  // It names something that doesn't exist.
+  | in_use   // It would remove a part that a character needs.
   | full     // It would go over a quota.
 
 pub data Refusal { kind: Kind, message: Text }

@@ -16,6 +16,9 @@ test "a preview has just the characters whose pixels would change" {
   expect previewed(font, "mark n anchor top 2 -2") == "ñ"
   expect previewed(font, "draw n; ##.; #.#; at 0 3") == "ñ"
   expect previewed(font, "define n tilde") == "n"
+  expect previewed(font, "undefine n") == "n"
+  expect previewed(font, "cell 2 16") == "nñ"
+  expect previewed(font, "cell 3 5") == ""
   expect previewed(font, "mark n anchor bottom 1 2") == ""
   expect previewed(font, "draw n/short; #") == ""
   expect previewed(font, "define m n") == ""

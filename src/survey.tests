@@ -32,3 +32,15 @@ test "a detached character can be a twin" {
   apply(edit font, ["define ŋ n tilde", "detach ŋ"])
   expect warnings(of(font)) == ["identical: ñ (U+00F1) ŋ (U+014B)"]
 }
+
+test "a smaller cell doesn't clip a detached character, which comes back when there's room" {
+  var font = small_font()
+  apply(edit font, ["undefine n", "detach ñ"])
+  before = of(font)
+
+  apply(edit font, ["cell 8 4"])
+  expect warnings(of(font)) == ["unbuilt: ñ (U+00F1): its own drawing leaves the cell"]
+
+  apply(edit font, ["cell 8 5"])
+  expect of(font) == before
+}
