@@ -4,7 +4,7 @@ import ./characters { label }
 import ./ink { Cell, Ink }
 import ./review { Preview }
 
-const page_width = 78
+pub const page_width = 78
 const gap = 4
 
 // Draws each change with the old pixels on the left and the new on the right.

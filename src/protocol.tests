@@ -40,6 +40,11 @@ test "cell sizes" {
     == "a cell is from 1 by 1 to 32 by 64"
 }
 
+test "a proof's text is the rest of its line" {
+  expect parse("proof  el  ñandú") == :ask(:proof("el  ñandú"))
+    and parse("proof") == :ask(:proof(""))
+}
+
 test "names" {
   expect parse("part die\u{301}resis") == parse("part diéresis")
   expect objection("part a\u{1b}b") == "a name can't have a /, a : or an invisible character"

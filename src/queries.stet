@@ -6,6 +6,7 @@ import ./font { Font }
 import ./parts { Hook, Name }
 import ./protocol { Command, Query }
 import ./reply { Reply }
+import ./specimen
 import ./survey
 
 pub fn answer(font: Font, query: Query) -> Text {
@@ -15,6 +16,7 @@ pub fn answer(font: Font, query: Query) -> Text {
     :show(c) => show(font, c)
     :list => list(font)
     :check => check(font)
+    :proof(text) => print_proof(font, text)
   }
 }
 
@@ -85,4 +87,10 @@ fn check(font: Font) -> Text {
   warnings = survey.warnings(survey.of(font))
   reply.add_all(warnings)
   reply.finish("OK {warnings.size.with_noun("warning", "warnings")}")
+}
+
+fn print_proof(font: Font, text: Str) -> Text {
+  var reply = Reply()
+  reply.add_all(specimen.proof_sheet(font, text))
+  reply.finish("OK")
 }
