@@ -146,7 +146,9 @@ test "a preview ends with cancel or with the next edit" {
 test "a preview warns of what the edit would break" {
   with_server(() => {
     set_up()
-    expect send("ana", "mark n at 0 2").contains("unbuilt: ñ (U+00F1): tilde leaves the cell")
+    preview = send("ana", "mark n at 0 2")
+    expect preview.contains("unbuilt: ñ (U+00F1): tilde leaves the cell")
+    expect preview.contains(".##.....   ░░░░░░░░")
     expect send("ana", "define ñ n").contains("identical: n ñ (U+00F1)")
   })
 }

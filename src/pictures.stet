@@ -11,8 +11,8 @@ const gap = 4
 pub fn before_and_after(preview: Preview) -> List<Text> {
   height = max(preview.old_cell.height, preview.new_cell.height)
   blocks = preview.changes.map(change => {
-    before = rows_or_blank(change.before, preview.old_cell, height)
-    after = rows_or_blank(change.after, preview.new_cell, height)
+    before = padded_rows(change.before, preview.old_cell, height)
+    after = padded_rows(change.after, preview.new_cell, height)
     rows = List.filled_by(
       height,
       y => "{before[y]} {if y == height / 2 { ">" } else { " " }} {after[y]}",
@@ -23,9 +23,10 @@ pub fn before_and_after(preview: Preview) -> List<Text> {
   side_by_side(blocks)
 }
 
-// Always returns `height` rows. No ink at all is drawn as spaces, unlike an empty cell.
-fn rows_or_blank(ink: Ink?, cell: Cell, height: Int) -> List<Text> {
-  var rows = if ink is some(dots) { dots.to_rows(cell.width, cell.height) } else { List<Text>() }
+// Always returns `height` rows. A character with no pixels is shaded, as it is in a proof.
+fn padded_rows(ink: Ink?, cell: Cell, height: Int) -> List<Text> {
+  var rows =
+    ink?.to_rows(cell.width, cell.height) else List.filled(cell.height, "░".repeat(cell.width))
   rows.grow_to(height, " ".repeat(cell.width))
   rows
 }
