@@ -1,6 +1,6 @@
 // These tests run the real main on a simulated network, disk and clock.
 import tasks
-import server/scenarios { power_loss, set_disk_fault, start, write_bytes }
+import server/scenarios { power_loss, set_disk_fault, start, write_bytes, write_bytes_until }
 
 with scenarios
 
@@ -202,5 +202,18 @@ test "a detached character keeps its pixels, through a restart, until it's attac
     expect status(send("later", "attach ñ")).starts_with("PREVIEW 1 character ")
     expect send("later", "confirm") == "OK saved"
     expect is_bolder("ñ")
+  })
+}
+
+const demo: Str = embed "../demo/pampa.txt"
+
+test "the demo font loads with no warnings, and its capitals use their alternates" {
+  with_server(() => {
+    replies = write_bytes_until("ana", "{demo}quit\n", 1m, reply => reply.is_closed())
+    expect replies.bytes() == "{"OK saved\n".repeat(64)}OK bye\n"
+    expect send("reader", "show Á").contains("A/short + acute: fits")
+    expect send("reader", "show Ñ").contains("N + tilde/flat: fits")
+    expect send("reader", "proof Il1 O0")
+      .contains("1. 0 and O: 94% alike, 1 dot apart\n  2. I and l")
   })
 }

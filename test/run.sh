@@ -1,0 +1,50 @@
+#!/bin/bash
+# Checks that the built server keeps a confirmed edit through a kill, that a POST from a web page
+# runs no command, and that SIGTERM stops it. The test runner sets PROGRAM and PORT.
+set -e
+trap 'kill "$server" 2> /dev/null || true' EXIT
+
+connect() { exec 3<> "/dev/tcp/127.0.0.1/$PORT"; }
+
+start_server() {
+  "$PROGRAM" --port "$PORT" --data data &
+  server=$!
+  for _ in $(seq 200); do
+    if (connect) 2> /dev/null; then break; fi
+    sleep 0.1
+  done
+  connect
+}
+
+# Sends the request $1, and exits with an error unless its reply has the line $2.
+expect_line() {
+  printf '%b\n' "$1" >&3
+  local line reply=''
+  while IFS= read -r -t 20 line <&3; do
+    reply+="$line"$'\n'
+    if [[ $line != ' '* ]]; then break; fi
+  done
+  grep -qxF -- "$2" <<< "$reply" || { echo "$1 gave: $reply"; exit 1; }
+}
+
+start_server
+expect_line 'draw n\n###\n#.#\nat 0 2\nanchor top 1 -2\nsave' 'OK saved'
+expect_line 'draw tilde\n.##\n#..\nhook top 1 1\nsave' 'OK saved'
+expect_line 'define ñ n tilde' '  unbuilt: ñ (U+00F1): tilde leaves the cell'
+expect_line 'draw tilde/flat\n###\nhook top 1 0\nsave' 'PREVIEW 1 character would change; confirm or cancel'
+expect_line 'confirm' 'OK saved'
+
+kill -9 "$server"
+wait "$server" 2> /dev/null || true
+start_server
+expect_line 'show ñ' '  n + tilde/flat: fits'
+
+# The server closes this connection early, so both the write and the read may fail.
+connect
+(printf 'POST / HTTP/1.1\r\nHost: a\r\n\r\nundefine ñ\nconfirm\n' >&3) 2> /dev/null || true
+timeout 20 cat <&3 > /dev/null 2>&1 || true
+connect
+expect_line 'proof ñ' '  ▀▀▀'
+
+kill "$server"
+wait "$server"
