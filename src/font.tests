@@ -32,3 +32,14 @@ test "a part has room for three alternates, which keep their order when they're 
   expect font.part("n").shapes.map(shape => shape.name.text()) == ["n", "n/c", "n/a", "n/b"]
   expect apply(edit font, ["draw n/d; #"]) fails Refusal { kind: :full, .. }
 }
+
+test "a full font refuses more, but what it has can still be edited" {
+  var font = Font()
+  for i in 0..4_096 {
+    apply(edit font, ["draw p{i}; #", "define U+{i.hex(4)} p{i}"])
+  }
+
+  expect apply(edit font, ["draw more; #"]) fails Refusal { kind: :full, .. }
+  expect apply(edit font, ["define U+1000 p0"]) fails Refusal { kind: :full, .. }
+  apply(edit font, ["draw p0; ##", "draw p0/short; #", "define ñ p0"])
+}

@@ -1,10 +1,11 @@
 // Carries out one client's requests. An edit gets its reply only once it's on disk.
+import cores
 import error
 import server/rules
 import ./characters { labels }
 import ./font { database, Edit }
 import ./pictures
-import ./protocol { Request }
+import ./protocol { Query, Request }
 import ./queries
 import ./refusal { Refusal }
 import ./reply { Reply }
@@ -20,7 +21,7 @@ pub fn Session.new() -> Session { Session {} }
 
 pub fn Session.respond(edit self, request: Request) -> Text {
   match request {
-    :ask(query) => queries.answer(database.state(), query)
+    :ask(query) => ask(query)
     :change(change) => @propose(change)
     :confirm => @confirm()
     :cancel => {
@@ -35,6 +36,12 @@ pub fn Session.respond(edit self, request: Request) -> Text {
       error.Error(failure) => describe_save_failure(failure)
     }
   }
+}
+
+// Ranking a large font takes seconds, and other clients shouldn't wait for it.
+fn ask(query: Query) -> Text {
+  font = database.state()
+  cores.compute(() => queries.answer(font, query)) else reply.busy
 }
 
 fn Session.propose(edit self, request: Edit) -> Text {

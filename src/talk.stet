@@ -1,12 +1,16 @@
 // Handles one connection: it reads each request, parses it, and sends the reply.
 import net
 import server/listener
+import ./font { database }
 import ./protocol
 import ./reply
 import ./session { Session }
 
 const max_line_size = 4_096
 const max_drawing_lines = 256
+
+// What it takes to preview one character of the largest cell, which is the largest kind of reply.
+const memory_per_character = 32 << 10
 
 // A designer may think for a long time between two requests.
 pub const options: listener.Options = listener.Options {
@@ -33,6 +37,7 @@ pub fn handle_connection(edit connection: listener.Connection) {
     }
 
     is_first = false
+    connection.reserve_memory(database.state().characters.size() * memory_per_character)
     connection.send(session.respond(request))
     if request is :quit { return }
   }
@@ -60,7 +65,7 @@ fn read_drawing(edit connection: listener.Connection) -> List<Text> {
 
 pub fn send_goodbye(socket: net.Conn, reason: listener.EndReason) {
   match reason {
-    :full => _ = Net.write(socket, "ERR busy: try again later\n")
+    :full => _ = Net.write(socket, reply.busy)
     :too_long => _ = Net.write(socket, "ERR invalid: that line or drawing is too long\n")
     :draining | :idle | :stopped(_) | :closed | :aborted => {}
   }

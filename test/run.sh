@@ -46,5 +46,13 @@ timeout 20 cat <&3 > /dev/null 2>&1 || true
 connect
 expect_line 'proof ñ' '  ▀▀▀'
 
+# The largest drawing fills the largest cell. slow/largest.py tries a whole font of them.
+row='################################'
+expect_line 'cell 32 64' 'OK saved'
+expect_line "draw block\n$(for _ in $(seq 64); do echo "$row"; done)\nsave" 'OK saved'
+expect_line 'define █ block' 'OK saved'
+expect_line 'show █' "  $row"
+expect_line 'cell 32 63' '  unbuilt: █ (U+2588): block leaves the cell'
+
 kill "$server"
 wait "$server"

@@ -1,0 +1,102 @@
+#!/usr/bin/env python3
+"""Fills a font to its quotas with the costliest characters, and times each kind of request.
+
+Run it with PROGRAM set to the built server.
+"""
+import os
+import random
+import socket
+import subprocess
+import tempfile
+import threading
+import time
+
+QUOTA = 4096
+
+
+class Client:
+    def __init__(self, port):
+        self.stream = socket.create_connection(("127.0.0.1", port), timeout=120).makefile("rwb")
+
+    def send(self, request, expected="OK"):
+        self.stream.write(request.encode() + b"\n")
+        self.stream.flush()
+        size = 0
+        while (line := self.stream.readline()).startswith(b"  "):
+            size += len(line)
+        assert line.decode().startswith(expected), (request[:40], line)
+        return size
+
+
+def noise(height):
+    """Rows of random dots. The first and last are full, so that neighbors are sure to touch."""
+    rows = [f"{random.getrandbits(32):032b}" for _ in range(height - 2)]
+    return "\n".join(["1" * 32, *rows, "1" * 32]).replace("1", "#").replace("0", ".")
+
+
+def timed(port, client, request, expected="OK"):
+    """Prints how long a request takes, and the longest that it holds up another client."""
+    other, waits, done = Client(port), [0], threading.Event()
+
+    def keep_asking():
+        while not done.wait(0.01):
+            start = time.time()
+            other.send("help")
+            waits.append(time.time() - start)
+
+    thread = threading.Thread(target=keep_asking)
+    thread.start()
+    start = time.time()
+    try:
+        size = client.send(request, expected)
+    finally:
+        seconds = time.time() - start
+        done.set()
+        thread.join()
+    print(f"{request[:28]!r:34} {seconds:5.2f} s {size:9} bytes, others waited {max(waits):.2f} s")
+
+
+def fill(client):
+    client.send("cell 32 64")
+    client.send("draw low\n#\nhook top 0 0\nanchor top 0 -2\nsave")
+    client.send("draw high\n#\nhook top 0 0\nsave")
+    anchors = "".join(f"anchor {i:064} 0 0\n" for i in range(15))
+    for i in range(QUOTA - 2):
+        for alternate in ["", "/a", "/b", "/c"]:
+            client.send(f"draw p{i}{alternate}\n{noise(56)}\nat 0 7\nanchor top 0 -2\n{anchors}save")
+    client.send("draw more\n#\nsave", "ERR full")
+    for i in range(QUOTA):
+        client.send(f"define {chr(0x4E00 + i)} p{i % (QUOTA - 2)} low low high")
+    client.send("define a p0", "ERR full")
+
+
+def main():
+    with tempfile.TemporaryDirectory() as folder:
+        command = [os.environ["PROGRAM"], "--port", "0", "--data", f"{folder}/data"]
+        server = subprocess.Popen(command, stdout=subprocess.PIPE, text=True)
+        try:
+            port = int(server.stdout.readline().rpartition(":")[2])
+            client, start = Client(port), time.time()
+            fill(client)
+            print(f"filled in {time.time() - start:.0f} s")
+
+            for request in ["list", "check", "part p0", "show 一", "proof", "proof " + "一" * 1360]:
+                timed(port, client, request)
+            timed(port, client, "mark high hook top -1 0", "PREVIEW 4,096")
+            timed(port, client, "confirm")
+
+            # Now every character tries all 256 choices of shapes, and each fails at its last piece.
+            for alternate in "abc":
+                client.send(f"draw low/{alternate}\n#\nhook top 0 0\nanchor top 0 -2\nsave")
+                client.send(f"draw high/{alternate}\n#\nhook top 0 -1\nsave")
+            timed(port, client, "mark high hook top 0 -1", "PREVIEW 4,096")
+            for request in ["confirm", "check", "show 一", "proof", "mark p0 at 0 7"]:
+                timed(port, client, request)
+            with open(f"/proc/{server.pid}/status") as status:
+                print(next(line for line in status if line.startswith("VmHWM")), end="")
+        finally:
+            server.terminate()
+            server.wait()
+
+
+main()
