@@ -217,3 +217,14 @@ test "the demo font loads with no warnings, and its capitals use their alternate
       .contains("1. 0 and O: 94% alike, 1 dot apart\n  2. I and l")
   })
 }
+
+test "a Latin-1 ñ is refused, and doesn't become some other character" {
+  with_server(() => {
+    set_up()
+    latin_1: [u8; 1] = [0xf1]
+    request = concat([each("define ", "define n "), latin_1, " n\n"])
+    expect write_bytes("ana", request, 1s).bytes()
+      == "ERR invalid: that isn't UTF-8; check your terminal\n"
+    expect send("ana", "define U+FFFD tilde") == "OK saved"
+  })
+}

@@ -121,6 +121,7 @@ fn parse_shape_name(word: Str) -> ShapeName {
 
 // A name is normalized, so that "diéresis" is the same name however a keyboard sends its é.
 fn parse_name(word: Str) -> Name {
+  check_encoding(word)
   if not word.chars.all(c => is_visible(c) and c is not '/' | ':') {
     fail refusal.invalid("a name can't have a /, a : or an invisible character")
   }
@@ -128,7 +129,15 @@ fn parse_name(word: Str) -> Name {
   Name.of(unicode.nfc(word)) else fail refusal.invalid("a name has 1 to {max_name_size} bytes")
 }
 
+// Bytes that aren't UTF-8 arrive as U+FFFD, so a Latin-1 terminal's ñ and ü would be one character.
+fn check_encoding(word: Str) {
+  if word.contains("\u{fffd}") {
+    fail refusal.invalid("that isn't UTF-8; check your terminal")
+  }
+}
+
 fn parse_character(word: Str) -> Char {
+  check_encoding(word)
   c = if word.strip_prefix("U+") is some(digits) {
     from_code(digits)
   } else {
