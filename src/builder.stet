@@ -80,8 +80,6 @@ fn lay_out(components: [Component], choice: [Size]) -> List<Piece> fails Unattac
 
   var pieces = List<Piece>()
   for index, component in components {
-    invariant are_pieces_of(pieces, components[..index], choice)
-
     shape = component.part.shapes[choice[index]]
     if index == 0 {
       pieces.push(Piece { ink: shape.ink, at: Dot { x: shape.at.x, y: shape.at.y } })

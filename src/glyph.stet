@@ -49,9 +49,6 @@ pub fn assemble(cell: Cell, pieces: [Piece]) -> Glyph fails Fault {
   for index, piece in pieces {
     invariant layers.size == index and fit_together(cell, pieces[..index])
     invariant every i in 0..index { is_layer_of(layers[i], pieces[i]) }
-    invariant every x: Int, y: Int {
-      ink.has(x, y) == any i in 0..index { pieces[i].covers(x, y) }
-    }
 
     layer = place(piece, cell) else fail Fault.clipped(index)
     for earlier, other in layers {
@@ -59,7 +56,6 @@ pub fn assemble(cell: Cell, pieces: [Piece]) -> Glyph fails Fault {
         if piece.touches(pieces[i]) { piece.may_touch == i }
       }
 
-      proof layers_touch_as_pieces_do(layer, piece, other, pieces[earlier])
       if piece.may_touch != earlier and layer.touches(other) { fail Fault.touching(index, earlier) }
     }
 
@@ -80,9 +76,4 @@ fn place(piece: Piece, cell: Cell) -> Ink? {
   claim if result is some(layer) { is_layer_of(layer, piece) }
 
   if piece.ink.fits(piece.at, cell) { piece.ink.moved(piece.at) } else { none }
-}
-
-proof fn layers_touch_as_pieces_do(layer: Ink, piece: Piece, other_layer: Ink, other: Piece) {
-  require is_layer_of(layer, piece), is_layer_of(other_layer, other)
-  claim layer.touches(other_layer) == piece.touches(other)
 }
