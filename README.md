@@ -1,8 +1,91 @@
 # Fixed Width Glyph Workshop
 
-A TCP editing console for a pixel typeface. Build it with `stet build`, and then:
+A TCP console for drawing a terminal typeface. You draw letters and accents once, and it builds ñ, ü and Á from them, falls back on your shorter shapes when space runs out, and tells you about collisions and look-alikes.
+
+Build it with `stet build`, and then:
 
     tmp/main --port 7070 --data data
-    nc 127.0.0.1 7070
 
-Type `help` for the commands.
+It listens on 127.0.0.1 and has no sign-in. Connect from a UTF-8 terminal with `nc 127.0.0.1 7070`.
+
+## A first character
+Paste this. The tilde has no room above this n, so the flat one is previewed, and then saved.
+
+    cell 5 7
+    draw n
+    #.##.
+    ##..#
+    #...#
+    #...#
+    at 0 2
+    anchor top 2 -2
+    save
+    draw tilde
+    .##.#
+    #..#.
+    hook top 2 1
+    save
+    define ñ n tilde
+    draw tilde/flat
+    ####
+    hook top 2 0
+    save
+    confirm
+    show ñ
+
+The last reply is:
+
+      ñ (U+00F1) = n tilde
+      n + tilde: tilde leaves the cell
+      n + tilde/flat: fits
+      ####.
+      .....
+      #.##.
+      ##..#
+      #...#
+      #...#
+      .....
+    OK built
+
+For more to play with, load the demo into a server with no data, and try `proof Ñandú pingüino Il1 O0`:
+
+    (cat demo/pampa.txt; echo quit) | nc 127.0.0.1 7070
+
+## Commands
+| Command | What it does |
+|-|-|
+| `draw SHAPE` … `save` | Draws or redraws a shape, from rows of `#` and `.` and any marks. `cancel` in place of `save` drops it. The one reply comes at the end. |
+| `mark SHAPE MARK` | Sets one mark without redrawing. |
+| `define CHAR LETTER ACCENT...` | Makes a character from parts, as in `define n n` or `define ç c cedilla:touch`. |
+| `detach CHAR`, `attach CHAR` | Keeps a character's pixels whatever its parts become, or has it follow them again. |
+| `undefine CHAR`, `erase SHAPE` | Removes a character, an alternate, or a part that nothing uses. |
+| `cell WIDTH HEIGHT` | Resizes the cell, which starts at 8 by 16. |
+| `confirm`, `cancel` | Saves or drops the edit that was previewed. |
+| `show CHAR` | Prints a character and the shapes that were tried. If it doesn't fit, `X` marks the dots at fault. |
+| `part PART` | Prints a part's shapes, ready to edit and paste back. |
+| `check` | Lists the characters that are unbuilt, and those with identical pixels. |
+| `proof [TEXT]` | Prints the text, or the whole font, and ranks its 20 most alike pairs. |
+| `list`, `help`, `quit` | Lists the font, lists the commands, or closes the connection. |
+
+A SHAPE is a part's main shape, such as `A`, or an alternate, such as `A/short`. A CHAR is a character, or a code such as `U+0020`. Blank lines and lines that begin with `//` are skipped.
+
+There are three marks. X counts to the right and Y counts down, both from 0.
+- `at X Y` is where a letter's top left dot goes in the cell, which is `0 0` by default.
+- `anchor NAME X Y` is a point that accents can hang from. It's measured from the drawing's top left dot, and may be outside the drawing.
+- `hook NAME X Y` is the point of an accent that's laid on the anchor with that name. If an earlier accent has that anchor, the two stack.
+
+An accent may touch what it hangs from only if it's written `ACCENT:touch`. If the main shapes leave the cell or touch, alternates are tried in the order that you first drew them: the last accent's first, and the letter's last.
+
+A reply is any number of indented lines, and then one that begins with `OK`, `PREVIEW` or `ERR`. An edit that would change any existing character's pixels gets a `PREVIEW` of each, before and after, and waits for `confirm`. Other edits are saved at once. Every edit, preview and proof also lists the font's unbuilt and identical characters.
+
+A cell or a drawing can be 32 by 64. A font can have 4,096 parts and 4,096 characters, a part 3 alternates, a shape 16 anchors, and a character 3 accents.
+
+## What's proved
+- A built character has every dot of its chosen shapes and no others, all inside the cell. Placing each accent on its anchor is only tested.
+- An accent without `:touch` touches neither its letter nor an earlier accent, even at a corner, and one with it touches at most one of them. That this is the one it hangs from is only tested.
+- A character that isn't detached is built from its parts as they are now. Editing a part doesn't detach or redefine any character, and a detached one doesn't depend on the parts at all. That detaching keeps the pixels that it had is only tested.
+- Alternates are used only if the main shapes fail to fit. That a fit is found whenever there is one, and which comes first, is only tested.
+- The search for identical characters finds every pair, and no false ones. Printing them is only tested.
+- An edit passes review only if each character keeps its pixels or changes exactly as approved. That what's approved is the preview that you saw, and that a previewed edit isn't saved, is only tested.
+
+Every save checks that each character's parts exist. The rest is only tested, including parsing, pictures, the ranking, clients that edit at once, and that saved edits survive a crash. Building and ranking are compared with plain models, and slow/largest.py times a font at its quotas.
