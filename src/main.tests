@@ -207,10 +207,14 @@ test "a detached character keeps its pixels, through a restart, until it's attac
 
 const demo: Str = embed "../demo/pampa.txt"
 
+fn load_demo() {
+  replies = write_bytes_until("setup", "{demo}quit\n", 1m, reply => reply.is_closed())
+  expect replies.bytes() == "{"OK saved\n".repeat(64)}OK bye\n"
+}
+
 test "the demo font loads with no warnings, and its capitals use their alternates" {
   with_server(() => {
-    replies = write_bytes_until("ana", "{demo}quit\n", 1m, reply => reply.is_closed())
-    expect replies.bytes() == "{"OK saved\n".repeat(64)}OK bye\n"
+    load_demo()
     expect send("reader", "show Á").contains("A/short + acute: fits")
     expect send("reader", "show Ñ").contains("N + tilde/flat: fits")
     expect send("reader", "proof Il1 O0")
@@ -226,5 +230,54 @@ test "a Latin-1 ñ is refused, and doesn't become some other character" {
     expect write_bytes("ana", request, 1s).bytes()
       == "ERR invalid: that isn't UTF-8; check your terminal\n"
     expect send("ana", "define U+FFFD tilde") == "OK saved"
+  })
+}
+
+// ## Edits that wait together
+
+// Each shape of a part, as `part` prints it.
+fn shapes_of(part: Str) -> List<Text> {
+  printed = send("ana", "part {part}").trim_suffix("\nOK")
+  printed.split_text("  draw ").list()[1..].map(shape => "  draw {shape.trim_end()}")
+}
+
+fn with_first_row(shape: Str, row: Str) -> Text {
+  var lines = shape.lines().map(line => "{line}")
+  lines[1] = "  {row}"
+  lines.join("\n")
+}
+
+// The characters that a preview pictures, as in "n ñ". Its status has to count just those.
+fn pictured(reply: Str) -> Text {
+  lines = reply.lines()
+  headings =
+    lines.filter(line => line.starts_with("  ") and not line.bytes.any(b => b is '.' | ':'))
+  names = headings.flat_map(line => line.words().filter(word => word.char_count() == 1))
+  count = names.size.with_noun("character", "characters")
+  expect status(reply) == "PREVIEW {count} would change; confirm or cancel"
+  names.join(" ")
+}
+
+test "a part that's pasted back keeps the edit to its main shape" {
+  with_server(() => {
+    load_demo()
+    shapes = shapes_of("A")
+    pointed = with_first_row(shapes[0], "..#..")
+    expect pictured(send("ana", pointed)) == "A"
+    expect pictured(send("ana", shapes[1])) == "A"
+    expect shapes_of("A") == shapes
+
+    expect send("ana", "confirm") == "OK saved"
+    expect shapes_of("A") == [pointed, shapes[1]]
+  })
+}
+
+test "two redrawn letters that are pasted together are both saved" {
+  with_server(() => {
+    load_demo()
+    b = with_first_row(shapes_of("b")[0], "##...")
+    d = with_first_row(shapes_of("d")[0], "...##")
+    expect send("ana", "{b}\n{d}\nconfirm").ends_with("\nOK saved")
+    expect shapes_of("b") == [b] and shapes_of("d") == [d]
   })
 }
