@@ -1,14 +1,19 @@
 // Checks whole sessions of edits against a slow model, which knows dots only as pairs of numbers.
+import system { FakeDisk, FakeEnv }
+import server/saved_state
 import ./characters { Ingredient }
-import ./font { Edit, Font }
+import ./font { database, Edit, Font }
 import ./ink { Cell, Ink }
 import ./parts { Hook, Point, Shape, ShapeName }
+import ./protocol { Request }
 import ./refusal { Refusal }
 import ./review { Preview }
+import ./session { Session }
 import ./survey
 
 type Dots = List<(Int, Int)>
 type Small = Int where 0 <= it <= 2
+type Alternate = Int where 1 <= it <= 2  // Shape 0 is the main one.
 type PartId = letter | lower | upper
 type CharId = x | y | z
 
@@ -22,7 +27,10 @@ data Sketch {
 
 type Step =
   | draw(PartId, shape: Small, Sketch)
+  | mark(PartId, shape: Small, at: (Small, Small))
+  | erase(PartId, Alternate)
   | define(CharId, accents: Small, touches: [Bool; 2])
+  | undefine(CharId)
   | detach(CharId)
   | attach(CharId)
   | resize(Small, Small)
@@ -36,7 +44,7 @@ data Model {
   characters: Map<CharId, ModelCharacter> = Map(),
 }
 
-fn at_of(sketch: Sketch) -> (Int, Int) { (sketch.at.0, 2 + 2 * sketch.at.1) }
+fn corner_at(at: (Small, Small)) -> (Int, Int) { (at.0, 2 + 2 * at.1) }
 fn anchor_of(sketch: Sketch) -> (Int, Int) { (sketch.anchor.0, -1 - sketch.anchor.1) }
 
 fn Model.holds(self, dots: Dots) -> Bool {
@@ -48,7 +56,7 @@ fn touch(a: Dots, b: Dots) -> Bool {
 }
 
 fn Model.stack(self, sketches: [Sketch], touches: [Bool; 2]) -> Dots? {
-  var layers = List<Dots>(), corner = at_of(sketches[0])
+  var layers = List<Dots>(), corner = corner_at(sketches[0].at)
   for i, sketch in sketches {
     if i > 0 {
       anchor = anchor_of(sketches[i - 1])
@@ -91,7 +99,16 @@ fn Model.pixels(self, id: CharId) -> Dots? {
 fn Model.take_step(edit self, step: Step) -> Bool {
   match step {
     :draw(part, shape, sketch) => @shapes.get_or_insert(part, Map()).put(shape, sketch)
+    :mark(part, shape, at) => {
+      edit sketch = @shapes[part].get(shape) else return false
+      sketch.at = at
+    }
+    :erase(part, shape) => {
+      if not @shapes[part].has(shape) { return false }
+      @shapes[part].retain((other, _) => other != shape)
+    }
     :define(id, accents, touches) => @characters[id] = ModelCharacter { accents, touches }
+    :undefine(id) => return @characters.swap_remove(id) is not none
     :detach(id) => {
       dots = @pixels(id) else return false
       @characters[id].kept = dots
@@ -112,21 +129,30 @@ fn Model.take_step(edit self, step: Step) -> Bool {
 fn char_of(id: CharId) -> Char { id.name.char_list()[0] }
 fn point(pair: (Int, Int)) -> Point { Point { x: i8(pair.0), y: i8(pair.1) } }
 
+fn name_of(part: PartId, shape: Small) -> ShapeName {
+  ShapeName { part: part.name, alternate: if shape == 0 { none } else { "{shape}" } }
+}
+
+fn shape_of(part: PartId, shape: Small, sketch: Sketch) -> Shape {
+  var ink = Ink {}
+  for (x, y) in sketch.dots { ink.rows[y] |= u32(1) << x }
+  Shape {
+    name: name_of(part, shape),
+    ink,
+    width: 3,
+    height: 3,
+    at: point(corner_at(sketch.at)),
+    anchors: Map.of_pairs([("top", point(anchor_of(sketch)))]),
+    hook: Hook { anchor: "top", point: point((sketch.hook.0, sketch.hook.1)) },
+  }
+}
+
 fn edit_for(step: Step) -> Edit {
   match step {
-    :draw(part, shape, sketch) => {
-      var ink = Ink {}
-      for (x, y) in sketch.dots { ink.rows[y] |= u32(1) << x }
-      :draw(Shape {
-        name: ShapeName { part: part.name, alternate: if shape == 0 { none } else { "{shape}" } },
-        ink,
-        width: 3,
-        height: 3,
-        at: point(at_of(sketch)),
-        anchors: Map.of_pairs([("top", point(anchor_of(sketch)))]),
-        hook: Hook { anchor: "top", point: point((sketch.hook.0, sketch.hook.1)) },
-      })
-    }
+    :draw(part, shape, sketch) => :draw(shape_of(part, shape, sketch))
+    :mark(part, shape, at) => :mark(name_of(part, shape), :at(point(corner_at(at))))
+    :erase(part, shape) => :erase(name_of(part, shape))
+    :undefine(id) => :undefine(char_of(id))
     :define(id, accents, touches) => :define(
       char_of(id),
       List.filled_by(accents + 1, i => Ingredient {
@@ -163,18 +189,23 @@ fn edit_and_confirm(edit font: Font, request: Edit) -> List<Char> {
   []
 }
 
+// Draws each part with one alternate, and defines x and y.
+fn opening(mains: [Sketch; 3], alternates: [Sketch; 3]) -> List<Step> {
+  var steps = List<Step>()
+  for i, part in PartId.all {
+    steps.extend([Step.draw(part, 0, mains[i]), Step.draw(part, 1, alternates[i])])
+  }
+
+  steps + [Step.define(:x, 1, [false, false]), Step.define(:y, 2, [true, false])]
+}
+
 test "pixels, previews and twins match the model" (
   mains: [Sketch; 3],
   alternates: [Sketch; 3],
   steps: List<Step>,
 ) {
-  var font = Font(), model = Model {}, opening = List<Step>()
-  for i, part in PartId.all {
-    opening.extend([Step.draw(part, 0, mains[i]), Step.draw(part, 1, alternates[i])])
-  }
-
-  opening.extend([Step.define(:x, 1, [false, false]), Step.define(:y, 2, [true, false])])
-  for step in opening + steps {
+  var font = Font(), model = Model {}
+  for step in opening(mains, alternates) + steps {
     before = copy model
     if not model.take_step(step) {
       expect edit_and_confirm(edit font, edit_for(step)) fails Refusal { .. }
@@ -193,6 +224,125 @@ test "pixels, previews and twins match the model" (
         are_reported = twins.any(group => group.has(char_of(a)) and group.has(char_of(b)))
         expect are_reported == (model.pixels(a) is not none and model.pixels(a) == model.pixels(b))
       }
+    }
+  }
+}
+
+// ## Designers who don't always confirm
+
+type Designer = ana | bea
+
+// `paste` makes drawings common, so that several often wait together.
+type Action = send(Step) | paste(PartId, shape: Small, Sketch) | confirm | cancel | cancel_drawing
+
+type Answer = saved | nothing_saved | refused | previewed(count: Int, left_alone: List<Text>)
+
+// A designer's edits that are waiting, and the pixels that she last saw, before and after them.
+data Desk { waiting: List<Step> = [], seen: List<(CharId, Dots?, Dots?)> = [] }
+
+fn Desk.act(edit self, edit saved: Model, action: Action) -> Answer {
+  match action {
+    :paste(part, shape, sketch) => @act(edit saved, :send(:draw(part, shape, sketch)))
+    :send(step) if @waiting.is_empty() or step is :draw(_, _, _) | :mark(_, _, _) =>
+      @submit(edit saved, @waiting + [step], is_confirmed: false)
+    :send(_) => :refused
+    :confirm | :cancel if @waiting.is_empty() => :refused
+    :confirm => @submit(edit saved, copy @waiting, is_confirmed: true)
+    :cancel => {
+      self = Desk {}
+      :nothing_saved
+    }
+    :cancel_drawing => :nothing_saved
+  }
+}
+
+fn Desk.submit(edit self, edit saved: Model, steps: [Step], is_confirmed: Bool) -> Answer {
+  var after = copy saved
+  for step in steps {
+    if not after.take_step(step) { return :refused }
+  }
+
+  changes = CharId.all
+    .filter(id => saved.characters.has(id) and saved.pixels(id) != after.pixels(id))
+    .map(id => (id, saved.pixels(id), after.pixels(id)))
+  if changes.is_empty() or (is_confirmed and changes == @seen) {
+    saved = after
+    self = Desk {}
+    return :saved
+  }
+
+  self = Desk { waiting: copy steps, seen: changes }
+  left_alone = CharId.all.filter(id => steps.any(step => after.leaves_alone(id, step)))
+  :previewed(changes.size, left_alone.map(id => "{id.name}"))
+}
+
+// Whether the character is detached, and has the part that the step edits.
+fn Model.leaves_alone(self, id: CharId, step: Step) -> Bool {
+  character = @characters.get(id) else return false
+  character.kept is not none
+    and step is :draw(part, _, _) | :mark(part, _, _) | :erase(part, _)
+    and Int(part) <= character.accents
+}
+
+fn request_for(action: Action) -> Request {
+  match action {
+    :send(step) => :change(edit_for(step))
+    :paste(part, shape, sketch) => :change(:draw(shape_of(part, shape, sketch)))
+    :confirm => :confirm
+    :cancel => :cancel
+    :cancel_drawing => :discard_drawing
+  }
+}
+
+fn answer_in(reply: Str) -> Answer {
+  lines = reply.lines()
+  match lines[lines.size - 1].words().list()[..] {
+    ["OK", "saved"] => :saved
+    ["OK", "nothing", "saved"] => :nothing_saved
+    ["ERR", kind, ..] if kind != "storage:" => :refused
+    ["PREVIEW", count, ..] => :previewed(
+      count.to_int() else panic("{count} isn't a count"),
+      lines
+        .filter_map(line => line.strip_prefix("  detached, so left alone: "))
+        .flat_map(line => line.words().map(word => "{word}")),
+    )
+    else => panic("an unexpected reply: {reply}")
+  }
+}
+
+fn expect_saved(model: Model) {
+  font = database.state()
+  looks = survey.of(font)
+  expect font.cell.width == model.width and font.cell.height == model.height
+  for part, shapes in model.shapes {
+    expect font.part(part.name).shapes == shapes.map((i, sketch) => shape_of(part, i, sketch))
+  }
+
+  for id in CharId.all {
+    expect looks.get(char_of(id))?.ink().map(ink => dots_of(ink)) == model.pixels(id)
+    expect font.characters.get(char_of(id)).map(character => character.detached is none)
+      == model.characters.get(id).map(character => character.kept is none)
+  }
+}
+
+test "whatever two designers send, each edit waits until it's saved with the rest or canceled" (
+  mains: [Sketch; 3],
+  alternates: [Sketch; 3],
+  actions: List<(Designer, Action)>,
+) with Fs, Disk, FileInfo, FileControl = FakeDisk.new(), Env = FakeEnv {} {
+  // z has no accent, so it's built whatever was drawn. Detaching y gives previews one to leave
+  // alone.
+  set_up = opening(mains, alternates) + [Step.define(:z, 0, [false, false]), Step.detach(:y)]
+  ending = Designer.all.flat_map(designer => List.filled(2, (designer, Action.confirm)))
+
+  with saved_state.Store = database.open_in("data") {
+    var model = Model {}, desks = [Desk {}, Desk {}], sessions = [Session(), Session()]
+    for (designer, action) in set_up.map(step => (Designer.ana, Action.send(step)))
+        + actions
+        + ending {
+      reply = sessions[Int(designer)].respond(request_for(action))
+      expect answer_in(reply) == desks[Int(designer)].act(edit model, action)
+      expect_saved(model)
     }
   }
 }

@@ -20,6 +20,12 @@ pub type Session { pending: Pending? = none }
 pub fn Session.new() -> Session { Session {} }
 
 pub fn Session.respond(edit self, request: Request) -> Text {
+  // Unless she cancels, the edits that were waiting are still waiting, or have all been saved.
+  claim if request is not :cancel and old @pending is some(previewed) {
+    (@pending is some(pending) and identical(pending.request, previewed.request))
+      or any save(saved) returned none { identical(saved, previewed.request) }
+  }
+
   match request {
     :ask(query) => ask(query)
     :change(change) => @propose(change)
