@@ -13,6 +13,8 @@
 5. No character's pixels change until I've seen that very change in a preview and confirmed it.
 6. My alternate shapes are used only when the main ones don't fit.
 7. What the server says that it saved is still there after a crash.
+8. An edit that I've previewed is never dropped unless I cancel it or the connection ends.
+9. Edits that wait together are saved all or none, even through a crash.
 
 ## Other rules
 - How alike two characters are is the ink that they share divided by the ink of either, at the best nudge of up to one dot each way. Ties go to the pair with fewer differing dots. Identical pairs are listed apart from the ranking, and pairs at 0% aren't ranked.
@@ -21,8 +23,8 @@
 - If a main shape lacks a hook or an anchor, the character is unbuilt, and no alternate is tried. An alternate that lacks one is passed over.
 - The main shapes decide which piece an accent hangs from. An alternate needn't be shorter than its main shape.
 - `draw` replaces a shape whole, with its marks. One bad line, or rows of different lengths, refuses the whole drawing.
-- A preview belongs to its connection. It lasts until `confirm`, `cancel` or the next edit that isn't refused.
-- If another client's edit alters what a previewed edit would change, `confirm` previews it again, unless it would now change nothing.
+- If another client's edit alters what the waiting edits would change, `confirm` previews them again, unless they would now change nothing.
+- If another client's edit makes a waiting edit impossible, `confirm` is refused with that edit's error, and so is each further `draw` or `mark`. The edits go on waiting until they're canceled, or can be made again.
 - Defining a detached character again attaches it. A detached character still keeps its parts from being erased.
 - A detached character that no longer fits a smaller cell is unbuilt, and comes back whole when there's room.
 - Part names are case-sensitive, normalized to NFC, and up to 64 bytes. A name or a CHAR that isn't UTF-8 is refused. Coordinates run from -128 to 127.

@@ -60,7 +60,7 @@ For more to play with, load the demo into a server with no data, and try `proof 
 | `detach CHAR`, `attach CHAR` | Keeps a character's pixels whatever its parts become, or has it follow them again. |
 | `undefine CHAR`, `erase SHAPE` | Removes a character, an alternate, or a part that nothing uses. |
 | `cell WIDTH HEIGHT` | Resizes the cell, which starts at 8 by 16. |
-| `confirm`, `cancel` | Saves or drops the edit that was previewed. |
+| `confirm`, `cancel` | Saves or drops all the edits that were previewed. |
 | `show CHAR` | Prints a character and the shapes that were tried. If it doesn't fit, `X` marks the dots at fault. |
 | `part PART` | Prints a part's shapes, ready to edit and paste back. |
 | `check` | Lists the characters that are unbuilt, and those with identical pixels. |
@@ -77,6 +77,12 @@ There are three marks. X counts to the right and Y counts down, both from 0.
 An accent may touch what it hangs from only if it's written `ACCENT:touch`. If the main shapes leave the cell or touch, alternates are tried in the order that you first drew them: the last accent's first, and the letter's last.
 
 A reply is any number of indented lines, and then one that begins with `OK`, `PREVIEW` or `ERR`. An edit that would change any existing character's pixels gets a `PREVIEW` of each, before and after, and waits for `confirm`. Other edits are saved at once. Every edit, preview and proof also lists the font's unbuilt and identical characters.
+
+While a preview is waiting on your connection:
+- A `draw` or `mark` joins it, so you can paste several shapes and confirm once. The edits apply in the order sent, and the reply previews them all, from the saved font to the final result. If together they change no pixels, they're saved at once.
+- Any other edit gets `ERR waiting`, until you confirm or cancel. A refused edit or a canceled drawing leaves the preview as it was.
+- `confirm` saves all of the edits or none. `cancel`, or closing the connection, drops them all.
+- `show`, `part`, `list`, `check` and `proof` answer from the saved font.
 
 A cell or a drawing can be 32 by 64. A font can have 4,096 parts and 4,096 characters, a part 3 alternates, a shape 16 anchors, and a character 3 accents.
 

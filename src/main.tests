@@ -129,15 +129,11 @@ test "saving a letter previews its characters, and changes them only when confir
   })
 }
 
-test "a preview ends with cancel or with the next edit" {
+test "a preview ends with cancel" {
   with_server(() => {
     set_up()
     _ = send("ana", bolder_n)
-    (request, reply) = each(
-      ("cancel", "OK nothing saved"),
-      ("draw o\n#\nsave", "  the last preview wasn't confirmed, so it's dropped\nOK saved"),
-    )
-    expect send("ana", request) == reply
+    expect send("ana", "cancel") == "OK nothing saved"
     expect send("ana", "confirm") == "ERR missing: there's no preview waiting"
     expect not is_bolder("n")
   })
@@ -149,6 +145,7 @@ test "a preview warns of what the edit would break" {
     preview = send("ana", "mark n at 0 2")
     expect preview.contains("unbuilt: ñ (U+00F1): tilde leaves the cell")
     expect preview.contains(".##.....   ░░░░░░░░")
+    expect send("ana", "cancel") == "OK nothing saved"
     expect send("ana", "define ñ n").contains("identical: n ñ (U+00F1)")
   })
 }

@@ -180,8 +180,8 @@ fn dots_of(ink: Ink) -> Dots {
 // Makes the edit as a designer would, and returns the characters that its preview showed.
 fn edit_and_confirm(edit font: Font, request: Edit) -> List<Char> {
   var draft = copy font
-  _ = review.apply(edit draft, request, []) catch Preview(preview) {
-    _ = review.apply(edit font, request, preview.changes)
+  _ = review.apply(edit draft, [request], []) catch Preview(preview) {
+    _ = review.apply(edit font, [request], preview.changes)
     return preview.changes.map(change => change.character)
   }
 

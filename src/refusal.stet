@@ -5,6 +5,7 @@ pub type Kind =
   | invalid  // The request is malformed, or a number is out of range.
   | missing  // It names something that doesn't exist.
   | in_use   // It would remove a part that a character needs.
+  | waiting  // It can't be made while a preview is waiting.
   | full     // It would go over a quota.
 
 pub data Refusal { kind: Kind, message: Text }

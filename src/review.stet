@@ -1,4 +1,4 @@
-// Lets an edit through only if the designer has approved all that it does to her characters.
+// Lets edits through only if the designer has approved all that they do to her characters.
 import ./font { Edit, Font }
 import ./ink { Cell, Ink }
 import ./survey { Survey }
@@ -6,19 +6,19 @@ import ./survey { Survey }
 // A character has no ink while it's unbuilt, or once it's removed.
 pub data Change { character: Char, before: Ink?, after: Ink? }
 
-// What an edit would do.
+// What some edits would do together.
 pub data Preview {
   changes: List<Change>,
-  left_alone: List<Char>,  // The detached characters that would otherwise have followed the part.
+  left_alone: List<Char>,  // The detached characters that would otherwise have followed a part.
   old_cell: Cell,
   new_cell: Cell,
   after: Survey,
 }
 
-// Makes the edit and returns the font's new survey, or else fails with a Preview. `approved` is the
-// changes that she has seen, so a preview that another client has made stale no longer counts.
-// If this fails, discard the font.
-pub fn apply(edit font: Font, request: Edit, approved: [Change]) -> Survey {
+// Makes the edits in order and returns the font's new survey, or else fails with a Preview.
+// `approved` is the changes that she has seen, so a preview that another client has made stale no
+// longer counts. If this fails, discard the font.
+pub fn apply(edit font: Font, edits: [Edit], approved: [Change]) -> Survey {
   // Every character either keeps its pixels, or changes in just the way that was approved.
   claim if succeeds {
     every c: Char {
@@ -34,20 +34,23 @@ pub fn apply(edit font: Font, request: Edit, approved: [Change]) -> Survey {
 
   old_cell = font.cell
   old_survey = survey.of(font)
-  font.apply(request)
+  for request in edits { font.apply(request) }
   new_survey = survey.of(font)
   found = changes(old_survey, new_survey)
   if not found.is_empty() and found != approved {
-    left_alone = detached_users(font, request)
+    left_alone = detached_users(font, edits)
     fail Preview { changes: found, left_alone, old_cell, new_cell: font.cell, after: new_survey }
   }
 
   new_survey
 }
 
-fn detached_users(font: Font, request: Edit) -> List<Char> {
-  users = font.users_of(request.part() else return [])
-  users.filter(((_, character)) => character.detached is not none).map(((c, _)) => c)
+fn detached_users(font: Font, edits: [Edit]) -> List<Char> {
+  edited = Set.of(edits.filter_map(request => request.part()))
+  font.characters.all().to_list().filter_map(((c, character)) => {
+    is_user = character.recipe.any(ingredient => edited.has(ingredient.part))
+    if is_user and character.detached is not none { c } else { none }
+  })
 }
 
 // A new character isn't a change, since it replaces nothing.

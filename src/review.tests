@@ -3,7 +3,7 @@ import ./helpers { edit_of, small_font }
 // The characters that the command would change.
 fn previewed(font: Font, command: Str) -> Text {
   var draft = copy font
-  _ = apply(edit draft, edit_of(command), []) catch Preview(preview) {
+  _ = apply(edit draft, [edit_of(command)], []) catch Preview(preview) {
     return preview.changes.map(change => "{change.character}").join("")
   }
 

@@ -12,8 +12,8 @@ import ./reply { Reply }
 import ./review { Change, Preview }
 import ./survey
 
-// An edit that has been previewed, and is waiting for `confirm`.
-data Pending { request: Edit, changes: List<Change> }
+// The edits that have been previewed together and are waiting for `confirm`, in the order sent.
+data Pending { edits: List<Edit>, changes: List<Change> }
 
 pub type Session { pending: Pending? = none }
 
@@ -22,8 +22,8 @@ pub fn Session.new() -> Session { Session {} }
 pub fn Session.respond(edit self, request: Request) -> Text {
   // Unless she cancels, the edits that were waiting are still waiting, or have all been saved.
   claim if request is not :cancel and old @pending is some(previewed) {
-    (@pending is some(pending) and identical(pending.request, previewed.request))
-      or any save(saved) returned none { identical(saved, previewed.request) }
+    (@pending is some(pending) and begins_with(pending.edits, previewed.edits))
+      or any save(saved) returned none { begins_with(saved, previewed.edits) }
   }
 
   match request {
@@ -44,6 +44,10 @@ pub fn Session.respond(edit self, request: Request) -> Text {
   }
 }
 
+spec fn begins_with(edits: [Edit], start: [Edit]) -> Bool {
+  start.size <= edits.size and every i, request in start { identical(edits[i], request) }
+}
+
 // Ranking a large font takes seconds, and other clients shouldn't wait for it.
 fn ask(query: Query) -> Text {
   font = database.state()
@@ -51,19 +55,27 @@ fn ask(query: Query) -> Text {
 }
 
 fn Session.propose(edit self, request: Edit) -> Text {
+  edits = if @pending is some(pending) { pending.joined_by(request) } else { [request] }
   var answer = Reply()
-  if @pending is not none {
-    answer.add("the last preview wasn't confirmed, so it's dropped")
+  @pending = save(edits, [], edit answer)
+  answer.finish(@status())
+}
+
+fn Pending.joined_by(self, request: Edit) -> List<Edit> {
+  if request is not :draw(_) | :mark(_, _) {
+    fail Refusal {
+      kind: :waiting,
+      message: "only draw or mark can join a preview; confirm or cancel first",
+    }
   }
 
-  @pending = save(request, [], edit answer)
-  answer.finish(@status())
+  @edits + [request]
 }
 
 fn Session.confirm(edit self) -> Text {
   pending = @pending else fail nothing_pending()
   var answer = Reply()
-  @pending = save(pending.request, pending.changes, edit answer)
+  @pending = save(pending.edits, pending.changes, edit answer)
   if @pending is not none {
     answer.add("the font has been edited since the last preview")
   }
@@ -77,15 +89,15 @@ fn Session.status(self) -> Text {
   "PREVIEW {count} would change; confirm or cancel"
 }
 
-// Saves the edit, or else previews it and returns it. The review is inside the store's change, so
-// no other edit can come between it and the save.
-fn save(request: Edit, approved: [Change], edit answer: Reply) -> Pending? {
+// Saves the edits, or else previews them and returns them. They and their review are one change to
+// the store, so a crash keeps all or none, and no other edit can come between review and save.
+fn save(edits: [Edit], approved: [Change], edit answer: Reply) -> Pending? {
   after = database.change(
     rules.no_caller(),
-    (font, _) => review.apply(edit font, request, approved),
+    (font, _) => review.apply(edit font, edits, approved),
   ) catch Preview(preview) {
     describe_preview(preview, edit answer)
-    return Pending { request, changes: preview.changes }
+    return Pending { edits, changes: preview.changes }
   }
 
   answer.add_all(survey.warnings(after))
