@@ -1,6 +1,6 @@
 // These tests run the real main on a simulated network, disk and clock.
 import tasks
-import server/scenarios { power_loss, set_disk_fault, start, write_bytes, write_bytes_until }
+import server/scenarios { kill, power_loss, set_disk_fault, start, write_bytes, write_bytes_until }
 
 with scenarios
 
@@ -104,6 +104,7 @@ fn set_up() {
 }
 
 const bolder_n = "draw n\n###\n#.#\nat 0 3\nanchor top 1 -2\nsave"
+const nothing_waiting = "ERR missing: there's no preview waiting"
 const two_changes = "PREVIEW 2 characters would change; confirm or cancel"
 
 fn is_bolder(c: Str) -> Bool { send("reader", "show {c}").contains("###.....\n  #.#.....") }
@@ -122,7 +123,7 @@ test "saving a letter previews its characters, and changes them only when confir
     ]
     expect status(preview) == two_changes
     expect not is_bolder("n") and not is_bolder("ñ")
-    expect send("other", "confirm") == "ERR missing: there's no preview waiting"
+    expect send("other", "confirm") == nothing_waiting
 
     expect send("ana", "confirm") == "OK saved"
     expect is_bolder("n") and is_bolder("ñ")
@@ -134,7 +135,7 @@ test "a preview ends with cancel" {
     set_up()
     _ = send("ana", bolder_n)
     expect send("ana", "cancel") == "OK nothing saved"
-    expect send("ana", "confirm") == "ERR missing: there's no preview waiting"
+    expect send("ana", "confirm") == nothing_waiting
     expect not is_bolder("n")
   })
 }
@@ -255,17 +256,67 @@ fn pictured(reply: Str) -> Text {
   names.join(" ")
 }
 
-test "a part that's pasted back keeps the edit to its main shape" {
+const confirm_first = "ERR waiting: only draw or mark can join a preview; confirm or cancel first"
+
+fn is_at(part: Str, at: Str) -> Bool { send("reader", "part {part}").contains("\n  at {at}\n") }
+
+test "a part that's pasted back keeps its edit, and waiting edits are saved or dropped together" {
   with_server(() => {
     load_demo()
+
+    // An untouched alternate joins the edit to its main shape.
     shapes = shapes_of("A")
     pointed = with_first_row(shapes[0], "..#..")
     expect pictured(send("ana", pointed)) == "A"
     expect pictured(send("ana", shapes[1])) == "A"
     expect shapes_of("A") == shapes
-
     expect send("ana", "confirm") == "OK saved"
     expect shapes_of("A") == [pointed, shapes[1]]
+
+    // Canceling drops both shapes.
+    expect pictured(send("ana", with_first_row(shapes[0], "#####"))) == "A"
+    expect pictured(send("ana", with_first_row(shapes[1], "#####"))) == "A Á"
+    expect send("ana", "cancel") == "OK nothing saved"
+    expect shapes_of("A") == [pointed, shapes[1]]
+
+    // Refused edits leave the preview waiting.
+    expect pictured(send("ana", "mark n at 1 4")) == "n ñ"
+    expect send("ana", "detach ñ") == confirm_first
+    expect send("ana", "draw m\n##\n#\nsave")
+      == "ERR invalid: row 2 has 1 dots, but the first has 2"
+    expect send("ana", "confirm") == "OK saved"
+    expect send("ana", "show n").contains("  .#.##.\n  .##..#\n")
+    expect send("ana", "show ñ").starts_with("  ñ (U+00F1) = n tilde\n")
+    expect send("ana", "show ñ").contains("  ..##.#\n  .#..#.\n  ......\n  .#.##.\n")
+
+    // Edits that undo each other are saved at once.
+    expect pictured(send("ana", "mark n at 0 4")) == "n ñ"
+    expect send("ana", "mark n at 1 4") == "OK saved"
+    expect send("ana", "confirm") == nothing_waiting
+
+    // Another client's new character is shown before it's changed.
+    expect pictured(send("ana", "mark n at 0 4")) == "n ñ"
+    expect pictured(send("ana", "mark m at 1 4")) == "m n ñ"
+    expect status(send("other", "define h n")) == "OK saved"
+    again = send("ana", "confirm")
+    expect pictured(again) == "h m n ñ" and again.contains("  identical: h n\n")
+    expect status(send("ana", "confirm")) == "OK saved"
+    kill()
+    start([])
+    expect is_at("n", "0 4") and is_at("m", "1 4")
+
+    // If one edit can no longer be made, none is saved.
+    expect pictured(send("later", "undefine y")) == "y"
+    expect pictured(send("later", "draw ring\n###\n#.#\n###\nsave")) == "y"
+    expect pictured(send("later", "draw ring/flat\n###\nsave")) == "y"
+    expect send("later", "part ring") == "ERR missing: there's no part named ring"
+    expect status(send("second", "undefine b\nconfirm")) == "OK saved"
+    expect pictured(send("later", "mark b at 1 2")) == "y"
+    expect status(send("second", "erase b")) == "OK saved"
+    expect send("later", "confirm") == "ERR missing: there's no part named b"
+    expect send("later", "cancel") == "OK nothing saved"
+    expect status(send("later", "show y")) == "OK built"
+    expect send("later", "part ring") == "ERR missing: there's no part named ring"
   })
 }
 
