@@ -1,6 +1,8 @@
 // These tests run the real main on a simulated network, disk and clock.
 import tasks
-import server/scenarios { kill, power_loss, set_disk_fault, start, write_bytes, write_bytes_until }
+import server/scenarios {
+  becomes_true, close, kill, power_loss, set_disk_fault, start, write_bytes, write_bytes_until,
+}
 
 with scenarios
 
@@ -327,5 +329,105 @@ test "two redrawn letters that are pasted together are both saved" {
     d = with_first_row(shapes_of("d")[0], "...##")
     expect send("ana", "{b}\n{d}\nconfirm").ends_with("\nOK saved")
     expect shapes_of("b") == [b] and shapes_of("d") == [d]
+  })
+}
+
+// Leaves two edits waiting, to different parts.
+fn preview_two_edits(connection: Str) {
+  expect pictured(send(connection, "mark n at 1 3")) == "n ñ"
+  expect pictured(send(connection, "mark tilde hook top 0 1")) == "n ñ"
+}
+
+// Whether each of those is in the saved font.
+fn two_edits_saved() -> (Bool, Bool) {
+  (is_at("n", "1 3"), send("reader", "part tilde").contains("hook top 0 1"))
+}
+
+test "a refused edit or a canceled drawing leaves the preview as it was" {
+  with_server(() => {
+    set_up()
+    preview_two_edits("ana")
+    for request in ["define m n", "detach ñ", "attach ñ", "undefine n", "erase n", "cell 9 16"] {
+      expect send("ana", request) == confirm_first
+    }
+
+    expect send("ana", "draw n\n#\ncancel") == "OK nothing saved"
+    expect send("ana", "draw o/short\n#\nsave") == "ERR missing: there's no part named o"
+    expect send("ana", "mark n/short at 0 0") == "ERR missing: there's no shape named n/short"
+    expect two_edits_saved() == (false, false)
+
+    expect send("ana", "confirm") == "OK saved"
+    expect two_edits_saved() == (true, true)
+  })
+}
+
+test "queries answer from the saved font, and closing the connection drops what's waiting" {
+  with_server(() => {
+    set_up()
+    queries = "show ñ\npart n\nlist\ncheck\nproof"
+    answers = send("ana", queries)
+    expect pictured(send("ana", "define ñ n")) == "ñ"
+    expect pictured(send("ana", "draw o\n#\nsave")) == "ñ"
+    expect pictured(send("ana", bolder_n)) == "n ñ"
+    expect send("ana", queries) == answers
+
+    close("ana")
+    expect send("ana", "confirm") == nothing_waiting
+    expect send("ana", queries) == answers
+  })
+}
+
+test "a preview has the final result's warnings, and what any of its edits leaves alone" {
+  with_server(() => {
+    set_up()
+    _ = send("ana", "define m n\ndefine ~ tilde\ndetach m\ndetach ñ\ndetach ~")
+    expect send("ana", "mark n at 0 2").contains("  detached, so left alone: m ñ (U+00F1)\nPREVIEW")
+    expect send("ana", "mark n at 7 2").contains("  unbuilt: n: n leaves the cell\n")
+    expect send("ana", "mark tilde at 1 1").contains("  unbuilt: n: n leaves the cell\n")
+    expect send("ana", "mark n at 1 2")
+      .contains("  detached, so left alone: m ~ ñ (U+00F1)\nPREVIEW")
+  })
+}
+
+test "edits that the disk has no room for go on waiting" {
+  with_server(() => {
+    set_up()
+    preview_two_edits("ana")
+    set_disk_fault(:full)
+    expect send("ana", "confirm").starts_with("ERR storage: ")
+    expect two_edits_saved() == (false, false)
+
+    set_disk_fault(:ok)
+    expect becomes_true(1m, () => send("ana", "confirm") == "OK saved")
+    expect two_edits_saved() == (true, true)
+  })
+}
+
+test "whatever fails, edits that wait together are saved all or none" {
+  with_server(() => {
+    set_up()
+    preview_two_edits("ana")
+    reply = simulate(() => send("ana", "confirm"))
+    (first, second) = two_edits_saved()
+    expect first == second
+    if status(reply) == "OK saved" { expect first }
+  })
+}
+
+test "when two designers confirm several edits at once, the second's all go on waiting" {
+  with_server(() => {
+    set_up()
+    preview_two_edits("client-0")
+    expect pictured(send("client-1", "mark n anchor top 2 -2")) == "ñ"
+    expect pictured(send("client-1", "draw o\n#\nsave")) == "ñ"
+    replies =
+      simulate(only: [], () => tasks.map_index(2, i => status(send("client-{i}", "confirm"))))
+    second = replies.find_where(reply => reply.starts_with("PREVIEW")) else panic("{replies}")
+    expect replies[1 - second] == "OK saved"
+    expect two_edits_saved() == (second == 1, second == 1)
+    expect (status(send("reader", "part o")) == "OK") == (second == 0)
+
+    expect send("client-{second}", "confirm") == "OK saved"
+    expect two_edits_saved() == (true, true) and status(send("reader", "part o")) == "OK"
   })
 }
