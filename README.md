@@ -84,7 +84,7 @@ While a preview is waiting on your connection:
 - `confirm` saves all of the edits or none. `cancel`, or closing the connection, drops them all.
 - `show`, `part`, `list`, `check` and `proof` answer from the saved font.
 
-A cell or a drawing can be 32 by 64. A font can have 4,096 parts and 4,096 characters, a part 3 alternates, a shape 16 anchors, and a character 3 accents.
+A cell or a drawing can be 32 by 64. A font can have 4,096 parts and 4,096 characters, a part 3 alternates, a shape 16 anchors, and a character 3 accents. Up to 1,000 edits can wait in one preview, and any more are refused.
 
 ## What's proved
 - A built character has every dot of its chosen shapes and no others, all inside the cell. Placing each accent on its anchor is only tested.

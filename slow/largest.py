@@ -12,6 +12,7 @@ import threading
 import time
 
 QUOTA = 4096
+MAX_WAITING = 1000
 
 
 class Client:
@@ -56,14 +57,18 @@ def timed(port, client, request, expected="OK"):
     print(f"{request[:28]!r:34} {seconds:5.2f} s {size:9} bytes, others waited {max(waits):.2f} s")
 
 
+def largest_drawing(shape):
+    anchors = "".join(f"anchor {i:064} 0 0\n" for i in range(15))
+    return f"draw {shape}\n{noise(56)}\nat 0 7\nanchor top 0 -2\n{anchors}save"
+
+
 def fill(client):
     client.send("cell 32 64")
     client.send("draw low\n#\nhook top 0 0\nanchor top 0 -2\nsave")
     client.send("draw high\n#\nhook top 0 0\nsave")
-    anchors = "".join(f"anchor {i:064} 0 0\n" for i in range(15))
     for i in range(QUOTA - 2):
         for alternate in ["", "/a", "/b", "/c"]:
-            client.send(f"draw p{i}{alternate}\n{noise(56)}\nat 0 7\nanchor top 0 -2\n{anchors}save")
+            client.send(largest_drawing(f"p{i}{alternate}"))
     client.send("draw more\n#\nsave", "ERR full")
     for i in range(QUOTA):
         client.send(f"define {chr(0x4E00 + i)} p{i % (QUOTA - 2)} low low high")
@@ -83,6 +88,14 @@ def main():
             for request in ["list", "check", "part p0", "show 一", "proof", "proof " + "一" * 1360]:
                 timed(port, client, request)
             timed(port, client, "mark high hook top -1 0", "PREVIEW 4,096")
+            timed(port, client, "confirm")
+
+            # The most edits that can wait, each to a different part, and the last to every character.
+            client.send(largest_drawing("p0"), "PREVIEW")
+            for i in range(1, MAX_WAITING - 1):
+                client.send(largest_drawing(f"p{i}/a"), "PREVIEW")
+            timed(port, client, "mark high hook top -2 0", "PREVIEW 4,096")
+            timed(port, client, "mark p0 at 0 7", "ERR full")
             timed(port, client, "confirm")
 
             # Now every character tries all 256 choices of shapes, and each fails at its last piece.

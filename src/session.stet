@@ -12,6 +12,8 @@ import ./reply { Reply }
 import ./review { Change, Preview }
 import ./survey
 
+pub const max_waiting_edits = 1_000
+
 // The edits that have been previewed together and are waiting for `confirm`, in the order sent.
 data Pending { edits: List<Edit>, changes: List<Change> }
 
@@ -67,6 +69,10 @@ fn Pending.joined_by(self, request: Edit) -> List<Edit> {
       kind: :waiting,
       message: "only draw or mark can join a preview; confirm or cancel first",
     }
+  }
+
+  if @edits.size >= max_waiting_edits {
+    fail refusal.full("a preview can have {max_waiting_edits} edits; confirm or cancel first")
   }
 
   @edits + [request]

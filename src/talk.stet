@@ -4,7 +4,7 @@ import server/listener
 import ./font { database }
 import ./protocol
 import ./reply
-import ./session { Session }
+import ./session { Session, max_waiting_edits }
 
 const max_line_size = 4_096
 const max_drawing_lines = 256
@@ -12,13 +12,17 @@ const max_drawing_lines = 256
 // What it takes to preview one character of the largest cell, which is the largest kind of reply.
 const memory_per_character = 32 << 10
 
+// What it takes to keep a drawing with the most anchors and the longest names. 7 KB was measured.
+const memory_per_waiting_edit = 8 << 10
+
 // A designer may think for a long time between two requests.
 pub const options: listener.Options = listener.Options {
   idle_timeout: 8h,
   request_read_timeout: 1m,
   shutdown_timeout: 4s,
   files_per_connection: 0,
-  memory_per_connection: max_drawing_lines * max_line_size,
+  memory_per_connection: max_drawing_lines * max_line_size
+    + max_waiting_edits * memory_per_waiting_edit,
 }
 
 pub fn handle_connection(edit connection: listener.Connection) {

@@ -54,5 +54,18 @@ expect_line 'define █ block' 'OK saved'
 expect_line 'show █' "  $row"
 expect_line 'cell 32 63' '  unbuilt: █ (U+2588): block leaves the cell'
 
+# That preview takes 999 more of the largest drawings, and then no more. All survive a kill.
+one_change='PREVIEW 1 character would change; confirm or cancel'
+largest=$(for _ in $(seq 64); do echo "$row"; done; printf 'anchor %064d 0 0\n' $(seq 16))
+for i in $(seq 999); do expect_line "draw p$i\n$largest\nsave" "$one_change"; done
+expect_line 'mark p1 at 1 1' 'ERR full: a preview can have 1000 edits; confirm or cancel first'
+expect_line 'confirm' 'OK saved'
+
+kill -9 "$server"
+wait "$server" 2> /dev/null || true
+start_server
+expect_line 'list' '  cell 32 63'
+expect_line 'part p999' "  $row"
+
 kill "$server"
 wait "$server"
