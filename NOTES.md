@@ -3,6 +3,7 @@
 ## Open questions
 - **What does "where the designer allows it" cover?** Here she allows it for one accent of one character, such as the cedilla of ç. That accent may then touch or overlap the piece that it hangs from, anywhere along it, and nothing else. Dots that meet at a corner count as touching.
 - **What if an edit leaves a dependent with no room?** The preview says so, and she may still confirm it. The character then has no pixels, and is reported until it fits again. Keeping its old pixels would hide that it's out of date.
+- **Should a line or a drawing that's too long cost her the waiting edits?** Here it does, since it closes the connection. Any other refused drawing leaves them waiting.
 - **Who may edit?** SPEC.md has one designer and no accounts, so the server listens only on this machine, and anyone who connects may edit.
 
 ## Rules that must always hold

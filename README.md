@@ -93,5 +93,6 @@ A cell or a drawing can be 32 by 64. A font can have 4,096 parts and 4,096 chara
 - Alternates are used only if the main shapes fail to fit. That a fit is found whenever there is one, and which comes first, is only tested.
 - The search for identical characters finds every pair, and no false ones. Printing them is only tested.
 - An edit passes review only if each character keeps its pixels or changes exactly as approved. That what's approved is the preview that you saw, and that a previewed edit isn't saved, is only tested.
+- After any request but `cancel`, the edits that were waiting are still waiting, in order, or the store has accepted a change that made every one of them. No request makes more than one change to the store. That a new edit joins them, that they apply in the order sent, and that a crash keeps all of a change or none, is only tested.
 
-Every save checks that each character's parts exist. The rest is only tested, including parsing, pictures, the ranking, clients that edit at once, and that saved edits survive a crash. Building and ranking are compared with plain models, and slow/largest.py times a font at its quotas.
+Every save checks that each character's parts exist. The rest is only tested, including parsing, pictures, the ranking, clients that edit at once, and that saved edits survive a crash. Building, ranking and the sessions of two designers are compared with plain models, and slow/largest.py times a font at its quotas.

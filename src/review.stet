@@ -32,6 +32,13 @@ pub fn apply(edit font: Font, edits: [Edit], approved: [Change]) -> Survey {
 
   claim if succeeds { identical(result, survey.of(font)) }
 
+  // No edit is skipped.
+  claim if succeeds {
+    every request in edits {
+      any Font.apply(_, made) returned _ { identical(made, request) }
+    }
+  }
+
   old_cell = font.cell
   old_survey = survey.of(font)
   for request in edits { font.apply(request) }

@@ -2,6 +2,7 @@
 import cores
 import error
 import server/rules
+import server/saved_state
 import ./characters { labels }
 import ./font { database, Edit }
 import ./pictures
@@ -27,6 +28,9 @@ pub fn Session.respond(edit self, request: Request) -> Text {
     (@pending is some(pending) and begins_with(pending.edits, previewed.edits))
       or any save(saved) returned none { begins_with(saved, previewed.edits) }
   }
+
+  // No request is split over two changes to the store, so a crash can't come between its edits.
+  claim saved_state.Database.change.calls.size <= 1
 
   match request {
     :ask(query) => ask(query)
@@ -98,6 +102,12 @@ fn Session.status(self) -> Text {
 // Saves the edits, or else previews them and returns them. They and their review are one change to
 // the store, so a crash keeps all or none, and no other edit can come between review and save.
 fn save(edits: [Edit], approved: [Change], edit answer: Reply) -> Pending? {
+  // It returns none only once the store has taken a change with all of these edits.
+  claim if succeeds and result is none {
+    saved_state.Database.change returned _
+      and any review.apply(_, applied) returned _ { identical(applied, edits) }
+  }
+
   after = database.change(
     rules.no_caller(),
     (font, _) => review.apply(edit font, edits, approved),
