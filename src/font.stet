@@ -77,7 +77,7 @@ fn own_drawing(ink: Ink) -> List<Component> {
 }
 
 // The characters whose recipes name this part, whether or not they're detached.
-pub fn Font.users_of(self, name: Name) -> List<(Char, Character)> {
+fn Font.users_of(self, name: Name) -> List<(Char, Character)> {
   @characters.all().to_list().filter(((_, character)) => character.has_part(name))
 }
 
