@@ -55,28 +55,20 @@ pub fn all_choices(components: [Component]) -> List<Choice> {
 }
 
 pub fn try_shapes(cell: Cell, components: [Component], choice: [Size]) -> Outcome {
-  // The glyph is made of the chosen shapes, whole, and touches only where that was allowed.
+  // The glyph is made of the chosen shapes, whole, and each is where its marks put it.
   claim if result is :built(built) {
-    built.cell == cell and are_pieces_of(built.pieces, components, choice)
+    built.cell == cell and is_layout(built.pieces, components, choice)
   }
 
   pieces = lay_out(components, choice) catch e { return :unattached(e.accent) }
   :built(glyph.assemble(cell, pieces) catch fault { return :no_room(pieces, fault) })
 }
 
-spec fn are_pieces_of(pieces: [Piece], components: [Component], choice: [Size]) -> Bool {
-  pieces.size == components.size and every i, piece in pieces {
-    choice.get(i) is some(index)
-      and components[i].part.shapes.get(index)?.ink == piece.ink
-      and (piece.may_touch is none or components[i].may_touch)
-  }
-}
-
 data Unattached { accent: Size }
 
 // Puts the letter where it was drawn, and each accent's hook on its anchor.
 fn lay_out(components: [Component], choice: [Size]) -> List<Piece> fails Unattached {
-  claim if succeeds { are_pieces_of(result, components, choice) }
+  claim if succeeds { is_layout(result, components, choice) }
 
   var pieces = List<Piece>()
   for index, component in components {
@@ -102,6 +94,8 @@ fn lay_out(components: [Component], choice: [Size]) -> List<Piece> fails Unattac
 // An accent hangs from the nearest earlier component that has its anchor, which is how accents
 // stack. The main shapes decide, so that an alternate can't change what an accent may touch.
 pub fn find_host(earlier: [Component], accent: Component) -> Size? {
+  claim every host in 0..earlier.size { (result == host) == hangs_from(accent, earlier, host) }
+
   hook = try accent.part.shapes[0].hook
   earlier.find_last_where(component => component.part.shapes[0].anchors.has(hook.anchor))
 }
@@ -110,4 +104,49 @@ fn hang(accent: Shape, host: Shape, host_at: Dot) -> Dot? {
   hook = try accent.hook
   anchor: Point = try host.anchors.get(hook.anchor)
   Dot { x: host_at.x + anchor.x - hook.point.x, y: host_at.y + anchor.y - hook.point.y }
+}
+
+// ## What the claims mean by a layout
+
+// There's a piece for each chosen shape, and it's where the marks put it.
+pub spec fn is_layout(pieces: [Piece], components: [Component], choice: [Size]) -> Bool {
+  pieces.size == components.size
+    and every i in 0..pieces.size { is_placed(pieces, components, choice, i) }
+}
+
+spec fn is_placed(pieces: [Piece], components: [Component], choice: [Size], i: Int) -> Bool {
+  shape = chosen_shape(components, choice, i) else return false
+  piece = pieces.get(i) else return false
+  if piece.ink != shape.ink { return false }
+  if i == 0 {
+    return piece.at.x == shape.at.x and piece.at.y == shape.at.y and piece.may_touch is none
+  }
+
+  any host in 0..i {
+    hangs_from(components[i], components[..i], host)
+      and chosen_shape(components, choice, host) is some(host_shape)
+      and hook_meets_anchor(shape, piece.at, host_shape, pieces[host].at)
+      and if components[i].may_touch { piece.may_touch == host } else { piece.may_touch is none }
+  }
+}
+
+spec fn chosen_shape(components: [Component], choice: [Size], i: Int) -> Shape? {
+  (try components.get(i)).part.shapes.get(try choice.get(i))
+}
+
+// Of the earlier components' main shapes, the host's is the last with an anchor for the accent.
+spec fn hangs_from(accent: Component, earlier: [Component], host: Int) -> Bool {
+  0 <= host < earlier.size
+    and accent.part.shapes[0].hook is some(hook)
+    and every i in host..earlier.size {
+      earlier[i].part.shapes[0].anchors.has(hook.anchor) == (i == host)
+    }
+}
+
+// The accent's hook and the host's anchor of that name are the same point of the cell.
+spec fn hook_meets_anchor(accent: Shape, accent_at: Dot, host: Shape, host_at: Dot) -> Bool {
+  accent.hook is some(hook)
+    and host.anchors.get(hook.anchor) is some(anchor)
+    and accent_at.x + hook.point.x == host_at.x + anchor.x
+    and accent_at.y + hook.point.y == host_at.y + anchor.y
 }

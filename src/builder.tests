@@ -68,3 +68,15 @@ test "an alternate with no anchor doesn't pass its accent on to the letter" {
   expect picture([letter, of([block(1, 5), aside]), of([block(1, 1)], may_touch: true)])
     == "unbuilt"
 }
+
+test "an accent below hangs from the letter, and mayn't touch the accent before it" {
+  var letter = block(1, 1, top: 2, gap: 0), below = block(1, 1)
+  letter.anchors["bottom"] = Point { x: 0, y: 1 }
+  below.hook = Hook { anchor: "bottom", point: Point { x: 0, y: 0 } }
+  above = of([block(1, 1)], may_touch: true)
+  expect picture([of([letter]), above, of([below], may_touch: true)]) == "... #.. #.. #.. ... ..."
+
+  letter.anchors["bottom"] = Point { x: 1, y: 0 }
+  expect build(cell, [of([letter]), above, of([below], may_touch: true)]).outcome
+    is :no_room(_, :touching(2, 1))
+}
