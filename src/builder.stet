@@ -26,6 +26,15 @@ pub fn build(cell: Cell, components: [Component]) -> Attempt {
     or (try_shapes(cell, components, main_shapes(components)) is :no_room(_, _)
       and result.outcome is :built(_))
 
+  // If any choice of shapes fits, the character is built, from the first one in her order.
+  claim if try_shapes(cell, components, main_shapes(components)) is not :unattached(_) {
+    every choice: Choice {
+      if is_choice(choice, components) and try_shapes(cell, components, choice) is :built(_) {
+        result.outcome is :built(_) and not is_preferred(choice, result.choice)
+      }
+    }
+  }
+
   main = main_shapes(components)
   first = Attempt { choice: main, outcome: try_shapes(cell, components, main) }
 
@@ -44,20 +53,86 @@ fn main_shapes(components: [Component]) -> Choice { List.filled(components.size,
 
 // The choices in order of preference. The outermost accent gives way first, and the letter last.
 pub fn all_choices(components: [Component]) -> List<Choice> {
+  claim every choice: Choice { result.has(choice) == is_choice(choice, components) }
+  claim are_in_order(result)
+
   var choices: List<Choice> = [[]]
-  for component in components {
-    choices = choices.flat_map(
-      start => List.filled_by(component.part.shapes.size, index => start + [Size(index)])
-    )
+  for done, component in components {
+    invariant every choice in choices { is_choice(choice, components[..done]) }
+    invariant every choice: Choice {
+      if is_choice(choice, components[..done]) { choices.has(choice) }
+    }
+
+    invariant are_in_order(choices)
+
+    spec starts = choices
+    choices = extend_each(choices, component.part.shapes.size)
+    prove every choice: Choice {
+      if is_choice(choice, components[..done + 1]) { choices.has(choice) }
+    } by {
+      prove is_choice(choice[..done], components[..done])
+      prove starts.has(choice[..done])
+      prove choice == choice[..done] + [choice[done]]
+    }
   }
 
   choices
+}
+
+// Follows each start with each index below `count`.
+fn extend_each(starts: [Choice], count: Size) -> List<Choice> {
+  claim every start in starts, index in 0..count { result.has(start + [Size(index)]) }
+  claim every choice in result {
+    any start in starts { extends(choice, start, count) }
+  }
+
+  claim if are_in_order(starts) { are_in_order(result) }
+
+  var choices = List<Choice>()
+  for done, start in starts {
+    invariant every earlier in starts[..done], index in 0..count {
+      choices.has(earlier + [Size(index)])
+    }
+
+    invariant every choice in choices {
+      any earlier in starts[..done] { extends(choice, earlier, count) }
+    }
+
+    invariant if are_in_order(starts) { are_in_order(choices) }
+
+    longer = List.filled_by(count, index => start + [Size(index)])
+    prove every index, choice in longer {
+      extends(choice, start, count) and choice[start.size] == index
+    }
+
+    prove are_in_order(longer)
+    prove if are_in_order(starts) {
+      every choice in choices, later in longer { is_preferred(choice, later) }
+    }
+
+    choices.append(longer)
+  }
+
+  choices
+}
+
+spec fn extends(choice: [Size], start: [Size], count: Int) -> Bool {
+  choice.size == start.size + 1 and choice[..start.size] == start and choice[start.size] < count
 }
 
 pub fn try_shapes(cell: Cell, components: [Component], choice: [Size]) -> Outcome {
   // The glyph is made of the chosen shapes, whole, and each is where its marks put it.
   claim if result is :built(built) {
     built.cell == cell and is_layout(built.pieces, components, choice)
+  }
+
+  // The shapes have no room only if their layout doesn't fit, and are unattached only if they have
+  // no layout.
+  claim if result is :no_room(pieces, _) { is_layout(pieces, components, choice) }
+  claim every pieces: List<Piece> {
+    if is_layout(pieces, components, choice) {
+      result is not :unattached(_) and (result is :built(_)) == glyph.fit_together(cell, pieces)
+    }
   }
 
   pieces = lay_out(components, choice) catch e { return :unattached(e.accent) }
@@ -69,9 +144,19 @@ data Unattached { accent: Size }
 // Puts the letter where it was drawn, and each accent's hook on its anchor.
 fn lay_out(components: [Component], choice: [Size]) -> List<Piece> fails Unattached {
   claim if succeeds { is_layout(result, components, choice) }
+  claim every layout: List<Piece> {
+    if is_layout(layout, components, choice) { succeeds and result == layout }
+  }
 
   var pieces = List<Piece>()
   for index, component in components {
+    invariant pieces.size == index
+    invariant every layout: List<Piece> {
+      if is_layout(layout, components, choice) {
+        every i in 0..index { pieces[i] == layout[i] }
+      }
+    }
+
     shape = component.part.shapes[choice[index]]
     if index == 0 {
       pieces.push(Piece { ink: shape.ink, at: Dot { x: shape.at.x, y: shape.at.y } })
@@ -106,7 +191,23 @@ fn hang(accent: Shape, host: Shape, host_at: Dot) -> Dot? {
   Dot { x: host_at.x + anchor.x - hook.point.x, y: host_at.y + anchor.y - hook.point.y }
 }
 
-// ## What the claims mean by a layout
+// ## What the claims mean by a choice and a layout
+
+spec fn is_choice(choice: [Size], components: [Component]) -> Bool {
+  choice.size == components.size
+    and every i, index in choice { index < components[i].part.shapes.size }
+}
+
+spec fn are_in_order(choices: [Choice]) -> Bool {
+  every i in 0..choices.size, earlier in 0..i { is_preferred(choices[earlier], choices[i]) }
+}
+
+// At the innermost component where the two differ, `choice` has the shape that was drawn first.
+spec fn is_preferred(choice: [Size], other: [Size]) -> Bool {
+  any i in 0..min(choice.size, other.size) {
+    choice[i] < other[i] and every inner in 0..i { choice[inner] == other[inner] }
+  }
+}
 
 // There's a piece for each chosen shape, and it's where the marks put it.
 pub spec fn is_layout(pieces: [Piece], components: [Component], choice: [Size]) -> Bool {
