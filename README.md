@@ -89,7 +89,7 @@ A cell or a drawing can be 32 by 64. A font can have 4,096 parts and 4,096 chara
 ## What's proved
 - A built character has every dot of its chosen shapes and no others, all inside the cell. The letter is where its `at` puts it, and each accent's hook lies on the anchor of that name, in the nearest earlier part whose main shape has one.
 - An accent without `:touch` touches neither its letter nor an earlier accent, even at a corner, and one with it touches only the one that it hangs from.
-- A character that isn't detached is built from its parts as they are now. Editing a part doesn't detach or redefine any character, and a detached one doesn't depend on the parts at all. That detaching keeps the pixels that it had is only tested.
+- A character that isn't detached is built from its parts as they are now. Editing a part doesn't detach or redefine any character, and a detached one doesn't depend on the parts at all. Detaching keeps exactly the pixels that it had, and it has those for as long as the cell holds them. No edit alters the recipe or the kept pixels of a character that it doesn't name.
 - Alternates are used only if the main shapes leave the cell or touch. If any choice of shapes fits, and the main shapes have their hooks and anchors, the character is built from the first such choice, in the order given above.
 - The search for identical characters finds every pair, and no false ones. Printing them is only tested.
 - An edit passes review only if each character keeps its pixels or changes exactly as approved. That what's approved is the preview that you saw, and that a previewed edit isn't saved, is only tested.

@@ -20,16 +20,20 @@ pub data Attempt { choice: Choice, outcome: Outcome }
 // Returns the first attempt that fits, or else the one with the main shapes.
 pub fn build(cell: Cell, components: [Component]) -> Attempt {
   claim result.outcome == try_shapes(cell, components, result.choice)
+  claim if result.outcome is :built(built) {
+    built.cell == cell and is_layout(built.pieces, components, result.choice)
+  }
 
   // Alternates are used only if the main shapes have no room, and only if the alternates do.
   claim result.choice == main_shapes(components)
-    or (try_shapes(cell, components, main_shapes(components)) is :no_room(_, _)
+    or (has_layout(components, main_shapes(components))
+      and not fits(cell, components, main_shapes(components))
       and result.outcome is :built(_))
 
   // If any choice of shapes fits, the character is built, from the first one in her order.
-  claim if try_shapes(cell, components, main_shapes(components)) is not :unattached(_) {
+  claim if has_layout(components, main_shapes(components)) {
     every choice: Choice {
-      if is_choice(choice, components) and try_shapes(cell, components, choice) is :built(_) {
+      if is_choice(choice, components) and fits(cell, components, choice) {
         result.outcome is :built(_) and not is_preferred(choice, result.choice)
       }
     }
@@ -47,6 +51,33 @@ pub fn build(cell: Cell, components: [Component]) -> Attempt {
   }
 
   first
+}
+
+// A lone shape in the cell's corner is built exactly as drawn, unless the cell doesn't hold it.
+pub proof fn lone_shape_is_kept(cell: Cell, components: [Component]) {
+  require components.size == 1, components[0].part.shapes.size == 1
+  require components[0].part.shapes[0].at == Point { x: 0, y: 0 }
+
+  spec drawn = components[0].part.shapes[0].ink
+  claim if build(cell, components) returns attempt {
+    match attempt.outcome {
+      :built(built) => built.ink == drawn
+      else => not drawn.is_inside(cell)
+    }
+  }
+
+  piece = Piece { ink: drawn, at: Dot { x: 0, y: 0 } }
+  prove is_layout([piece], components, main_shapes(components))
+  prove if drawn.is_inside(cell) { glyph.fit_together(cell, [piece]) }
+  prove has_layout(components, main_shapes(components))
+  prove if drawn.is_inside(cell) { fits(cell, components, main_shapes(components)) }
+  prove is_choice(main_shapes(components), components)
+  if build(cell, components) returns attempt and attempt.outcome is :built(built) {
+    prove is_placed(built.pieces, components, attempt.choice, 0)
+    prove built.pieces == [piece]
+    prove every x: Int, y: Int { built.ink.has(x, y) == piece.covers(x, y) }
+    ink.same_dots_are_equal(built.ink, drawn)
+  }
 }
 
 fn main_shapes(components: [Component]) -> Choice { List.filled(components.size, 0) }
@@ -126,14 +157,9 @@ pub fn try_shapes(cell: Cell, components: [Component], choice: [Size]) -> Outcom
     built.cell == cell and is_layout(built.pieces, components, choice)
   }
 
-  // The shapes have no room only if their layout doesn't fit, and are unattached only if they have
-  // no layout.
-  claim if result is :no_room(pieces, _) { is_layout(pieces, components, choice) }
-  claim every pieces: List<Piece> {
-    if is_layout(pieces, components, choice) {
-      result is not :unattached(_) and (result is :built(_)) == glyph.fit_together(cell, pieces)
-    }
-  }
+  // Shapes are turned down only for a fault of theirs.
+  claim (result is :built(_)) == fits(cell, components, choice)
+  claim (result is :unattached(_)) == not has_layout(components, choice)
 
   pieces = lay_out(components, choice) catch e { return :unattached(e.accent) }
   :built(glyph.assemble(cell, pieces) catch fault { return :no_room(pieces, fault) })
@@ -209,8 +235,18 @@ spec fn is_preferred(choice: [Size], other: [Size]) -> Bool {
   }
 }
 
+spec fn has_layout(components: [Component], choice: [Size]) -> Bool {
+  any pieces: List<Piece> { is_layout(pieces, components, choice) }
+}
+
+spec fn fits(cell: Cell, components: [Component], choice: [Size]) -> Bool {
+  any pieces: List<Piece> {
+    is_layout(pieces, components, choice) and glyph.fit_together(cell, pieces)
+  }
+}
+
 // There's a piece for each chosen shape, and it's where the marks put it.
-pub spec fn is_layout(pieces: [Piece], components: [Component], choice: [Size]) -> Bool {
+spec fn is_layout(pieces: [Piece], components: [Component], choice: [Size]) -> Bool {
   pieces.size == components.size
     and every i in 0..pieces.size { is_placed(pieces, components, choice, i) }
 }

@@ -76,6 +76,19 @@ fn own_drawing(ink: Ink) -> List<Component> {
   [Component { part: Part { shapes: [shape] } }]
 }
 
+// A detached character is built just as it was kept, or not at all if the cell no longer holds it.
+pub proof fn detached_pixels_are_kept(font: Font, character: Character, kept: Ink) {
+  require character.detached == kept
+  claim if builder.build(font.cell, font.components(character)) returns attempt {
+    match attempt.outcome {
+      :built(built) => built.ink == kept
+      else => not kept.is_inside(font.cell)
+    }
+  }
+
+  builder.lone_shape_is_kept(font.cell, own_drawing(kept))
+}
+
 // The characters whose recipes name this part, whether or not they're detached.
 fn Font.users_of(self, name: Name) -> List<(Char, Character)> {
   @characters.all().to_list().filter(((_, character)) => character.has_part(name))
@@ -102,10 +115,28 @@ pub fn Edit.part(self) -> Name? {
   }
 }
 
+spec fn Edit.names(self, c: Char) -> Bool {
+  self is :define(named, _) | :detach(named) | :attach(named) | :undefine(named) and named == c
+}
+
 pub fn Font.apply(edit self, request: Edit) {
   // Editing a part doesn't detach, attach or redefine any character.
   claim if request.part() is not none {
     @cell == old @cell and every c: Char { identical(@characters.row(c), (old @characters).row(c)) }
+  }
+
+  // Any other edit leaves the parts alone, and every character that it doesn't name.
+  claim if request.part() is none { identical(@parts, old @parts) }
+  claim every c: Char {
+    if not request.names(c) { identical(@characters.row(c), (old @characters).row(c)) }
+  }
+
+  // Detaching keeps the pixels that the character had, and they're inside the cell.
+  claim if succeeds and request is :detach(c) {
+    (old @characters).row(c) is some(before)
+      and builder.build(@cell, (old self).components(before)).outcome is :built(built)
+      and @characters.row(c)?.detached == built.ink
+      and built.ink.is_inside(@cell)
   }
 
   match request {

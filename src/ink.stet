@@ -18,6 +18,28 @@ pub data Ink { rows: [u32; max_height] = [0; max_height] }
 
 pub spec fn Ink.has(self, x: Int, y: Int) -> Bool { 0 <= y < max_height and has_bit32(@rows[y], x) }
 
+pub spec fn Ink.is_inside(self, cell: Cell) -> Bool {
+  every x: Int, y: Int {
+    if @has(x, y) { cell.has(x, y) }
+  }
+}
+
+// Two pictures with the same dots are equal, so comparing values finds all identical pixels.
+pub proof fn same_dots_are_equal(a: Ink, b: Ink) {
+  require every x in 0..max_width, y in 0..max_height { a.has(x, y) == b.has(x, y) }
+  claim a == b
+
+  prove every y in 0..max_height { a.rows[y] == b.rows[y] } by {
+    prove every x in 0..max_width { a.has(x, y) == b.has(x, y) }
+    same_bits_are_equal(a.rows[y], b.rows[y])
+  }
+}
+
+proof fn same_bits_are_equal(a: u32, b: u32) {
+  require every x in 0..32 { has_bit32(a, x) == has_bit32(b, x) }
+  claim a == b by bits
+}
+
 pub fn Ink.is_inked(self, x: Int, y: Int) -> Bool {
   claim result == @has(x, y)
 
