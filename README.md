@@ -87,6 +87,7 @@ While a preview is waiting on your connection:
 A cell or a drawing can be 32 by 64. A font can have 4,096 parts and 4,096 characters, a part 3 alternates, a shape 16 anchors, and a character 3 accents. Up to 1,000 edits can wait in one preview, and any more are refused.
 
 ## What's proved
+- Rows of `#` and `.` become just those dots, a drawing is stored whole, and ink that's printed as rows has every dot of that width and height. Picking the rows and marks out of what you type is only tested.
 - A built character has every dot of its chosen shapes and no others, all inside the cell. The letter is where its `at` puts it, and each accent's hook lies on the anchor of that name, in the nearest earlier part whose main shape has one.
 - An accent without `:touch` touches neither its letter nor an earlier accent, even at a corner, and one with it touches only the one that it hangs from.
 - A character that isn't detached is built from its parts as they are now. Editing a part doesn't detach or redefine any character, and a detached one doesn't depend on the parts at all. Detaching keeps exactly the pixels that it had, and it has those for as long as the cell holds them. No edit alters the recipe or the kept pixels of a character that it doesn't name.

@@ -125,10 +125,31 @@ pub fn Font.apply(edit self, request: Edit) {
     @cell == old @cell and every c: Char { identical(@characters.row(c), (old @characters).row(c)) }
   }
 
-  // Any other edit leaves the parts alone, and every character that it doesn't name.
-  claim if request.part() is none { identical(@parts, old @parts) }
+  // An edit leaves alone every part and every character that it doesn't name.
+  claim every name: Name {
+    if request.part() != name { identical(@parts.row(name), (old @parts).row(name)) }
+  }
+
   claim every c: Char {
     if not request.names(c) { identical(@characters.row(c), (old @characters).row(c)) }
+  }
+
+  // A drawing is stored whole, where its name finds it.
+  claim if succeeds and request is :draw(shape) {
+    @parts.row(shape.name.part) is some(part)
+      and part.shapes.first_where(drawn => drawn.name == shape.name) is some(stored)
+      and identical(stored, shape)
+  }
+
+  // Only `detach` stops a character from following its parts.
+  claim if succeeds and request is :define(c, recipe) {
+    @characters.row(c) is some(defined) and defined.recipe == recipe and defined.detached is none
+  }
+
+  claim if succeeds and request is :attach(c) {
+    @characters.row(c) is some(attached)
+      and (old @characters).row(c)?.recipe == attached.recipe
+      and attached.detached is none
   }
 
   // Detaching keeps the pixels that the character had, and they're inside the cell.

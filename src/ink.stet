@@ -49,26 +49,54 @@ pub fn Ink.is_inked(self, x: Int, y: Int) -> Bool {
 // Reads rows such as "#..#", which have "#" for ink.
 pub fn Ink.from_rows(rows: [Str]) -> Ink {
   require rows.size <= max_height, rows.all(row => row.size <= max_width)
+  claim every x: Int, y: Int { result.has(x, y) == is_drawn(rows, x, y) }
 
   var ink = Ink {}
-  for y, row in rows {
-    for x, dot in row.bytes {
-      if dot == '#' { ink.rows[y] |= u32(1) << x }
-    }
-  }
-
+  for y, row in rows { ink.rows[y] = read_row(row) }
   ink
 }
 
-pub fn Ink.to_rows(self, width: Width, height: Height) -> List<Text> {
-  List.filled_by(height, y => {
-    var row = ""
-    for x in 0..width {
-      row.push(if @is_inked(x, y) { '#' } else { '.' })
-    }
+spec fn is_drawn(rows: [Str], x: Int, y: Int) -> Bool {
+  0 <= y < rows.size and 0 <= x < rows[y].size and rows[y][x] == '#'
+}
 
-    row
-  })
+fn read_row(row: Str) -> u32 {
+  require row.size <= max_width
+  claim every x in 0..max_width { has_bit32(result, x) == (x < row.size and row[x] == '#') }
+
+  var bits: u32 = 0
+  for x, dot in row.bytes {
+    invariant every i in 0..max_width { has_bit32(bits, i) == (i < x and row[i] == '#') }
+
+    if dot == '#' { bits |= u32(1) << x }
+  }
+
+  bits
+}
+
+pub fn Ink.to_rows(self, width: Width, height: Height) -> List<Text> {
+  claim result.size == height and every y, row in result { @is_printed(row, y, width) }
+
+  List.filled_by(height, y => @print_row(y, width))
+}
+
+spec fn Ink.is_printed(self, row: Str, y: Int, width: Int) -> Bool {
+  row.size == width and every x in 0..width {
+    row[x] == if @has(x, y) { '#' } else { '.' }
+  }
+}
+
+fn Ink.print_row(self, y: Int, width: Width) -> Text {
+  claim @is_printed(result, y, width)
+
+  var row = ""
+  for x in 0..width {
+    invariant @is_printed(row, y, x)
+
+    row.push(if @is_inked(x, y) { '#' } else { '.' })
+  }
+
+  row
 }
 
 // Whether all of the ink is inside the cell, when its top left corner is put at `at`.
