@@ -32,7 +32,11 @@ pub fn label(c: Char) -> Text {
   if Int(c) < 128 { "{c}" } else { "{c} ({code})" }
 }
 
-pub fn labels(characters: [Char]) -> Text { characters.map(c => label(c)).join(" ") }
+pub fn labels(characters: [Char]) -> Text {
+  claim every c in characters { result.contains(label(c)) }
+
+  characters.map(c => label(c)).join(" ")
+}
 
 pub fn is_visible(c: Char) -> Bool {
   unicode.is_printable(c) and not c.is_space() and not unicode.is_default_ignorable(c)

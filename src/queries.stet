@@ -5,11 +5,16 @@ import ./explain
 import ./font { Font }
 import ./parts { Hook, Name }
 import ./protocol { Command, Query }
-import ./reply { Reply }
+import ./reply { Reply, indented }
 import ./specimen
 import ./survey
 
 pub fn answer(font: Font, query: Query) -> Text {
+  // `check` and `proof` print all of the font's warnings.
+  claim if query is :check | :proof(_) {
+    succeeds and result.contains(indented(survey.warnings(survey.of(font))))
+  }
+
   match query {
     :help => help()
     :part(name) => print_part(font, name)

@@ -8,8 +8,12 @@ pub fn Reply.new() -> Reply { Reply {} }
 pub fn Reply.add(edit self, line: Str) { @body.add("  {line}\n") }
 
 pub fn Reply.add_all(edit self, lines: [Text]) {
+  claim @body == old @body + indented(lines)
+
   for line in lines { @add(line) }
 }
+
+pub spec fn indented(lines: [Text]) -> [u8] { lines.flat_map(line => "  {line}\n".bytes) }
 
 pub fn Reply.finish(take self, status: Str) -> Text {
   var text = take @body

@@ -12,6 +12,10 @@ const ranked_pairs = 20
 
 // With no text, the sample is every character of the font.
 pub fn proof_sheet(font: Font, text: Str) -> List<Text> {
+  // It ends with all of the font's warnings, whatever the sample is.
+  spec warnings = survey.warnings(survey.of(font))
+  claim result.size >= warnings.size and result[result.size - warnings.size..] == warnings
+
   looks = survey.of(font)
   lines = if text.is_empty() { [looks.keys()] } else { wrap(text, font.cell) }
   var sheet = List<Text>()

@@ -55,10 +55,8 @@ pub fn twins(survey: Survey) -> List<List<Char>> {
     }
   }
 
-  // No pair is made up.
-  claim every group in result {
-    group.size >= 2 and every a in group, b in group { are_identical(survey, a, b) }
-  }
+  // No pair is made up, and no character is listed as its own twin.
+  claim every group in result { are_twins(survey, group) }
 
   built = survey.keys().filter(c => survey.get(c)?.ink() is not none)
   groups = built.group_by(c => survey.get(c)?.ink())
@@ -68,6 +66,16 @@ pub fn twins(survey: Survey) -> List<List<Char>> {
 
   prove every group in groups.values() {
     every a in group, b in group { are_identical(survey, a, b) }
+  }
+
+  prove every c in built { survey.keys().count_of(c) <= 1 }
+  prove every c in built { built.count_of(c) <= 1 }
+  prove every _, group in groups {
+    every c in group { group.count_of(c) == 1 }
+  }
+
+  prove every group in groups.values() {
+    every c in group { group.count_of(c) == 1 }
   }
 
   prove every a: Char, b: Char {
@@ -89,8 +97,34 @@ spec fn are_identical(survey: Survey, a: Char, b: Char) -> Bool {
   survey.get(a) is some(:built(first)) and survey.get(b) is some(:built(second)) and first == second
 }
 
+spec fn are_twins(survey: Survey, group: [Char]) -> Bool {
+  group.size >= 2
+    and (every a in group, b in group { are_identical(survey, a, b) })
+    and every c in group { group.count_of(c) == 1 }
+}
+
 // A line for each character that can't be built, and for each group of twins.
 pub fn warnings(survey: Survey) -> List<Text> {
+  // Every unbuilt character has a line, and every identical pair is named in one line.
+  claim every c, look in survey {
+    if look is :unbuilt(reason) { result.has("unbuilt: {label(c)}: {reason}") }
+  }
+
+  claim every a: Char, b: Char {
+    if a != b and are_identical(survey, a, b) {
+      any group in twins(survey) {
+        group.has(a) and group.has(b) and result.has("identical: {labels(group)}")
+      }
+    }
+  }
+
+  // There are no other lines.
+  claim every line in result {
+    (any c, look in survey {
+      look is :unbuilt(reason) and line == "unbuilt: {label(c)}: {reason}"
+    }) or any group in twins(survey) { line == "identical: {labels(group)}" }
+  }
+
   var lines = List<Text>()
   for c, look in survey {
     if look is :unbuilt(reason) { lines.push("unbuilt: {label(c)}: {reason}") }
@@ -98,5 +132,6 @@ pub fn warnings(survey: Survey) -> List<Text> {
 
   for group in twins(survey) { lines.push("identical: {labels(group)}") }
 
+  prove every group in twins(survey) { lines.has("identical: {labels(group)}") }
   lines
 }
