@@ -1,6 +1,7 @@
 // Lets edits through only if the designer has approved all that they do to her characters.
 import ./font { Edit, Font }
 import ./ink { Cell, Ink }
+import ./refusal { Refusal }
 import ./survey { Survey }
 
 // A character has no ink while it's unbuilt, or once it's removed.
@@ -39,6 +40,32 @@ pub fn apply(edit font: Font, edits: [Edit], approved: [Change]) -> Survey {
     }
   }
 
+  // Each edit is made once, in order, and they're refused only if one of them is.
+  claim before Font.apply(_, made) {
+    edits.get(Font.apply.calls.size) is some(next) and identical(made, next)
+  }
+
+  claim if fails Refusal(_) {
+    Font.apply failed _
+  } else {
+    Font.apply never failed and Font.apply.calls.size == edits.size
+  }
+
+  // They need a preview just when they change some pixels, and that isn't what was approved.
+  claim if succeeds {
+    real = changes(survey.of(old font), result)
+    real.is_empty() or real == approved
+  }
+
+  claim if fails Preview(preview) {
+    identical(preview.after, survey.of(font))
+      and preview.changes == changes(survey.of(old font), preview.after)
+      and not preview.changes.is_empty()
+      and preview.changes != approved
+      and preview.old_cell == (old font).cell
+      and preview.new_cell == font.cell
+  }
+
   old_cell = font.cell
   old_survey = survey.of(font)
   for request in edits { font.apply(request) }
@@ -67,7 +94,12 @@ fn changes(before: Survey, after: Survey) -> List<Change> {
       or result.has(Change { character: c, before: look.ink(), after: after.get(c)?.ink() })
   }
 
-  claim every change in result { change.before != change.after }
+  claim every change in result {
+    change.before != change.after
+      and before.get(change.character) is some(look)
+      and change.before == look.ink()
+      and change.after == after.get(change.character)?.ink()
+  }
 
   var found = List<Change>()
   for c, look in before {
