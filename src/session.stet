@@ -11,7 +11,7 @@ import ./queries
 import ./refusal { Refusal }
 import ./reply { Reply }
 import ./review { Change, Preview }
-import ./survey
+import ./survey { Survey }
 
 pub const max_waiting_edits = 1_000
 
@@ -26,7 +26,7 @@ pub fn Session.respond(edit self, request: Request) -> Text {
   // Unless she cancels, the edits that were waiting are still waiting, or have all been saved.
   claim if request is not :cancel and old @pending is some(previewed) {
     (@pending is some(pending) and begins_with(pending.edits, previewed.edits))
-      or any save(saved) returned none { begins_with(saved, previewed.edits) }
+      or any save(saved) returned :saved(_) { begins_with(saved, previewed.edits) }
   }
 
   // No request is split over two changes to the store, so a crash can't come between its edits.
@@ -62,9 +62,7 @@ fn ask(query: Query) -> Text {
 
 fn Session.propose(edit self, request: Edit) -> Text {
   edits = if @pending is some(pending) { pending.joined_by(request) } else { [request] }
-  var answer = Reply()
-  @pending = save(edits, [], edit answer)
-  answer.finish(@status())
+  @submit(edits, [], is_confirming: false)
 }
 
 fn Pending.joined_by(self, request: Edit) -> List<Edit> {
@@ -84,49 +82,69 @@ fn Pending.joined_by(self, request: Edit) -> List<Edit> {
 
 fn Session.confirm(edit self) -> Text {
   pending = @pending else fail nothing_pending()
+  @submit(pending.edits, pending.changes, is_confirming: true)
+}
+
+fn Session.submit(
+  edit self,
+  take edits: List<Edit>,
+  approved: [Change],
+  is_confirming: Bool,
+) -> Text {
+  match save(edits, approved) {
+    :saved(after) => {
+      @pending = none
+      describe_saved(after)
+    }
+    :previewed(preview) => {
+      @pending = Pending { edits, changes: preview.changes }
+      describe_preview(preview, is_repeated: is_confirming)
+    }
+  }
+}
+
+type Outcome = saved(Survey) | previewed(Preview)
+
+// Saves the edits, or else previews them. They and their review are one change to the store, so a
+// crash keeps all or none, and no other edit can come between review and save.
+fn save(edits: [Edit], approved: [Change]) -> Outcome {
+  // They count as saved only once the store has taken a change with all of these edits.
+  claim if succeeds and result is :saved(after) {
+    saved_state.Database.change returned _ and any review.apply(_, applied) returned surveyed {
+      identical(applied, edits) and identical(surveyed, after)
+    }
+  }
+
+  :saved(
+    database.change(
+      rules.no_caller(),
+      (font, _) => review.apply(edit font, edits, approved),
+    ) catch Preview(preview) {
+      return :previewed(preview)
+    }
+  )
+}
+
+fn describe_saved(after: Survey) -> Text {
   var answer = Reply()
-  @pending = save(pending.edits, pending.changes, edit answer)
-  if @pending is not none {
-    answer.add("the font has been edited since the last preview")
-  }
-
-  answer.finish(@status())
-}
-
-fn Session.status(self) -> Text {
-  pending = @pending else return "OK saved"
-  count = pending.changes.size.with_noun("character", "characters")
-  "PREVIEW {count} would change; confirm or cancel"
-}
-
-// Saves the edits, or else previews them and returns them. They and their review are one change to
-// the store, so a crash keeps all or none, and no other edit can come between review and save.
-fn save(edits: [Edit], approved: [Change], edit answer: Reply) -> Pending? {
-  // It returns none only once the store has taken a change with all of these edits.
-  claim if succeeds and result is none {
-    saved_state.Database.change returned _
-      and any review.apply(_, applied) returned _ { identical(applied, edits) }
-  }
-
-  after = database.change(
-    rules.no_caller(),
-    (font, _) => review.apply(edit font, edits, approved),
-  ) catch Preview(preview) {
-    describe_preview(preview, edit answer)
-    return Pending { edits, changes: preview.changes }
-  }
-
   answer.add_all(survey.warnings(after))
-  none
+  answer.finish("OK saved")
 }
 
-fn describe_preview(preview: Preview, edit answer: Reply) {
+fn describe_preview(preview: Preview, is_repeated: Bool) -> Text {
+  var answer = Reply()
   answer.add_all(pictures.before_and_after(preview))
   if not preview.left_alone.is_empty() {
     answer.add("detached, so left alone: {labels(preview.left_alone)}")
   }
 
   answer.add_all(survey.warnings(preview.after))
+  if is_repeated {
+    answer.add("the font has been edited since the last preview")
+  }
+
+  count = preview.changes.size.with_noun("character", "characters")
+  answer.finish("PREVIEW {count} would change; confirm or cancel")
 }
 
 fn nothing_pending() -> Refusal { refusal.missing("there's no preview waiting") }
