@@ -93,7 +93,8 @@ A cell or a drawing can be 32 by 64. A font can have 4,096 parts and 4,096 chara
 - A character that isn't detached is built from its parts as they are now. Editing a part doesn't detach or redefine any character, and a detached one doesn't depend on the parts at all. Detaching keeps exactly the pixels that it had, and it has those for as long as the cell holds them. No edit alters the recipe or the kept pixels of a character that it doesn't name.
 - Alternates are used only if the main shapes leave the cell or touch. If any choice of shapes fits, and the main shapes have their hooks and anchors, the character is built from the first such choice, in the order given above.
 - The warnings name every unbuilt character and every identical pair, and nothing else. `check` and `proof` print them all.
-- Edits are made once each, in the order sent, and review refuses them only if one can't be made. They pass just when no character's pixels change, or the changes are exactly those approved. Otherwise the preview holds every change and no others. That what's approved is the preview that you saw, and that a previewed edit isn't saved, is only tested.
-- After any request but `cancel`, the edits that were waiting are still waiting, in order, or the store has accepted a change that made every one of them. No request makes more than one change to the store. That a new edit joins them, and that a crash keeps all of a change or none, is only tested.
+- Edits are made once each, in the order sent, and review refuses them only if one can't be made. They pass just when no character's pixels change, or the changes are exactly those approved. Otherwise the preview holds every change and no others.
+- Only `confirm` approves anything, and it approves the changes of the last preview that the session replied with. A previewed edit isn't saved, and an edit gets `OK saved` only once the store has accepted it. Both replies have all the warnings of the resulting font.
+- A previewed edit begins to wait, after those that were waiting. After any request but `cancel`, the edits that were waiting are still waiting, in order, or the store has accepted a change that made every one of them. No request makes more than one change to the store. That a crash keeps all of a change or none, is only tested.
 
 Every save checks that each character's parts exist. The rest is only tested, including parsing, pictures, the ranking, clients that edit at once, and that saved edits survive a crash. Building, ranking and the sessions of two designers are compared with plain models, and slow/largest.py times a font at its quotas.

@@ -9,7 +9,7 @@ import ./pictures
 import ./protocol { Query, Request }
 import ./queries
 import ./refusal { Refusal }
-import ./reply { Reply }
+import ./reply { Reply, indented }
 import ./review { Change, Preview }
 import ./survey { Survey }
 
@@ -28,6 +28,37 @@ pub fn Session.respond(edit self, request: Request) -> Text {
     (@pending is some(pending) and begins_with(pending.edits, previewed.edits))
       or any save(saved) returned :saved(_) { begins_with(saved, previewed.edits) }
   }
+
+  // An edit is tried after those that were waiting, with nothing approved. Only `confirm` approves
+  // anything, and that's the waiting edits' own preview.
+  claim before save(edits, approved) {
+    match request {
+      :change(change) => is_joined(edits, old @pending, change) and approved.is_empty()
+      :confirm => old @pending is some(pending)
+        and identical(edits, pending.edits)
+        and approved == pending.changes
+      else => false
+    }
+  }
+
+  // Every edit and `confirm` that's allowed is tried.
+  claim if may_try(request, old @pending) { save called }
+
+  // Edits that are previewed begin to wait, along with the very changes that the reply shows.
+  claim every save(edits, _) returned outcome {
+    match outcome {
+      :saved(after) => @pending is none and result == describe_saved(after)
+      :previewed(preview) => @pending is some(pending)
+        and identical(pending.edits, edits)
+        and pending.changes == preview.changes
+        and result == describe_preview(preview, is_repeated: request is :confirm)
+    }
+  }
+
+  // Nothing else but `cancel` alters what's waiting, and no other reply to an edit says "saved".
+  claim if request is :cancel { @pending is none }
+  claim request is :cancel or save returned _ or identical(@pending, old @pending)
+  claim if request is :change(_) | :confirm { save returned _ or result.starts_with("ERR ") }
 
   // No request is split over two changes to the store, so a crash can't come between its edits.
   claim saved_state.Database.change.calls.size <= 1
@@ -52,6 +83,15 @@ pub fn Session.respond(edit self, request: Request) -> Text {
 
 spec fn begins_with(edits: [Edit], start: [Edit]) -> Bool {
   start.size <= edits.size and every i, request in start { identical(edits[i], request) }
+}
+
+spec fn is_joined(edits: [Edit], waiting: Pending?, change: Edit) -> Bool {
+  identical(edits, if waiting is some(pending) { pending.edits + [change] } else { [change] })
+}
+
+spec fn may_try(request: Request, waiting: Pending?) -> Bool {
+  pending = waiting else return request is :change(_)
+  request is :confirm or (request is :change(:draw(_) | :mark(_, _)) and pending.edits.size < 1_000)
 }
 
 // Ranking a large font takes seconds, and other clients shouldn't wait for it.
@@ -126,12 +166,18 @@ fn save(edits: [Edit], approved: [Change]) -> Outcome {
 }
 
 fn describe_saved(after: Survey) -> Text {
+  claim result == indented(survey.warnings(after)) + "OK saved\n"
+
   var answer = Reply()
   answer.add_all(survey.warnings(after))
   answer.finish("OK saved")
 }
 
 fn describe_preview(preview: Preview, is_repeated: Bool) -> Text {
+  claim result.starts_with(indented(pictures.before_and_after(preview)))
+  claim result.contains(indented(survey.warnings(preview.after)))
+  claim result.ends_with("; confirm or cancel\n")
+
   var answer = Reply()
   answer.add_all(pictures.before_and_after(preview))
   if not preview.left_alone.is_empty() {
