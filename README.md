@@ -96,5 +96,6 @@ A cell or a drawing can be 32 by 64. A font can have 4,096 parts and 4,096 chara
 - Edits are made once each, in the order sent, and review refuses them only if one can't be made. They pass just when no character's pixels change, or the changes are exactly those approved. Otherwise the preview holds every change and no others.
 - Only `confirm` approves anything, and it approves the changes of the last preview that the session replied with. A previewed edit isn't saved, and an edit gets `OK saved` only once the store has accepted it. Both replies have all the warnings of the resulting font.
 - A previewed edit begins to wait, after those that were waiting. After any request but `cancel`, the edits that were waiting are still waiting, in order, or the store has accepted a change that made every one of them. No request makes more than one change to the store. That a crash keeps all of a change or none, is only tested.
+- Every change to the saved font goes through that review. Only the lines `confirm` and `cancel` confirm or cancel a preview, and each reply is handed to the connection before the next request runs.
 
 Every save checks that each character's parts exist. The rest is only tested, including parsing, pictures, the ranking, clients that edit at once, and that saved edits survive a crash. Building, ranking and the sessions of two designers are compared with plain models, and slow/largest.py times a font at its quotas.

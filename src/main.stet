@@ -8,12 +8,19 @@ import tasks
 import server/listener
 import server/saved_state
 import ./font { database }
+import ./review
+import ./session
 import ./talk
 
 data Options is cli.Cli {
   port: net.Port,   // where to listen, on this machine
   data: cli.File?,  // the folder that holds the font (data by default)
 }
+
+// The saved font changes only by edits that a session has put through review.
+claim never uses saved_state.Database.change except [session.save]
+claim never uses font.Font.apply except [review.apply]
+claim never uses session.save except [session.Session.respond]
 
 fn main() {
   system.private_file_modes()

@@ -36,6 +36,10 @@ pub fn closes_drawing(line: Str) -> Bool { line.trim() is "save" | "cancel" }
 
 // `drawing` is the lines that followed a `draw`, up to and including the one that closed it.
 pub fn parse(line: Str, drawing: [Text] = []) -> Request fails Refusal {
+  // Only those very words confirm or cancel a preview. A drawing that ends with `cancel` doesn't.
+  claim (succeeds and result is :confirm) == (line.word_list() == ["confirm"])
+  claim (succeeds and result is :cancel) == (line.word_list() == ["cancel"])
+
   words = line.words().list()
   match words[..] {
     ["draw", ..] if drawing.last() != "save" => :discard_drawing

@@ -26,6 +26,19 @@ pub const options: listener.Options = listener.Options {
 }
 
 pub fn handle_connection(edit connection: listener.Connection) {
+  // A connection keeps one session, so its waiting edits last as long as it does.
+  claim Session.new.calls.size <= 1
+
+  // Each reply is sent before the next request runs, so `confirm` never approves an unsent preview.
+  claim before Session.respond {
+    after Session.respond returned answer { listener.Connection.send(bytes: answer) returned _ }
+  }
+
+  // The session is given just what she typed.
+  claim before Session.respond(_, request) {
+    last protocol.parse returned parsed and identical(parsed, request)
+  }
+
   var session = Session(), is_first = true
   loop {
     line = read_line(edit connection)
