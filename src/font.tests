@@ -1,3 +1,6 @@
+import error
+import system { FakeDisk, FakeEnv }
+import server/rules
 import ./helpers { apply, small_font }
 import ./refusal { Refusal }
 
@@ -42,4 +45,23 @@ test "a full font refuses more, but what it has can still be edited" {
   expect apply(edit font, ["draw more; #"]) fails Refusal { kind: :full, .. }
   expect apply(edit font, ["define U+1000 p0"]) fails Refusal { kind: :full, .. }
   apply(edit font, ["draw p0; ##", "draw p0/short; #", "define ñ p0"])
+}
+
+test "the store refuses a change that would leave a recipe without its part"
+    with Fs, Disk, FileInfo, FileControl = FakeDisk.new(), Env = FakeEnv {} {
+  with saved_state.Store = database.open_in("data") {
+    database.change(rules.no_caller(), (font, _) => apply(edit font, ["draw n; #", "define n n"]))
+
+    stray = Character { recipe: [characters.Ingredient { part: "m" }] }
+    expect database.change(
+      rules.no_caller(),
+      (font, _) => font.characters.put('m', stray),
+    ) fails error.Error { status: 500, .. }
+    expect database.change(rules.no_caller(), (font, _) => {
+      font.parts.remove("n")
+    }) fails error.Error { status: 500, .. }
+
+    saved = database.state()
+    expect saved.parts.all().keys() == ["n"] and saved.characters.all().keys() == ['n']
+  }
 }
