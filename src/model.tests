@@ -1,51 +1,81 @@
 // Checks whole sessions of edits against a slow model, which knows dots only as pairs of numbers.
 import system { FakeDisk, FakeEnv }
 import server/saved_state
-import ./characters { Ingredient }
-import ./font { database, Edit, Font }
-import ./ink { Cell, Ink }
-import ./parts { Hook, Point, Shape, ShapeName }
+import ./font { database, Font }
+import ./helpers { edit_of }
+import ./ink { Ink }
 import ./protocol { Request }
+import ./queries
 import ./refusal { Refusal }
 import ./review { Preview }
 import ./session { Session }
 import ./survey
 
-type Dots = List<(Int, Int)>
-type Small = Int where 0 <= it <= 2
-type Alternate = Int where 1 <= it <= 2  // Shape 0 is the main one.
-type PartId = letter | lower | upper
-type CharId = x | y | z
+type Spot = (Int, Int)
+type Dots = List<Spot>
+type Small = Int where 0 <= it <= 2  // As the number of a shape, 0 is the main one.
+type Pair = (Small, Small)
+type PartId = letter | acute | cedilla | spare
+type CharId = w | x | y | z
+type Side = top | bottom
+type Accents = List<(PartId, Bool)> where it.size <= 3  // Each with whether it may touch.
 
-// Up to three rows of three dots, with an anchor and a hook that may be outside them.
+// Up to three rows of three dots, and marks that may be outside them. It has both anchors and a
+// hook, apart from the one that it `lacks` if it `is_bare`, so that most characters can be built.
 data Sketch {
-  dots: [(Small, Small); 3],
-  at: (Small, Small),
-  anchor: (Small, Small),
-  hook: (Small, Small),
+  dots: [Pair; 3],
+  at: Pair,
+  top: Pair,
+  bottom: Pair,
+  hook: (Side, Pair),
+  is_bare: Bool,
+  lacks: Side?,  // An anchor, or else the hook.
 }
+
+type Mark = at(Pair) | anchor(Side, Pair) | hook(Side, Pair)
 
 type Step =
   | draw(PartId, shape: Small, Sketch)
-  | mark(PartId, shape: Small, at: (Small, Small))
-  | erase(PartId, Alternate)
-  | define(CharId, accents: Small, touches: [Bool; 2])
+  | mark(PartId, shape: Small, Mark)
+  | erase(PartId, shape: Small)
+  | define(CharId, letter: PartId, Accents)
   | undefine(CharId)
   | detach(CharId)
   | attach(CharId)
-  | resize(Small, Small)
+  | resize(Pair)
 
-data ModelCharacter { accents: Small, touches: [Bool; 2], kept: Dots? = none }
+data ModelShape { dots: Dots, at: Spot, anchors: Map<Side, Spot>, hook: (Side, Spot)? }
+data ModelCharacter { parts: List<PartId>, touches: List<Bool>, kept: Dots? = none }
 
 data Model {
   width: Int = 8,
   height: Int = 16,
-  shapes: Map<PartId, Map<Small, Sketch>> = Map(),
+  shapes: Map<PartId, Map<Small, ModelShape>> = Map(),
   characters: Map<CharId, ModelCharacter> = Map(),
 }
 
-fn corner_at(at: (Small, Small)) -> (Int, Int) { (at.0, 2 + 2 * at.1) }
-fn anchor_of(sketch: Sketch) -> (Int, Int) { (sketch.anchor.0, -1 - sketch.anchor.1) }
+fn corner_at(at: Pair) -> Spot { (at.0, 2 + 2 * at.1) }
+fn cell_size(size: Pair) -> Spot { (4 + 2 * size.0, 5 + 3 * size.1) }
+
+fn anchor_at(side: Side, at: Pair) -> Spot {
+  (at.0, if side is :top { -1 - at.1 } else { 3 + at.1 })
+}
+
+fn shape_of(sketch: Sketch) -> ModelShape {
+  var anchors = Map.of_pairs([
+    (Side.top, anchor_at(:top, sketch.top)),
+    (Side.bottom, anchor_at(:bottom, sketch.bottom)),
+  ])
+  if sketch.is_bare { anchors.retain((side, _) => sketch.lacks != side) }
+
+  (side, (x, y)) = sketch.hook
+  ModelShape {
+    dots: sketch.dots.map(dot => (Int(dot.0), Int(dot.1))),
+    at: corner_at(sketch.at),
+    anchors,
+    hook: if sketch.is_bare and sketch.lacks is none { none } else { (side, (Int(x), Int(y))) },
+  }
+}
 
 fn Model.holds(self, dots: Dots) -> Bool {
   dots.all(((x, y)) => 0 <= x < @width and 0 <= y < @height)
@@ -55,24 +85,56 @@ fn touch(a: Dots, b: Dots) -> Bool {
   a.any(((x, y)) => b.any(((u, v)) => (x - u).abs() <= 1 and (y - v).abs() <= 1))
 }
 
-fn Model.stack(self, sketches: [Sketch], touches: [Bool; 2]) -> Dots? {
-  var layers = List<Dots>(), corner = corner_at(sketches[0].at)
-  for i, sketch in sketches {
+// A shape's dots in the cell, and the layer that it hangs from.
+data Layer { dots: Dots, corner: Spot, host: Int? }
+
+// This is none if a hook or an anchor is missing.
+fn hang(mains: [ModelShape], shapes: [ModelShape]) -> List<Layer>? {
+  var layers = List<Layer>()
+  for i, shape in shapes {
+    var corner = shape.at, host: Int? = none
     if i > 0 {
-      anchor = anchor_of(sketches[i - 1])
-      corner = (corner.0 + anchor.0 - sketch.hook.0, corner.1 + anchor.1 - sketch.hook.1)
+      for j in 0..i {
+        if mains[j].anchors.has((try mains[i].hook).0) { host = j }
+      }
+
+      (side, hook) = try shape.hook
+      anchor = try shapes[try host].anchors.get(side)
+      base = layers[try host].corner
+      corner = (base.0 + anchor.0 - hook.0, base.1 + anchor.1 - hook.1)
     }
 
-    layer: Dots = sketch.dots.map(((x, y)) => (corner.0 + x, corner.1 + y))
-    if not @holds(layer) { return none }
-    for j, below in layers {
-      if touch(layer, below) and not (j == i - 1 and touches[j]) { return none }
-    }
-
-    layers.push(layer)
+    dots = shape.dots.map(((x, y)) => (corner.0 + x, corner.1 + y))
+    layers.push(Layer { dots, corner, host })
   }
 
-  Set.of(layers.flat_map(layer => copy layer)).keys().sorted()
+  layers
+}
+
+fn Model.stack(self, layers: [Layer], touches: [Bool]) -> Dots? {
+  for i, layer in layers {
+    if not @holds(layer.dots) { return none }
+    for j in 0..i {
+      if touch(layer.dots, layers[j].dots) and not (touches[i] and layer.host == j) { return none }
+    }
+  }
+
+  Set.of(layers.flat_map(layer => copy layer.dots)).keys().sorted()
+}
+
+// The first fit that begins with the shapes chosen so far.
+fn Model.first_fit(self, character: ModelCharacter, chosen: [ModelShape]) -> Dots? {
+  part = character.parts.get(chosen.size)
+    else return @stack(try hang(@mains(character), chosen), character.touches)
+  for _, shape in @shapes[part] {
+    if @first_fit(character, chosen + [shape]) is some(dots) { return dots }
+  }
+
+  none
+}
+
+fn Model.mains(self, character: ModelCharacter) -> List<ModelShape> {
+  character.parts.map(part => copy @shapes[part][0])
 }
 
 fn Model.pixels(self, id: CharId) -> Dots? {
@@ -81,33 +143,46 @@ fn Model.pixels(self, id: CharId) -> Dots? {
     return if @holds(dots) { dots } else { none }
   }
 
-  for _, letter in @shapes[:letter] {
-    for _, lower in @shapes[:lower] {
-      for _, upper in @shapes[:upper] {
-        sketches = [letter, lower, upper]
-        if @stack(sketches[..character.accents + 1], character.touches) is some(dots) {
-          return dots
-        }
-      }
-    }
-  }
+  mains = @mains(character)
+  _ = try hang(mains, mains)
+  @first_fit(character, [])
+}
 
-  none
+fn Model.has_shape(self, part: PartId, shape: Small) -> Bool {
+  @shapes.get(part)?.has(shape) == true
 }
 
 // Returns false if the step should be refused.
 fn Model.take_step(edit self, step: Step) -> Bool {
   match step {
-    :draw(part, shape, sketch) => @shapes.get_or_insert(part, Map()).put(shape, sketch)
-    :mark(part, shape, at) => {
-      edit sketch = @shapes[part].get(shape) else return false
-      sketch.at = at
+    :draw(part, shape, sketch) => {
+      if shape != 0 and not @shapes.has(part) { return false }
+      @shapes.get_or_insert(part, Map()).put(shape, shape_of(sketch))
+    }
+    :mark(part, shape, mark) => {
+      if not @has_shape(part, shape) { return false }
+      edit marked = @shapes[part][shape]
+      match mark {
+        :at(at) => marked.at = corner_at(at)
+        :anchor(side, at) => marked.anchors[side] = anchor_at(side, at)
+        :hook(side, (x, y)) => marked.hook = (side, (Int(x), Int(y)))
+      }
     }
     :erase(part, shape) => {
-      if not @shapes[part].has(shape) { return false }
-      @shapes[part].retain((other, _) => other != shape)
+      if not @has_shape(part, shape) { return false }
+      if shape != 0 {
+        @shapes[part].retain((other, _) => other != shape)
+      } else if @characters.any((_, character) => character.parts.has(part)) {
+        return false
+      } else {
+        @shapes.swap_remove(part)
+      }
     }
-    :define(id, accents, touches) => @characters[id] = ModelCharacter { accents, touches }
+    :define(id, base, accents) => {
+      parts = [base] + accents.map(accent => accent.0)
+      if not parts.all(part => @shapes.has(part)) { return false }
+      @characters[id] = ModelCharacter { parts, touches: [false] + accents.map(accent => accent.1) }
+    }
     :undefine(id) => return @characters.swap_remove(id) is not none
     :detach(id) => {
       dots = @pixels(id) else return false
@@ -117,54 +192,59 @@ fn Model.take_step(edit self, step: Step) -> Bool {
       edit character = @characters.get(id) else return false
       character.kept = none
     }
-    :resize(width, height) => {
-      @width = 4 + 2 * width
-      @height = 5 + 2 * height
+    :resize(size) => {
+      @width = cell_size(size).0
+      @height = cell_size(size).1
     }
   }
 
   true
 }
 
+// ## What she types
+
 fn char_of(id: CharId) -> Char { id.name.char_list()[0] }
-fn point(pair: (Int, Int)) -> Point { Point { x: i8(pair.0), y: i8(pair.1) } }
+fn typed(spot: Spot) -> Text { "{spot.0} {spot.1}" }
 
-fn name_of(part: PartId, shape: Small) -> ShapeName {
-  ShapeName { part: part.name, alternate: if shape == 0 { none } else { "{shape}" } }
+fn name_of(part: PartId, shape: Small) -> Text {
+  if shape == 0 { "{part.name}" } else { "{part.name}/{shape}" }
 }
 
-fn shape_of(part: PartId, shape: Small, sketch: Sketch) -> Shape {
-  var ink = Ink {}
-  for (x, y) in sketch.dots { ink.rows[y] |= u32(1) << x }
-  Shape {
-    name: name_of(part, shape),
-    ink,
-    width: 3,
-    height: 3,
-    at: point(corner_at(sketch.at)),
-    anchors: Map.of_pairs([("top", point(anchor_of(sketch)))]),
-    hook: Hook { anchor: "top", point: point((sketch.hook.0, sketch.hook.1)) },
-  }
+fn row_of(dots: Dots, y: Int, width: Int) -> Text {
+  List.filled_by(width, x => if dots.has((x, y)) { "#" } else { "." }).join("")
 }
 
-fn edit_for(step: Step) -> Edit {
+// The lines of a drawing, up to its `save`.
+fn drawing(part: PartId, number: Small, shape: ModelShape) -> List<Text> {
+  var lines = ["draw {name_of(part, number)}"] + List.filled_by(3, y => row_of(shape.dots, y, 3))
+  lines.push("at {typed(shape.at)}")
+  for side, spot in shape.anchors { lines.push("anchor {side.name} {typed(spot)}") }
+  if shape.hook is some((side, spot)) { lines.push("hook {side.name} {typed(spot)}") }
+  lines
+}
+
+fn command_for(step: Step) -> Text {
   match step {
-    :draw(part, shape, sketch) => :draw(shape_of(part, shape, sketch))
-    :mark(part, shape, at) => :mark(name_of(part, shape), :at(point(corner_at(at))))
-    :erase(part, shape) => :erase(name_of(part, shape))
-    :undefine(id) => :undefine(char_of(id))
-    :define(id, accents, touches) => :define(
-      char_of(id),
-      List.filled_by(accents + 1, i => Ingredient {
-        part: PartId.all[i].name,
-        may_touch: i > 0 and touches[i - 1],
-      }),
-    )
-    :detach(id) => :detach(char_of(id))
-    :attach(id) => :attach(char_of(id))
-    :resize(width, height) => :resize(Cell { width: 4 + 2 * width, height: 5 + 2 * height })
+    :draw(part, shape, sketch) => drawing(part, shape, shape_of(sketch)).join(";")
+    :mark(part, shape, mark) => "mark {name_of(part, shape)} " + match mark {
+      :at(at) => "at {typed(corner_at(at))}"
+      :anchor(side, at) => "anchor {side.name} {typed(anchor_at(side, at))}"
+      :hook(side, (x, y)) => "hook {side.name} {x} {y}"
+    }
+    :erase(part, shape) => "erase {name_of(part, shape)}"
+    :define(id, base, accents) => {
+      words =
+        accents.map(((part, may_touch)) => " {part.name}{if may_touch { ":touch" } else { "" }}")
+      "define {id.name} {base.name}{words.join("")}"
+    }
+    :undefine(id) => "undefine {id.name}"
+    :detach(id) => "detach {id.name}"
+    :attach(id) => "attach {id.name}"
+    :resize(size) => "cell {typed(cell_size(size))}"
   }
 }
+
+// ## A designer who confirms every edit
 
 fn dots_of(ink: Ink) -> Dots {
   var dots = Dots()
@@ -178,7 +258,8 @@ fn dots_of(ink: Ink) -> Dots {
 }
 
 // Makes the edit as a designer would, and returns the characters that its preview showed.
-fn edit_and_confirm(edit font: Font, request: Edit) -> List<Char> {
+fn edit_and_confirm(edit font: Font, step: Step) -> List<Char> {
+  request = edit_of(command_for(step))
   var draft = copy font
   _ = review.apply(edit draft, [request], []) catch Preview(preview) {
     _ = review.apply(edit font, [request], preview.changes)
@@ -189,14 +270,31 @@ fn edit_and_confirm(edit font: Font, request: Edit) -> List<Char> {
   []
 }
 
-// Draws each part with one alternate, and defines x and y.
+// Draws three parts, each with one alternate. x has one accent, y has two that stack, and w has one
+// above and one below.
 fn opening(mains: [Sketch; 3], alternates: [Sketch; 3]) -> List<Step> {
   var steps = List<Step>()
-  for i, part in PartId.all {
-    steps.extend([Step.draw(part, 0, mains[i]), Step.draw(part, 1, alternates[i])])
+  for i, part in [PartId.letter, :acute, :cedilla] {
+    side: Side = if part is :cedilla { :bottom } else { :top }
+    main = Sketch {
+      ..mains[i],
+      hook: (side, mains[i].hook.1),
+      is_bare: i > 0,
+      lacks: opposite(side),
+    }
+
+    steps.extend([Step.draw(part, 0, main), Step.draw(part, 1, alternates[i])])
   }
 
-  steps + [Step.define(:x, 1, [false, false]), Step.define(:y, 2, [true, false])]
+  steps + [
+    Step.define(:w, :letter, [(:acute, false), (:cedilla, true)]),
+    Step.define(:x, :letter, [(:acute, false)]),
+    Step.define(:y, :letter, [(:acute, true), (:acute, false)]),
+  ]
+}
+
+fn opposite(side: Side) -> Side {
+  if side is :top { :bottom } else { :top }
 }
 
 test "pixels, previews and twins match the model" (
@@ -208,13 +306,13 @@ test "pixels, previews and twins match the model" (
   for step in opening(mains, alternates) + steps {
     before = copy model
     if not model.take_step(step) {
-      expect edit_and_confirm(edit font, edit_for(step)) fails Refusal { .. }
+      expect edit_and_confirm(edit font, step) fails Refusal { .. }
       continue
     }
 
     changed =
       CharId.all.filter(id => before.characters.has(id) and before.pixels(id) != model.pixels(id))
-    expect edit_and_confirm(edit font, edit_for(step)) == changed.map(id => char_of(id))
+    expect edit_and_confirm(edit font, step) == changed.map(id => char_of(id))
 
     looks = survey.of(font)
     twins = survey.twins(looks)
@@ -281,13 +379,13 @@ fn Model.leaves_alone(self, id: CharId, step: Step) -> Bool {
   character = @characters.get(id) else return false
   character.kept is not none
     and step is :draw(part, _, _) | :mark(part, _, _) | :erase(part, _)
-    and Int(part) <= character.accents
+    and character.parts.has(part)
 }
 
 fn request_for(action: Action) -> Request {
   match action {
-    :send(step) => :change(edit_for(step))
-    :paste(part, shape, sketch) => :change(:draw(shape_of(part, shape, sketch)))
+    :send(step) => :change(edit_of(command_for(step)))
+    :paste(part, shape, sketch) => request_for(:send(:draw(part, shape, sketch)))
     :confirm => :confirm
     :cancel => :cancel
     :cancel_drawing => :discard_drawing
@@ -314,8 +412,11 @@ fn expect_saved(model: Model) {
   font = database.state()
   looks = survey.of(font)
   expect font.cell.width == model.width and font.cell.height == model.height
+  expect font.parts.size() == model.shapes.size
   for part, shapes in model.shapes {
-    expect font.part(part.name).shapes == shapes.map((i, sketch) => shape_of(part, i, sketch))
+    lines =
+      shapes.map((number, shape) => drawing(part, number, shape) + ["save"]).flat_map(it => copy it)
+    expect queries.answer(font, :part(part.name)) == "  {lines.join("\n  ")}\nOK\n"
   }
 
   for id in CharId.all {
@@ -332,7 +433,7 @@ test "whatever two designers send, each edit waits until it's saved with the res
 ) with Fs, Disk, FileInfo, FileControl = FakeDisk.new(), Env = FakeEnv {} {
   // z has no accent, so it's built whatever was drawn. Detaching y gives previews one to leave
   // alone.
-  set_up = opening(mains, alternates) + [Step.define(:z, 0, [false, false]), Step.detach(:y)]
+  set_up = opening(mains, alternates) + [Step.define(:z, :letter, []), Step.detach(:y)]
   ending = Designer.all.flat_map(designer => List.filled(2, (designer, Action.confirm)))
 
   with saved_state.Store = database.open_in("data") {
