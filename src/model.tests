@@ -333,31 +333,38 @@ type Designer = ana | bea
 // `paste` makes drawings common, so that several often wait together.
 type Action = send(Step) | paste(PartId, shape: Small, Sketch) | confirm | cancel | cancel_drawing
 
-type Answer = saved | nothing_saved | refused | previewed(count: Int, left_alone: List<Text>)
+// A character, and its pixels before and after.
+type Seen = (CharId, Dots?, Dots?)
+
+// A reply's lines, each with single spaces between its words, and without any reason for a fault.
+type Answer = List<Text>
+
+const refused: Answer = ["ERR"]
+const nothing_saved: Answer = ["OK nothing saved"]
 
 // A designer's edits that are waiting, and the pixels that she last saw, before and after them.
-data Desk { waiting: List<Step> = [], seen: List<(CharId, Dots?, Dots?)> = [] }
+data Desk { waiting: List<Step> = [], seen: List<Seen> = [] }
 
 fn Desk.act(edit self, edit saved: Model, action: Action) -> Answer {
   match action {
     :paste(part, shape, sketch) => @act(edit saved, :send(:draw(part, shape, sketch)))
     :send(step) if @waiting.is_empty() or step is :draw(_, _, _) | :mark(_, _, _) =>
       @submit(edit saved, @waiting + [step], is_confirmed: false)
-    :send(_) => :refused
-    :confirm | :cancel if @waiting.is_empty() => :refused
+    :send(_) => refused
+    :confirm | :cancel if @waiting.is_empty() => refused
     :confirm => @submit(edit saved, copy @waiting, is_confirmed: true)
     :cancel => {
       self = Desk {}
-      :nothing_saved
+      nothing_saved
     }
-    :cancel_drawing => :nothing_saved
+    :cancel_drawing => nothing_saved
   }
 }
 
 fn Desk.submit(edit self, edit saved: Model, steps: [Step], is_confirmed: Bool) -> Answer {
   var after = copy saved
   for step in steps {
-    if not after.take_step(step) { return :refused }
+    if not after.take_step(step) { return refused }
   }
 
   changes = CharId.all
@@ -366,12 +373,56 @@ fn Desk.submit(edit self, edit saved: Model, steps: [Step], is_confirmed: Bool) 
   if changes.is_empty() or (is_confirmed and changes == @seen) {
     saved = after
     self = Desk {}
-    return :saved
+    return saved.warnings() + ["OK saved"]
   }
 
   self = Desk { waiting: copy steps, seen: changes }
+  var lines = pictures(saved, after, changes)
   left_alone = CharId.all.filter(id => steps.any(step => after.leaves_alone(id, step)))
-  :previewed(changes.size, left_alone.map(id => "{id.name}"))
+  if not left_alone.is_empty() { lines.push("detached, so left alone: {names(left_alone)}") }
+  lines.append(after.warnings())
+  if is_confirmed {
+    lines.push("the font has been edited since the last preview")
+  }
+
+  count = changes.size.with_noun("character", "characters")
+  lines + ["PREVIEW {count} would change; confirm or cancel"]
+}
+
+fn names(ids: [CharId]) -> Text { ids.map(id => "{id.name}").join(" ") }
+
+// As many changes go side by side as fit in 78 columns, with 4 between them.
+fn pictures(before: Model, after: Model, changes: [Seen]) -> List<Text> {
+  var lines = List<Text>()
+  height = max(before.height, after.height)
+  for band in changes.chunks((78 + 4) / (before.width + 3 + after.width + 4)) {
+    lines.push(names(band.map(change => change.0)))
+    for y in 0..height {
+      arrow = if y == height / 2 { ">" } else { "" }
+      rows = band.map(((_, was, now)) => "{before.row(was, y)} {arrow} {after.row(now, y)}")
+      lines.push(squeezed(rows.join(" ")))
+    }
+  }
+
+  lines
+}
+
+fn Model.row(self, dots: Dots?, y: Int) -> Text {
+  if y >= @height { return "" }
+  row_of(dots else return "░".repeat(@width), y, @width)
+}
+
+fn Model.warnings(self) -> List<Text> {
+  var lines = List<Text>(), groups = Map<Dots, List<CharId>>()
+  for id in CharId.all.filter(id => @characters.has(id)) {
+    if @pixels(id) is some(dots) {
+      groups.get_or_insert(dots, []).push(id)
+    } else {
+      lines.push("unbuilt: {id.name}")
+    }
+  }
+
+  lines + groups.values().filter(ids => ids.size > 1).map(ids => "identical: {names(ids)}")
 }
 
 // Whether the character is detached, and has the part that the step edits.
@@ -392,20 +443,14 @@ fn request_for(action: Action) -> Request {
   }
 }
 
+fn squeezed(line: Str) -> Text { line.words().list().join(" ") }
+
 fn answer_in(reply: Str) -> Answer {
-  lines = reply.lines()
-  match lines[lines.size - 1].words().list()[..] {
-    ["OK", "saved"] => :saved
-    ["OK", "nothing", "saved"] => :nothing_saved
-    ["ERR", kind, ..] if kind != "storage:" => :refused
-    ["PREVIEW", count, ..] => :previewed(
-      count.to_int() else panic("{count} isn't a count"),
-      lines
-        .filter_map(line => line.strip_prefix("  detached, so left alone: "))
-        .flat_map(line => line.words().map(word => "{word}")),
-    )
-    else => panic("an unexpected reply: {reply}")
-  }
+  reply.lines().map(line => match line.words().list()[..] {
+    ["ERR", kind, ..] if kind != "storage:" => "ERR"
+    ["unbuilt:", name, _, ..] => "unbuilt: {name.trim_suffix(":")}"
+    else => squeezed(line)
+  })
 }
 
 fn expect_saved(model: Model) {
@@ -419,6 +464,8 @@ fn expect_saved(model: Model) {
     expect queries.answer(font, :part(part.name)) == "  {lines.join("\n  ")}\nOK\n"
   }
 
+  expect answer_in(queries.answer(font, :check))
+    == model.warnings() + ["OK {model.warnings().size.with_noun("warning", "warnings")}"]
   for id in CharId.all {
     expect looks.get(char_of(id))?.ink().map(ink => dots_of(ink)) == model.pixels(id)
     expect font.characters.get(char_of(id)).map(character => character.detached is none)
@@ -432,8 +479,9 @@ test "whatever two designers send, each edit waits until it's saved with the res
   actions: List<(Designer, Action)>,
 ) with Fs, Disk, FileInfo, FileControl = FakeDisk.new(), Env = FakeEnv {} {
   // z has no accent, so it's built whatever was drawn. Detaching y gives previews one to leave
-  // alone.
-  set_up = opening(mains, alternates) + [Step.define(:z, :letter, []), Step.detach(:y)]
+  // alone, and `spare` is a part that can be erased.
+  set_up = opening(mains, alternates)
+    + [Step.define(:z, :letter, []), Step.detach(:y), Step.draw(:spare, 0, alternates[0])]
   ending = Designer.all.flat_map(designer => List.filled(2, (designer, Action.confirm)))
 
   with saved_state.Store = database.open_in("data") {
