@@ -7,13 +7,13 @@ import ./survey { Survey }
 // A character has no ink while it's unbuilt, or once it's removed.
 pub data Change { character: Char, before: Ink?, after: Ink? }
 
-// What some edits would do together.
-pub data Preview {
-  changes: List<Change>,
-  left_alone: List<Char>,  // The detached characters that would otherwise have followed a part.
-  old_cell: Cell,
-  new_cell: Cell,
-  after: Survey,
+// What some edits would do together. Only this module can make or alter one.
+pub type Preview {
+  pub readonly changes: List<Change>,
+  pub readonly left_alone: List<Char>,  // Detached, or they would have followed a part.
+  pub readonly old_cell: Cell,
+  pub readonly new_cell: Cell,
+  pub readonly after: Survey,
 }
 
 // Makes the edits in order and returns the font's new survey, or else fails with a Preview.
@@ -51,6 +51,10 @@ pub fn apply(edit font: Font, edits: [Edit], approved: [Change]) -> Survey {
     Font.apply never failed and Font.apply.calls.size == edits.size
   }
 
+  // They're made to this very font, and nothing else is done to it.
+  claim before Font.apply(target, _) { is_left_by_edits(target, old font) }
+  claim if not fails Refusal(_) { is_left_by_edits(font, old font) }
+
   // They need a preview just when they change some pixels, and that isn't what was approved.
   claim if succeeds {
     real = changes(survey.of(old font), result)
@@ -77,6 +81,11 @@ pub fn apply(edit font: Font, edits: [Edit], approved: [Change]) -> Survey {
   }
 
   new_survey
+}
+
+spec fn is_left_by_edits(font: Font, start: Font) -> Bool {
+  (Font.apply never called and identical(font, start))
+    or (last Font.apply(edited, _) returned _ and identical(edited, font))
 }
 
 fn detached_users(font: Font, edits: [Edit]) -> List<Char> {

@@ -4,7 +4,7 @@ import error
 import server/rules
 import server/saved_state
 import ./characters { labels }
-import ./font { database, Edit }
+import ./font { database, Edit, Font }
 import ./pictures
 import ./protocol { Query, Request }
 import ./queries
@@ -59,6 +59,12 @@ pub fn Session.respond(edit self, request: Request) -> Text {
   claim if request is :cancel { @pending is none }
   claim request is :cancel or save returned _ or identical(@pending, old @pending)
   claim if request is :change(_) | :confirm { save returned _ or result.starts_with("ERR ") }
+
+  // A query gets its answer unaltered, unless it's refused or the server is busy.
+  claim if request is :ask(query) {
+    result.starts_with("ERR ")
+      or any queries.answer(_, asked) returned answer { asked == query and result == answer }
+  }
 
   // No request is split over two changes to the store, so a crash can't come between its edits.
   claim saved_state.Database.change.calls.size <= 1
@@ -149,20 +155,29 @@ type Outcome = saved(Survey) | previewed(Preview)
 // crash keeps all or none, and no other edit can come between review and save.
 fn save(edits: [Edit], approved: [Change]) -> Outcome {
   // They count as saved only once the store has taken a change with all of these edits.
-  claim if succeeds and result is :saved(after) {
+  claim if succeeds and result is :saved(kept) {
     saved_state.Database.change returned _ and any review.apply(_, applied) returned surveyed {
-      identical(applied, edits) and identical(surveyed, after)
+      identical(applied, edits) and identical(surveyed, kept)
     }
   }
 
-  :saved(
-    database.change(
-      rules.no_caller(),
-      (font, _) => review.apply(edit font, edits, approved),
-    ) catch Preview(preview) {
-      return :previewed(preview)
+  // The review is of these edits and this approval. If it asks for a preview, the change failed, so
+  // the store kept none of it.
+  claim before review.apply(_, applied, seen) { identical(applied, edits) and seen == approved }
+  claim if succeeds and result is :previewed(_) { saved_state.Database.change never returned _ }
+
+  after = database.change(rules.no_caller(), (font, _) => {
+    // The store is left with the font that was reviewed.
+    claim if succeeds {
+      any review.apply(reviewed, _, _) returned _ { identical(reviewed, font) }
     }
-  )
+
+    review.apply(edit font, edits, approved)
+  }) catch Preview(preview) {
+    return :previewed(preview)
+  }
+
+  :saved(after)
 }
 
 fn describe_saved(after: Survey) -> Text {
