@@ -68,14 +68,7 @@ pub proof fn lone_shape_is_kept(cell: Cell, components: [Component]) {
 
   piece = Piece { ink: drawn, at: Dot { x: 0, y: 0 } }
   prove is_layout([piece], components, main_shapes(components))
-  prove if drawn.is_inside(cell) { glyph.fit_together(cell, [piece]) }
-  prove has_layout(components, main_shapes(components))
-  prove if drawn.is_inside(cell) { fits(cell, components, main_shapes(components)) }
-  prove is_choice(main_shapes(components), components)
   if build(cell, components) returns attempt and attempt.outcome is :built(built) {
-    prove is_placed(built.pieces, components, attempt.choice, 0)
-    prove built.pieces == [piece]
-    prove every x: Int, y: Int { built.ink.has(x, y) == piece.covers(x, y) }
     ink.same_dots_are_equal(built.ink, drawn)
   }
 }
@@ -89,19 +82,13 @@ pub fn all_choices(components: [Component]) -> List<Choice> {
 
   var choices: List<Choice> = [[]]
   for done, component in components {
-    invariant every choice in choices { is_choice(choice, components[..done]) }
-    invariant every choice: Choice {
-      if is_choice(choice, components[..done]) { choices.has(choice) }
-    }
-
-    invariant are_in_order(choices)
-
     spec starts = choices
     choices = extend_each(choices, component.part.shapes.size)
+
+    // Each longer choice is one of the starts and one more index.
     prove every choice: Choice {
       if is_choice(choice, components[..done + 1]) { choices.has(choice) }
     } by {
-      prove is_choice(choice[..done], components[..done])
       prove starts.has(choice[..done])
       prove choice == choice[..done] + [choice[done]]
     }
@@ -121,27 +108,11 @@ fn extend_each(starts: [Choice], count: Size) -> List<Choice> {
 
   var choices = List<Choice>()
   for done, start in starts {
-    invariant every earlier in starts[..done], index in 0..count {
-      choices.has(earlier + [Size(index)])
-    }
-
     invariant every choice in choices {
       any earlier in starts[..done] { extends(choice, earlier, count) }
     }
 
-    invariant if are_in_order(starts) { are_in_order(choices) }
-
-    longer = List.filled_by(count, index => start + [Size(index)])
-    prove every index, choice in longer {
-      extends(choice, start, count) and choice[start.size] == index
-    }
-
-    prove are_in_order(longer)
-    prove if are_in_order(starts) {
-      every choice in choices, later in longer { is_preferred(choice, later) }
-    }
-
-    choices.append(longer)
+    choices.append(List.filled_by(count, index => start + [Size(index)]))
   }
 
   choices

@@ -31,13 +31,7 @@ pub proof fn same_dots_are_equal(a: Ink, b: Ink) {
 
   prove every y in 0..max_height { a.rows[y] == b.rows[y] } by {
     prove every x in 0..max_width { a.has(x, y) == b.has(x, y) }
-    same_bits_are_equal(a.rows[y], b.rows[y])
   }
-}
-
-proof fn same_bits_are_equal(a: u32, b: u32) {
-  require every x in 0..32 { has_bit32(a, x) == has_bit32(b, x) }
-  claim a == b by bits
 }
 
 pub fn Ink.is_inked(self, x: Int, y: Int) -> Bool {
@@ -66,8 +60,6 @@ fn read_row(row: Str) -> u32 {
 
   var bits: u32 = 0
   for x, dot in row.bytes {
-    invariant every i in 0..max_width { has_bit32(bits, i) == (i < x and row[i] == '#') }
-
     if dot == '#' { bits |= u32(1) << x }
   }
 
@@ -91,8 +83,6 @@ fn Ink.print_row(self, y: Int, width: Width) -> Text {
 
   var row = ""
   for x in 0..width {
-    invariant @is_printed(row, y, x)
-
     row.push(if @is_inked(x, y) { '#' } else { '.' })
   }
 
