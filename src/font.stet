@@ -125,7 +125,8 @@ pub fn Font.apply(edit self, request: Edit) {
     @cell == old @cell and every c: Char { identical(@characters.row(c), (old @characters).row(c)) }
   }
 
-  // An edit leaves alone every part and every character that it doesn't name.
+  // An edit leaves alone the cell, and every part and character, unless it names them.
+  claim request is :resize(_) or @cell == old @cell
   claim every name: Name {
     if request.part() != name { identical(@parts.row(name), (old @parts).row(name)) }
   }
