@@ -3,6 +3,7 @@
 ## Open questions
 - **What does "where the designer allows it" cover?** Here she allows it for one accent of one character, such as the cedilla of ç. That accent may then touch or overlap the piece that it hangs from, anywhere along it, and nothing else. Dots that meet at a corner count as touching.
 - **What if an edit leaves a dependent with no room?** The preview says so, and she may still confirm it. The character then has no pixels, and is reported until it fits again. Keeping its old pixels would hide that it's out of date.
+- **Should dropping a detached character's kept pixels need a preview while it's unbuilt?** Here it doesn't. If the cell has shrunk so that they don't fit, `undefine` is saved at once, and so is an `attach` or `define` that leaves it unbuilt. No pixels that she can see change, but the kept ones can no longer come back.
 - **Should a line or a drawing that's too long cost her the waiting edits?** Here it does, since it closes the connection. Any other refused drawing leaves them waiting.
 - **Who may edit?** SPEC.md has one designer and no accounts, so the server listens only on this machine, and anyone who connects may edit.
 

@@ -29,3 +29,9 @@ test "an alternate that rescues a character is a change" {
   helpers.apply(edit font, ["mark n at 0 2"])
   expect previewed(font, "draw tilde/flat; ###; hook top 1 0") == "ñ"
 }
+
+test "a detached character that's unbuilt loses its kept pixels with no preview" {
+  var font = small_font()
+  helpers.apply(edit font, ["detach ñ", "cell 8 4"])
+  expect previewed(font, each("undefine ñ", "attach ñ", "define ñ n tilde")) == ""
+}

@@ -4,7 +4,7 @@ import error
 import server/rules
 import server/saved_state
 import ./characters { labels }
-import ./font { database, Edit, Font }
+import ./font { database, Edit }
 import ./pictures
 import ./protocol { Query, Request }
 import ./queries
