@@ -87,15 +87,25 @@ While a preview is waiting on your connection:
 A cell or a drawing can be 32 by 64. A font can have 4,096 parts and 4,096 characters, a part 3 alternates, a shape 16 anchors, and a character 3 accents. Up to 1,000 edits can wait in one preview, and any more are refused.
 
 ## What's proved
-- Rows of `#` and `.` become just those dots, a drawing is stored whole, and ink that's printed as rows has every dot of that width and height. Picking the rows and marks out of what you type is only tested.
-- A built character has every dot of its chosen shapes and no others, all inside the cell. The letter is where its `at` puts it, and each accent's hook lies on the anchor of that name, in the nearest earlier part whose main shape has one.
-- An accent without `:touch` touches neither its letter nor an earlier accent, even at a corner, and one with it touches only the one that it hangs from.
-- A character that isn't detached is built from its parts as they are now. Editing a part doesn't detach or redefine any character, and a detached one doesn't depend on the parts at all. Detaching keeps exactly the pixels that it had, and it has those for as long as the cell holds them. No edit alters the recipe or the kept pixels of a character that it doesn't name.
-- Alternates are used only if the main shapes leave the cell or touch. If any choice of shapes fits, and the main shapes have their hooks and anchors, the character is built from the first such choice, in the order given above.
-- The warnings name every unbuilt character and every identical pair, and nothing else. `check` and `proof` print them all.
-- Edits are made once each, in the order sent, and review refuses them only if one can't be made. They pass just when no character's pixels change, or the changes are exactly those approved. Otherwise the preview holds every change and no others.
-- Only `confirm` approves anything, and it approves the changes of the last preview that the session replied with. A previewed edit isn't saved, and an edit gets `OK saved` only once the store has accepted it. Both replies have all the warnings of the resulting font.
-- A previewed edit begins to wait, after those that were waiting. After any request but `cancel`, the edits that were waiting are still waiting, in order, or the store has accepted a change that made every one of them. No request makes more than one change to the store. That a crash keeps all of a change or none, is only tested.
-- Every change to the saved font goes through that review. Only the lines `confirm` and `cancel` confirm or cancel a preview, and each reply is handed to the connection before the next request runs.
+Building a character:
+- Rows of `#` and `.` become just those dots, and a drawing is stored whole. Picking the rows and marks out of what you type is only tested, and so is what `mark` and `erase` do to the part that they name, and that `draw` keeps its other shapes.
+- A built character has every dot of its chosen shapes and no others, all inside the cell. The letter is where its `at` puts it. Each accent's hook lies on the anchor of that name, in the nearest earlier part whose main shape has the anchor for the accent's main shape.
+- An accent without `:touch` touches neither its letter nor an earlier accent, even at a corner. With `:touch`, it touches none of them but the one that it hangs from.
+- Alternates are used only if the main shapes leave the cell or touch. If the main shapes have their hooks and anchors, and any choice of shapes fits, the character is built from the first such choice, in the order given above. That alternates stay in the order that you drew them is only tested.
+- A character that isn't detached is built from its parts as they are now. An edit leaves alone the cell, the parts, the recipes and the kept pixels that it doesn't name.
+- Detaching keeps exactly the pixels that a character had. It then has those whenever the cell holds them, and none otherwise, whatever becomes of its parts.
 
-Every save checks that each character's parts exist. The rest is only tested, including parsing, pictures, the ranking, clients that edit at once, and that saved edits survive a crash. Building, ranking and the sessions of two designers are compared with plain models, and slow/largest.py times a font at its quotas.
+Warnings:
+- They have a line for every unbuilt character, and name every identical pair together in one line. They have no other lines, and no false pairs.
+- The replies to `check`, `proof`, a saved edit and a previewed edit have all of them, unless the reply is an `ERR`. How a character's name is spelled, the reason that it's unbuilt, and what `show` prints, are only tested.
+
+Previews and saving:
+- Every change to the saved font goes through review. That makes the edits once each, in the order sent, and refuses them only if one can't be made. That an edit which should be possible can be made is only tested.
+- The edits pass just when no existing character's pixels change, or the changes are exactly those approved. Otherwise they get a preview, which holds every change and no others, and they aren't saved. Drawing the preview's pictures, and its list of characters left alone, is only tested.
+- Only the line `confirm` approves anything, and it approves the changes in the last preview that your connection was given. Each reply is handed to the connection before the next request runs.
+- A previewed edit begins to wait, after those that were waiting. After any request but the line `cancel`, the edits that were waiting are still waiting, in order, or the store has accepted a change that made every one of them.
+- An edit gets `OK saved` only once the store has accepted it, and no request makes more than one change to the store.
+
+The proofs are about requests that finish, and take the store's word that it keeps a change that it accepts, and none of one that fails. That this holds through a crash or a full disk is tested by simulation.
+
+Every save checks, at run time, that each character's parts exist. The rest is only tested, including parsing, pictures, the ranking and clients that edit at once. The ranking is compared with a plain model. So are sessions of two designers, with every kind of edit and accents above and below, where the model reads each reply's pictures and warnings. slow/largest.py times a font at its quotas.
