@@ -1,7 +1,8 @@
 // These tests run the real main on a simulated network, disk and clock.
 import tasks
 import server/scenarios {
-  becomes_true, close, kill, power_loss, set_disk_fault, start, write_bytes, write_bytes_until,
+  becomes_true, close, kill, power_loss, set_disk_fault, start, wait, write_bytes,
+  write_bytes_until,
 }
 
 with scenarios
@@ -429,5 +430,42 @@ test "when two designers confirm several edits at once, the second's all go on w
 
     expect send("client-{second}", "confirm") == "OK saved"
     expect two_edits_saved() == (true, true) and status(send("reader", "part o")) == "OK"
+  })
+}
+
+// ## What doesn't end the connection
+
+const too_long = "ERR invalid: that line or drawing is too long"
+
+// Runs the steps on Ana's connection while two of her edits wait, and then confirms those.
+fn with_edits_waiting(steps: fn()) {
+  with_server(() => {
+    set_up()
+    preview_two_edits("ana")
+    steps()
+    expect two_edits_saved() == (false, false)
+    expect send("ana", "confirm") == "OK saved"
+    expect two_edits_saved() == (true, true)
+  })
+}
+
+test "a sample text or a drawing that's too long is refused, and the edits go on waiting" {
+  request = each("proof {"ñandú ".repeat(600)}", "draw o\n{"#\n".repeat(300)}save")
+  with_edits_waiting(() => { expect send("ana", request) == too_long })
+}
+
+test "she can stop for a while in the middle of a line" {
+  with_edits_waiting(() => {
+    _ = write_bytes("ana", "che", 1s)
+    wait(2m)
+    expect send("ana", "ck") == "OK 0 warnings"
+  })
+}
+
+test "she can leave a long proof unread for a while" {
+  with_edits_waiting(() => {
+    _ = write_bytes("ana", "proof {"n".repeat(4_000)}\n", 0s)
+    wait(2m)
+    expect status(send("ana", "")) == "OK"
   })
 }
