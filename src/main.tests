@@ -4,6 +4,7 @@ import server/scenarios {
   becomes_true, close, kill, power_loss, set_disk_fault, start, wait, write_bytes,
   write_bytes_until,
 }
+import ./protocol { Command }
 
 with scenarios
 
@@ -467,5 +468,60 @@ test "she can leave a long proof unread for a while" {
     _ = write_bytes("ana", "proof {"n".repeat(4_000)}\n", 0s)
     wait(2m)
     expect status(send("ana", "")) == "OK"
+  })
+}
+
+type Length = short | longest | just_over | far_over
+
+fn Length.of(self, limit: Int) -> Int {
+  match self {
+    :short => 16
+    :longest => limit
+    :just_over => limit + 1
+    :far_over => 5 * limit
+  }
+}
+
+fn Length.is_over(self) -> Bool { self is :just_over | :far_over }
+
+type Minutes = Int where 0 <= it < 8 * 60
+
+// A request that can't change anything, since no name or character of the font is "/". Cut off at
+// the limit, though, it might be `confirm`, `cancel` or `quit`.
+data Mishap {
+  command: Command,
+  line: Length,
+  row: Length,  // This and the next two are for a drawing.
+  lines: Length,
+  is_canceled: Bool,
+  pause_at: u16,
+  pause: Minutes,
+}
+
+fn Mishap.typed(self) -> Text {
+  line = "{@command.name.pad_end(@line.of(4_096) - 1)}/\n"
+  if @command is not :draw { return line }
+
+  rows = "{"#".repeat(@row.of(4_096))}\n{"#\n".repeat(@lines.of(256) - 2)}"
+  "{line}{rows}{if @is_canceled { "cancel" } else { "save" }}\n"
+}
+
+fn Mishap.is_too_long(self) -> Bool {
+  @line.is_over() or (@command is :draw and (@row.is_over() or @lines.is_over()))
+}
+
+test "however long or slow a request is, it gets one reply and the edits go on waiting" (
+  mishap: Mishap,
+  is_drawing: Bool,
+) {
+  request = if is_drawing { Mishap { ..mishap, command: :draw } } else { mishap }
+  typed = request.typed()
+  pause_at = Int(request.pause_at) % typed.size
+  with_edits_waiting(() => {
+    expect write_bytes("ana", typed[..pause_at], 1s).bytes().is_empty()
+    wait(1m * request.pause, jumps: 2)
+    reply = write_bytes("ana", typed[pause_at..], 5s).bytes().utf8_lossy()
+    expect reply.lines().count(line => not line.starts_with("  ")) == 1
+    expect (status(reply) == too_long) == request.is_too_long()
   })
 }

@@ -39,8 +39,17 @@ pub fn handle_connection(edit connection: listener.Connection) {
     last protocol.parse returned parsed and identical(parsed, request)
   }
 
+  // Once a request has run, only `quit` or a failure of the connection itself ends it.
+  claim if succeeds {
+    Session.respond never called or last protocol.parse returned :quit
+  }
+
+  claim if fails { is_connection_lost() }
+
   var session = Session(), is_first = true
   loop {
+    invariant if is_first { Session.respond never called }
+
     line = read_line(edit connection)
     drawing = if protocol.opens_drawing(line) { read_drawing(edit connection) } else { [] }
     request = protocol.parse(line, drawing) catch reason {
@@ -58,6 +67,13 @@ pub fn handle_connection(edit connection: listener.Connection) {
     connection.send(session.respond(request))
     if request is :quit { return }
   }
+}
+
+spec fn is_connection_lost() -> Bool {
+  (any listener.Connection.read_line failed reason { reason is not :too_long })
+    or listener.Connection.skip_line failed _
+    or listener.Connection.send failed _
+    or listener.Connection.reserve_memory failed _
 }
 
 // Skips blank lines and comments.
