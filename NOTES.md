@@ -4,7 +4,6 @@
 - **What does "where the designer allows it" cover?** Here she allows it for one accent of one character, such as the cedilla of ç. That accent may then touch or overlap the piece that it hangs from, anywhere along it, and nothing else. Dots that meet at a corner count as touching.
 - **What if an edit leaves a dependent with no room?** The preview says so, and she may still confirm it. The character then has no pixels, and is reported until it fits again. Keeping its old pixels would hide that it's out of date.
 - **Should dropping a detached character's kept pixels need a preview while it's unbuilt?** Here it doesn't. If the cell has shrunk so that they don't fit, `undefine` is saved at once, and so is an `attach` or `define` that leaves it unbuilt. No pixels that she can see change, but the kept ones can no longer come back.
-- **Should a line or a drawing that's too long cost her the waiting edits?** Here it does, since it closes the connection. Any other refused drawing leaves them waiting.
 - **Who may edit?** SPEC.md has one designer and no accounts, so the server listens only on this machine, and anyone who connects may edit.
 
 ## Rules that must always hold
@@ -30,4 +29,5 @@
 - Defining a detached character again attaches it. A detached character still keeps its parts from being erased.
 - A detached character that no longer fits a smaller cell is unbuilt, and comes back whole when there's room.
 - Part names are case-sensitive, normalized to NFC, and up to 64 bytes. A name or a CHAR that isn't UTF-8 is refused. Coordinates run from -128 to 127.
-- The connection is closed if its first line isn't a command, a line is over 4,096 bytes, a drawing is over 256 lines, or it's idle for 8 hours. A later typo only gets an error.
+- A line over 4,096 bytes, or a drawing over 256 lines, is read to its end and refused.
+- The connection is closed if its first line isn't a command, or if the client sends or reads nothing for 8 hours. A later typo only gets an error.

@@ -104,6 +104,7 @@ Previews and saving:
 - The edits pass just when no existing character's pixels change, or the changes are exactly those approved. Otherwise they get a preview, which holds every change and no others, and they aren't saved. Drawing the preview's pictures, and its list of characters left alone, is only tested.
 - Only the line `confirm` approves anything, and it approves the changes in the last preview that your connection was given. Each reply is handed to the connection before the next request runs.
 - A previewed edit begins to wait, after those that were waiting. After any request but the line `cancel`, the edits that were waiting are still waiting, in order, or the store has accepted a change that made every one of them.
+- Once a request has run, the server ends the connection only on `quit`, or when reading, writing or finding memory for it fails. A line that's too long isn't such a failure, and no part of it is run. How long it waits for you is only tested.
 - An edit gets `OK saved` only once the store has accepted it, and no request makes more than one change to the store.
 
 The proofs are about requests that finish, and take the store's word that it keeps a change that it accepts, and none of one that fails. That this holds through a crash or a full disk is tested by simulation.

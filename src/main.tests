@@ -59,10 +59,11 @@ test "a stranger is cut off, but a designer may mistype" {
   })
 }
 
-test "a line or a drawing that never ends closes the connection" {
+test "a stranger whose first line is too long is cut off as well" {
   with_server(() => {
-    reply = write_bytes("client", each("#".repeat(5_000), "draw n\n" + "#\n".repeat(300)), 1s)
+    reply = write_bytes("stranger", "{"#".repeat(5_000)}\ndraw n\n#\nsave\n", 1s)
     expect reply.bytes() == "ERR invalid: that line or drawing is too long\n" and reply.is_closed()
+    expect send("designer", "part n") == "ERR missing: there's no part named n"
   })
 }
 

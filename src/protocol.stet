@@ -31,6 +31,7 @@ pub table Command | usage: Str                     | purpose: Str {
 }
 
 pub fn is_ignored(line: Str) -> Bool { line.is_blank() or line.trim().starts_with("//") }
+pub fn is_command(line: Str) -> Bool { Command.all.any(it => line.words().first() == it.name) }
 pub fn opens_drawing(line: Str) -> Bool { line.words().first() == "draw" }
 pub fn closes_drawing(line: Str) -> Bool { line.trim() is "save" | "cancel" }
 

@@ -2,7 +2,8 @@
 import net
 import server/listener
 import ./font { database }
-import ./protocol
+import ./protocol { Request }
+import ./refusal { Refusal }
 import ./reply
 import ./session { Session, max_waiting_edits }
 
@@ -15,10 +16,10 @@ const memory_per_character = 32 << 10
 // What it takes to keep a drawing with the most anchors and the longest names. 7 KB was measured.
 const memory_per_waiting_edit = 8 << 10
 
-// A designer may think for a long time between two requests.
+// A designer may stop to think at any point, even partway through typing a line or reading a reply.
 pub const options: listener.Options = listener.Options {
   idle_timeout: 8h,
-  request_read_timeout: 1m,
+  write_timeout: 8h,
   shutdown_timeout: 4s,
   files_per_connection: 0,
   memory_per_connection: max_drawing_lines * max_line_size
@@ -51,13 +52,12 @@ pub fn handle_connection(edit connection: listener.Connection) {
     invariant if is_first { Session.respond never called }
 
     line = read_line(edit connection)
-    drawing = if protocol.opens_drawing(line) { read_drawing(edit connection) } else { [] }
-    request = protocol.parse(line, drawing) catch reason {
+    request = read_request(edit connection, line) catch Refusal(reason) {
       connection.send(reply.refused(reason))
 
       // A client that doesn't begin with a command may be speaking another protocol, so its later
       // lines mustn't run. After that, it's a person who has mistyped.
-      if is_first and reason.kind is :unknown { return }
+      if is_first and not protocol.is_command(line.text) { return }
       is_first = false
       continue
     }
@@ -76,30 +76,54 @@ spec fn is_connection_lost() -> Bool {
     or listener.Connection.reserve_memory failed _
 }
 
-// Skips blank lines and comments.
-fn read_line(edit connection: listener.Connection) -> Text {
-  loop {
-    connection.mark_idle()  // A shutdown doesn't wait for someone to type.
-    line = connection.read_line(max_line_size).utf8_lossy()
-    if not protocol.is_ignored(line) { return line.trim() }
+// Of a line that's too long, `text` is just the start.
+data Line { text: Text, is_whole: Bool }
+
+// A request that's too long is still read to its end, so that none of it is taken for the next one.
+fn read_request(edit connection: listener.Connection, first: Line) -> Request {
+  // No line that was cut is taken for a request, or for part of one.
+  claim if succeeds {
+    first.is_whole and every read_line returned line { line.is_whole }
   }
+
+  drawing = if protocol.opens_drawing(first.text) { read_drawing(edit connection) } else { [] }
+  if not first.is_whole { fail too_long() }
+  protocol.parse(first.text, drawing)
 }
 
 fn read_drawing(edit connection: listener.Connection) -> List<Text> {
-  var lines = List<Text>()
-  while lines.size < max_drawing_lines {
+  var lines = List<Text>(), is_whole = true
+  loop {
     line = read_line(edit connection)
-    lines.push(line)
-    if protocol.closes_drawing(line) { return lines }
+    is_whole = is_whole and line.is_whole and lines.size < max_drawing_lines
+    if is_whole { lines.push(line.text) }
+    if protocol.closes_drawing(line.text) { break }
   }
 
-  fail listener.EndReason.too_long
+  if not is_whole { fail too_long() }
+  lines
 }
+
+// Skips blank lines and comments.
+fn read_line(edit connection: listener.Connection) -> Line {
+  loop {
+    connection.mark_idle()  // A shutdown doesn't wait for someone to type.
+    bytes = connection.read_line(max_line_size) catch :too_long {
+      start = connection.buffered().first_items(max_line_size).utf8_lossy()
+      connection.skip_line()
+      return Line { text: start, is_whole: false }
+    }
+
+    text = bytes.utf8_lossy()
+    if not protocol.is_ignored(text) { return Line { text: text.trim(), is_whole: true } }
+  }
+}
+
+fn too_long() -> Refusal { refusal.invalid("that line or drawing is too long") }
 
 pub fn send_goodbye(socket: net.Conn, reason: listener.EndReason) {
   match reason {
     :full => _ = Net.write(socket, reply.busy)
-    :too_long => _ = Net.write(socket, "ERR invalid: that line or drawing is too long\n")
-    :draining | :idle | :stopped(_) | :closed | :aborted => {}
+    :too_long | :draining | :idle | :stopped(_) | :closed | :aborted => {}
   }
 }
