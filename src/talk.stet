@@ -73,7 +73,6 @@ spec fn is_connection_lost() -> Bool {
   (any listener.Connection.read_line failed reason { reason is not :too_long })
     or listener.Connection.skip_line failed _
     or listener.Connection.send failed _
-    or listener.Connection.reserve_memory failed _
 }
 
 // Of a line that's too long, `text` is just the start.

@@ -1,6 +1,7 @@
 #!/usr/bin/env python3
 """Checks that a server with 64 MB of memory can edit a font that has all 4,096 characters.
 
+Only a reply that's too large may be refused, and that leaves the edits waiting.
 The test runner sets PROGRAM.
 """
 import os
@@ -10,21 +11,66 @@ import subprocess
 QUOTA = 4096
 
 
-def send(stream, request, expected="OK"):
-    stream.write(request.encode() + b"\n")
-    stream.flush()
-    while (line := stream.readline()).startswith(b"  "):
-        pass
-    assert line.decode().startswith(expected), (request[:40], line)
+class Client:
+    def __init__(self, port):
+        self.stream = socket.create_connection(("127.0.0.1", port), timeout=120).makefile("rwb")
+
+    def send(self, request, expected="OK"):
+        self.stream.write(request.encode() + b"\n")
+        self.stream.flush()
+        lines = []
+        while (line := self.stream.readline().decode()).startswith("  "):
+            lines.append(line)
+        assert line.startswith(expected), (request[:40], line)
+        return lines
 
 
-def check(stream):
-    send(stream, "draw shared\n" + "########\n" * 16 + "save")
+# Requests that picture no more than a few characters, and how each one's status begins.
+SMALL_REQUESTS = [
+    ("help", "OK"),
+    ("list", "OK"),
+    ("check", "OK"),
+    ("part shared", "OK"),
+    ("show 一", "OK built"),
+    ("proof 一丁", "OK"),
+    ("draw own\n#\nsave", "OK saved"),
+    ("define 一 own", "PREVIEW 1 "),
+    ("mark own at 1 1", "PREVIEW 1 "),
+    ("confirm", "OK saved"),
+    ("detach 一", "OK saved"),
+    ("mark own at 2 2", "OK saved"),
+    ("attach 一", "PREVIEW 1 "),
+    ("cancel", "OK nothing saved"),
+    ("undefine 一", "PREVIEW 1 "),
+    ("confirm", "OK saved"),
+    ("erase own", "OK saved"),
+    ("define 一 shared", "OK saved"),
+]
+
+
+def check(client):
+    commands = {line.split()[0] for line in client.send("help")}
+    assert commands == {request.split()[0] for request, _ in SMALL_REQUESTS} | {"cell", "quit"}
+
+    client.send("draw shared\n" + "########\n" * 16 + "save")
     for i in range(QUOTA):
-        send(stream, f"define {chr(0x4E00 + i)} shared")
-    send(stream, "help")
-    send(stream, "undefine 一", "PREVIEW 1 ")
-    send(stream, "confirm", "OK saved")
+        client.send(f"define {chr(0x4E00 + i)} shared")
+
+    # In the usual cell, there's room to picture the whole font.
+    client.send("proof")
+    client.send("cell 8 15", "PREVIEW 4,096 ")
+    client.send("cancel")
+    for cell in ["8 16", "32 64"]:
+        client.send(f"cell {cell}", "OK saved")
+        for request, expected in SMALL_REQUESTS:
+            client.send(request, expected)
+
+    # In the largest there isn't, and only that request is refused.
+    client.send("undefine 一", "PREVIEW 1 ")
+    client.send("mark shared at 1 1", "ERR busy")
+    client.send("confirm", "OK saved")
+    client.send("show 一", "ERR missing")
+    client.send("quit")
 
 
 def main():
@@ -33,7 +79,7 @@ def main():
     server = subprocess.Popen(command, env=settings, stdout=subprocess.PIPE, text=True)
     try:
         port = int(server.stdout.readline().rpartition(":")[2])
-        check(socket.create_connection(("127.0.0.1", port), timeout=120).makefile("rwb"))
+        check(Client(port))
     finally:
         server.terminate()
         server.wait()
