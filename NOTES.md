@@ -30,4 +30,5 @@
 - A detached character that no longer fits a smaller cell is unbuilt, and comes back whole when there's room.
 - Part names are case-sensitive, normalized to NFC, and up to 64 bytes. A name or a CHAR that isn't UTF-8 is refused. Coordinates run from -128 to 127.
 - A line over 4,096 bytes, or a drawing over 256 lines, is read to its end and refused.
-- The connection is closed if its first line isn't a command, or if the client sends or reads nothing for 8 hours. A later typo only gets an error.
+- The connection is closed if its first line isn't a command, or if the client sends or reads nothing for 8 hours. A later typo only gets an error. While the server is short of memory, a client gets only seconds to go on reading a large reply.
+- A preview or a proof that doesn't fit in the server's memory gets `ERR busy`, after up to a minute. Edits that were waiting go on waiting.

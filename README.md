@@ -103,10 +103,10 @@ Previews and saving:
 - Every change to the saved font goes through review. That makes the edits once each, in the order sent, and refuses them only if one can't be made. That an edit which should be possible can be made is only tested.
 - The edits pass just when no existing character's pixels change, or the changes are exactly those approved. Otherwise they get a preview, which holds every change and no others, and they aren't saved. Drawing the preview's pictures, and its list of characters left alone, is only tested.
 - Only the line `confirm` approves anything, and it approves the changes in the last preview that your connection was given. Each reply is handed to the connection before the next request runs.
-- A previewed edit begins to wait, after those that were waiting. After any request but the line `cancel`, the edits that were waiting are still waiting, in order, or the store has accepted a change that made every one of them.
-- Once a request has run, the server ends the connection only on `quit`, or when reading, writing or finding memory for it fails. A line that's too long isn't such a failure, and no part of it is run. How long it waits for you is only tested.
+- A previewed edit begins to wait, after those that were waiting. If there's no memory for its preview, it's refused. After any request but the line `cancel`, and as long as the connection lasts, the edits that were waiting are still waiting, in order, or the store has accepted a change that made every one of them.
+- Once a request has run, the server ends the connection only on `quit`, or when reading from it or writing to it fails. A line that's too long isn't such a failure, and no part of it is run. How long it waits for you is only tested.
 - An edit gets `OK saved` only once the store has accepted it, and no request makes more than one change to the store.
 
 The proofs are about requests that finish, and take the store's word that it keeps a change that it accepts, and none of one that fails. That this holds through a crash or a full disk is tested by simulation.
 
-Every save checks, at run time, that each character's parts exist. The rest is only tested, including parsing, pictures, the ranking and clients that edit at once. The ranking is compared with a plain model. So are sessions of two designers, with every kind of edit and accents above and below, where the model reads each reply's pictures and warnings. slow/largest.py times a font at its quotas.
+Every save checks, at run time, that each character's parts exist. The rest is only tested, including parsing, pictures, the ranking and clients that edit at once. The ranking is compared with a plain model. So are sessions of two designers, with every kind of edit and accents above and below, where the model reads each reply's pictures and warnings. slow/largest.py times a font at its quotas, and test/small_machine.py edits one in 64 MB of memory.

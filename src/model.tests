@@ -489,7 +489,7 @@ test "whatever two designers send, each edit waits until it's saved with the res
     for (designer, action) in set_up.map(step => (Designer.ana, Action.send(step)))
         + actions
         + ending {
-      reply = sessions[Int(designer)].respond(request_for(action))
+      reply = sessions[Int(designer)].respond(request_for(action), _ => true)
       expect answer_in(reply) == desks[Int(designer)].act(edit model, action)
       expect_saved(model)
     }

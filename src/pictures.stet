@@ -6,6 +6,13 @@ import ./review { Preview }
 
 pub const page_width = 78
 const gap = 4
+const memory_per_dot = 8
+
+// The most memory that a reply takes while it's built, if it pictures this many cells. Labels and
+// gaps cost about as much as a few more columns and a row.
+pub fn memory_for(cells: Int, cell: Cell) -> Int {
+  cells * (cell.width + 4) * (cell.height + 1) * memory_per_dot
+}
 
 // Draws each change with the old pixels on the left and the new on the right.
 pub fn before_and_after(preview: Preview) -> List<Text> {

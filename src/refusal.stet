@@ -7,6 +7,7 @@ pub type Kind =
   | in_use   // It would remove a part that a character needs.
   | waiting  // It can't be made while a preview is waiting.
   | full     // It would go over a quota.
+  | busy     // There isn't enough memory for its reply.
 
 pub data Refusal { kind: Kind, message: Text }
 

@@ -22,7 +22,8 @@ pub type Session { pending: Pending? = none }
 
 pub fn Session.new() -> Session { Session {} }
 
-pub fn Session.respond(edit self, request: Request) -> Text {
+// `reserve` sets aside some bytes of memory for a large reply, and returns false if it can't.
+pub fn Session.respond(edit self, request: Request, reserve: fn(Int) -> Bool) -> Text {
   // Unless she cancels, the edits that were waiting are still waiting, or have all been saved.
   claim if request is not :cancel and old @pending is some(previewed) {
     (@pending is some(pending) and begins_with(pending.edits, previewed.edits))
@@ -44,10 +45,13 @@ pub fn Session.respond(edit self, request: Request) -> Text {
   // Every edit and `confirm` that's allowed is tried.
   claim if may_try(request, old @pending) { save called }
 
-  // Edits that are previewed begin to wait, along with the very changes that the reply shows.
+  // Edits that are previewed begin to wait, along with the very changes that the reply shows. If
+  // there's no memory to show them, they're refused.
   claim every save(edits, _) returned outcome {
     match outcome {
       :saved(after) => @pending is none and result == describe_saved(after)
+      :previewed(_) if make_room failed _ =>
+        identical(@pending, old @pending) and result.starts_with("ERR ")
       :previewed(preview) => @pending is some(pending)
         and identical(pending.edits, edits)
         and pending.changes == preview.changes
@@ -70,9 +74,9 @@ pub fn Session.respond(edit self, request: Request) -> Text {
   claim saved_state.Database.change.calls.size <= 1
 
   match request {
-    :ask(query) => ask(query)
-    :change(change) => @propose(change)
-    :confirm => @confirm()
+    :ask(query) => ask(query, reserve)
+    :change(change) => @propose(change, reserve)
+    :confirm => @confirm(reserve)
     :cancel => {
       _ = @pending.take() else fail nothing_pending()
       "OK nothing saved\n"
@@ -101,14 +105,25 @@ spec fn may_try(request: Request, waiting: Pending?) -> Bool {
 }
 
 // Ranking a large font takes seconds, and other clients shouldn't wait for it.
-fn ask(query: Query) -> Text {
+fn ask(query: Query, reserve: fn(Int) -> Bool) -> Text {
   font = database.state()
+  if query is :proof(text) {
+    cells = if text.is_empty() { font.characters.size() } else { text.char_count() }
+    make_room(pictures.memory_for(cells, font.cell), reserve)
+  }
+
   cores.compute(() => queries.answer(font, query)) else reply.busy
 }
 
-fn Session.propose(edit self, request: Edit) -> Text {
+fn make_room(bytes: Int, reserve: fn(Int) -> Bool) {
+  if not reserve(bytes) {
+    fail Refusal { kind: :busy, message: "the server hasn't enough memory for the reply" }
+  }
+}
+
+fn Session.propose(edit self, request: Edit, reserve: fn(Int) -> Bool) -> Text {
   edits = if @pending is some(pending) { pending.joined_by(request) } else { [request] }
-  @submit(edits, [], is_confirming: false)
+  @submit(edits, [], is_confirming: false, reserve)
 }
 
 fn Pending.joined_by(self, request: Edit) -> List<Edit> {
@@ -126,9 +141,9 @@ fn Pending.joined_by(self, request: Edit) -> List<Edit> {
   @edits + [request]
 }
 
-fn Session.confirm(edit self) -> Text {
+fn Session.confirm(edit self, reserve: fn(Int) -> Bool) -> Text {
   pending = @pending else fail nothing_pending()
-  @submit(pending.edits, pending.changes, is_confirming: true)
+  @submit(pending.edits, pending.changes, is_confirming: true, reserve)
 }
 
 fn Session.submit(
@@ -136,6 +151,7 @@ fn Session.submit(
   take edits: List<Edit>,
   approved: [Change],
   is_confirming: Bool,
+  reserve: fn(Int) -> Bool,
 ) -> Text {
   match save(edits, approved) {
     :saved(after) => {
@@ -143,6 +159,11 @@ fn Session.submit(
       describe_saved(after)
     }
     :previewed(preview) => {
+      count = preview.changes.size
+      make_room(
+        pictures.memory_for(count, preview.old_cell) + pictures.memory_for(count, preview.new_cell),
+        reserve,
+      )
       @pending = Pending { edits, changes: preview.changes }
       describe_preview(preview, is_repeated: is_confirming)
     }

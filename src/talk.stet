@@ -1,7 +1,6 @@
 // Handles one connection: it reads each request, parses it, and sends the reply.
 import net
 import server/listener
-import ./font { database }
 import ./protocol { Request }
 import ./refusal { Refusal }
 import ./reply
@@ -9,9 +8,6 @@ import ./session { Session, max_waiting_edits }
 
 const max_line_size = 4_096
 const max_drawing_lines = 256
-
-// What it takes to preview one character of the largest cell, which is the largest kind of reply.
-const memory_per_character = 32 << 10
 
 // What it takes to keep a drawing with the most anchors and the longest names. 7 KB was measured.
 const memory_per_waiting_edit = 8 << 10
@@ -63,8 +59,8 @@ pub fn handle_connection(edit connection: listener.Connection) {
     }
 
     is_first = false
-    connection.reserve_memory(database.state().characters.size() * memory_per_character)
-    connection.send(session.respond(request))
+    response = session.respond(request, bytes => reserve(edit connection, bytes))
+    connection.send(response)
     if request is :quit { return }
   }
 }
@@ -73,6 +69,12 @@ spec fn is_connection_lost() -> Bool {
   (any listener.Connection.read_line failed reason { reason is not :too_long })
     or listener.Connection.skip_line failed _
     or listener.Connection.send failed _
+}
+
+// If it's the connection that has failed, sending the refusal will find that out.
+fn reserve(edit connection: listener.Connection, bytes: Int) -> Bool {
+  connection.reserve_memory(bytes) catch _ { return false }
+  true
 }
 
 // Of a line that's too long, `text` is just the start.
