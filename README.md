@@ -92,12 +92,12 @@ Building a character:
 - A built character has every dot of its chosen shapes and no others, all inside the cell. The letter is where its `at` puts it. Each accent's hook lies on the anchor of that name, in the nearest earlier part whose main shape has the anchor for the accent's main shape.
 - An accent without `:touch` touches neither its letter nor an earlier accent, even at a corner. With `:touch`, it touches none of them but the one that it hangs from.
 - Alternates are used only if the main shapes leave the cell or touch. If the main shapes have their hooks and anchors, and any choice of shapes fits, the character is built from the first such choice, in the order given above. That alternates stay in the order that you drew them is only tested.
-- A character that isn't detached is built from its parts as they are now. An edit leaves alone the cell, the parts, the recipes and the kept pixels that it doesn't name.
+- A character that isn't detached is built from its parts as they are now. `define`, `undefine`, `attach` and `cell` do what they say, and an edit leaves alone the cell, the parts, the recipes and the kept pixels that it doesn't name.
 - Detaching keeps exactly the pixels that a character had. It then has those whenever the cell holds them, and none otherwise, whatever becomes of its parts.
 
 Warnings:
 - They have a line for every unbuilt character, and name every identical pair together in one line. They have no other lines, and no false pairs.
-- The replies to `check`, `proof`, a saved edit and a previewed edit have all of them, unless the reply is an `ERR`. How a character's name is spelled, the reason that it's unbuilt, and what `show` prints, are only tested.
+- The replies to `check`, `proof`, a saved edit and a previewed edit have all of them, unless the reply is an `ERR`. A query is answered from the saved font. How a character's name is spelled, the reason that it's unbuilt, and what `show` prints, are only tested.
 
 Previews and saving:
 - Every change to the saved font goes through review. That makes the edits once each, in the order sent, and refuses them only if one can't be made. That an edit which should be possible can be made is only tested.

@@ -135,6 +135,10 @@ pub fn Font.apply(edit self, request: Edit) {
     if not request.names(c) { identical(@characters.row(c), (old @characters).row(c)) }
   }
 
+  // The cell becomes the size that she gave, and a character that she removes is gone.
+  claim if request is :resize(cell) { succeeds and @cell == cell }
+  claim if succeeds and request is :undefine(c) { @characters.row(c) is none }
+
   // A drawing is stored whole, where its name finds it.
   claim if succeeds and request is :draw(shape) {
     @parts.row(shape.name.part) is some(part)
@@ -153,10 +157,11 @@ pub fn Font.apply(edit self, request: Edit) {
       and attached.detached is none
   }
 
-  // Detaching keeps the pixels that the character had, and they're inside the cell.
+  // Detaching keeps the character's recipe and the pixels that it had, which are inside the cell.
   claim if succeeds and request is :detach(c) {
     (old @characters).row(c) is some(before)
       and builder.build(@cell, (old self).components(before)).outcome is :built(built)
+      and @characters.row(c)?.recipe == before.recipe
       and @characters.row(c)?.detached == built.ink
       and built.ink.is_inside(@cell)
   }

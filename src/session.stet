@@ -4,7 +4,7 @@ import error
 import server/rules
 import server/saved_state
 import ./characters { labels }
-import ./font { database, Edit }
+import ./font { database, Edit, Font }
 import ./pictures
 import ./protocol { Query, Request }
 import ./queries
@@ -68,6 +68,11 @@ pub fn Session.respond(edit self, request: Request, reserve: fn(Int) -> Bool) ->
   claim if request is :ask(query) {
     result.starts_with("ERR ")
       or any queries.answer(_, asked) returned answer { asked == query and result == answer }
+  }
+
+  // That answer is about the font that's in the store now, and not an earlier or a previewed one.
+  claim before queries.answer(font, _) {
+    last saved_state.Database<Font>.state returned saved and identical(font, saved)
   }
 
   // No request is split over two changes to the store, so a crash can't come between its edits.
