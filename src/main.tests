@@ -435,6 +435,75 @@ test "when two designers confirm several edits at once, the second's all go on w
   })
 }
 
+// ## Kept pixels that the cell doesn't hold
+
+const one_change = "PREVIEW 1 character would change; confirm or cancel"
+
+// Sends an edit that has to get a preview, and confirms it.
+fn confirmed(connection: Str, request: Str) {
+  expect status(send(connection, request)) == one_change
+  expect status(send(connection, "confirm")) == "OK saved"
+}
+
+// Leaves L detached and unbuilt. Only its kept pixels have the foot, which is below the cell.
+fn hide_foot_of_l() {
+  requests = "cell 4 4\ndraw tall\n#.\n#.\n#.\n##\nsave\ndefine L tall\ndetach L"
+  expect send("ana", requests).lines() == List.filled(4, "OK saved")
+  expect send("ana", "draw tall\n#\n#\n#\n#\nsave") == "OK saved"
+  confirmed("ana", "cell 4 3")
+}
+
+test "an unbuilt character's kept pixels are shown before an edit drops them" {
+  foot_is_lost = "  L\n  #...   ░░░░\n  #...   ░░░░\n  #... > ░░░░\n  XX\n"
+  stays_unbuilt = "{foot_is_lost}  unbuilt: L: tall leaves the cell\n{one_change}"
+  with_server(() => {
+    hide_foot_of_l()
+    expect send("ana", "attach L") == stays_unbuilt
+    expect send("ana", "cancel") == "OK nothing saved"
+
+    // An edit that leaves them alone has only shading for its old picture.
+    expect send("ana", "cell 4 4").starts_with("  L\n  ░░░░   #...\n")
+    expect send("ana", "confirm") == "OK saved"
+    expect send("ana", "show L").ends_with("  ##..\nOK built")
+    confirmed("ana", "cell 4 3")
+
+    // A drawing that joins the preview doesn't get it saved.
+    expect send("ana", "undefine L") == "{foot_is_lost}{one_change}"
+    expect send("ana", "draw dot\n#\nsave") == "{foot_is_lost}{one_change}"
+    expect send("ana", "cancel") == "OK nothing saved"
+    expect send("ana", "list") == "  cell 4 3\n  part tall\n  L = tall (detached)\nOK"
+
+    expect status(send("ana", "draw dot\n#\nsave")) == "OK saved"
+    expect send("ana", "define L dot")
+      == "  L\n  #...   #...\n  #...   ....\n  #... > ....\n  XX\n{one_change}"
+    expect send("ana", "cancel") == "OK nothing saved"
+    expect send("ana", "define L tall") == stays_unbuilt
+    expect send("ana", "cancel") == "OK nothing saved"
+
+    for request in ["mark tall at 1 0", "cell 3 3", "define M tall", "undefine M"] {
+      expect status(send("ana", request)) == "OK saved"
+    }
+
+    // Another client gives L different kept pixels.
+    expect status(send("ana", "undefine L")) == one_change
+    confirmed("other", "cell 3 4")
+    confirmed("other", "attach L")
+    expect send("other", "detach L") == "OK saved"
+    confirmed("other", "cell 3 3")
+    expect send("ana", "confirm").lines() == [
+      "  L",
+      "  .#.   ░░░",
+      "  .#.   ░░░",
+      "  .#. > ░░░",
+      "   X",
+      "  the font has been edited since the last preview",
+      one_change,
+    ]
+    expect send("ana", "confirm") == "OK saved"
+    expect send("ana", "list") == "  cell 3 3\n  part dot\n  part tall\nOK"
+  })
+}
+
 // ## What doesn't end the connection
 
 const too_long = "ERR invalid: that line or drawing is too long"

@@ -30,8 +30,8 @@ test "an alternate that rescues a character is a change" {
   expect previewed(font, "draw tilde/flat; ###; hook top 1 0") == "ñ"
 }
 
-test "a detached character that's unbuilt loses its kept pixels with no preview" {
+test "a detached character that's unbuilt doesn't lose its kept pixels without a preview" {
   var font = small_font()
   helpers.apply(edit font, ["detach ñ", "cell 8 4"])
-  expect previewed(font, each("undefine ñ", "attach ñ", "define ñ n tilde")) == ""
+  expect previewed(font, each("undefine ñ", "attach ñ", "define ñ n tilde")) == "ñ"
 }
