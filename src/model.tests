@@ -201,6 +201,19 @@ fn Model.take_step(edit self, step: Step) -> Bool {
   true
 }
 
+// A character, its pixels before and after, and any kept pixels that it loses while it's unbuilt.
+data Seen { id: CharId, was: Dots?, now: Dots?, lost: Dots? }
+
+fn changes_between(before: Model, after: Model) -> List<Seen> {
+  CharId.all.filter_map(id => {
+    kept = (try before.characters.get(id)).kept
+    was = before.pixels(id)
+    now = after.pixels(id)
+    lost = if was is none and after.characters.get(id)?.kept is none { copy kept } else { none }
+    if was != now or lost is not none { Seen { id, was, now, lost } } else { none }
+  })
+}
+
 // ## What she types
 
 fn char_of(id: CharId) -> Char { id.name.char_list()[0] }
@@ -310,9 +323,8 @@ test "pixels, previews and twins match the model" (
       continue
     }
 
-    changed =
-      CharId.all.filter(id => before.characters.has(id) and before.pixels(id) != model.pixels(id))
-    expect edit_and_confirm(edit font, step) == changed.map(id => char_of(id))
+    changes = changes_between(before, model)
+    expect edit_and_confirm(edit font, step) == changes.map(change => char_of(change.id))
 
     looks = survey.of(font)
     twins = survey.twins(looks)
@@ -332,9 +344,6 @@ type Designer = ana | bea
 
 // `paste` makes drawings common, so that several often wait together.
 type Action = send(Step) | paste(PartId, shape: Small, Sketch) | confirm | cancel | cancel_drawing
-
-// A character, and its pixels before and after.
-type Seen = (CharId, Dots?, Dots?)
 
 // A reply's lines, each with single spaces between its words, and without any reason for a fault.
 type Answer = List<Text>
@@ -367,9 +376,7 @@ fn Desk.submit(edit self, edit saved: Model, steps: [Step], is_confirmed: Bool) 
     if not after.take_step(step) { return refused }
   }
 
-  changes = CharId.all
-    .filter(id => saved.characters.has(id) and saved.pixels(id) != after.pixels(id))
-    .map(id => (id, saved.pixels(id), after.pixels(id)))
+  changes = changes_between(saved, after)
   if changes.is_empty() or (is_confirmed and changes == @seen) {
     saved = after
     self = Desk {}
@@ -394,17 +401,49 @@ fn names(ids: [CharId]) -> Text { ids.map(id => "{id.name}").join(" ") }
 // As many changes go side by side as fit in 78 columns, with 4 between them.
 fn pictures(before: Model, after: Model, changes: [Seen]) -> List<Text> {
   var lines = List<Text>()
-  height = max(before.height, after.height)
-  for band in changes.chunks((78 + 4) / (before.width + 3 + after.width + 4)) {
-    lines.push(names(band.map(change => change.0)))
-    for y in 0..height {
-      arrow = if y == height / 2 { ">" } else { "" }
-      rows = band.map(((_, was, now)) => "{before.row(was, y)} {arrow} {after.row(now, y)}")
-      lines.push(squeezed(rows.join(" ")))
+  widest = changes.map(change => before.room_for(change.lost).0).max() else return []
+  for band in changes.chunks((78 + 4) / (widest + 3 + after.width + 4)) {
+    lines.push(names(band.map(change => change.id)))
+    heights = band.map(change => max(before.room_for(change.lost).1, after.height))
+    for y in 0..(heights.max() else 0) {
+      var line = ""
+      for i, change in band {
+        was = if change.lost is some(dots) {
+          before.kept_row(dots, y)
+        } else {
+          before.row(change.was, y)
+        }
+
+        line.add(" {was} {if y == heights[i] / 2 { ">" } else { "" }} {after.row(change.now, y)}")
+      }
+
+      lines.push(squeezed(line))
     }
   }
 
   lines
+}
+
+// The width and height that take in both the cell and the dots.
+fn Model.room_for(self, dots: Dots?) -> Spot {
+  var width = @width, height = @height
+  for (x, y) in dots else [] {
+    width = max(width, x + 1)
+    height = max(height, y + 1)
+  }
+
+  (width, height)
+}
+
+fn Model.kept_row(self, dots: Dots, y: Int) -> Text {
+  List
+    .filled_by(@room_for(dots).0, x => match (dots.has((x, y)), @holds([(x, y)])) {
+      (true, true) => "#"
+      (true, false) => "X"
+      (false, true) => "."
+      (false, false) => " "
+    })
+    .join("")
 }
 
 fn Model.row(self, dots: Dots?, y: Int) -> Text {
@@ -476,19 +515,26 @@ fn expect_saved(model: Model) {
 test "whatever two designers send, each edit waits until it's saved with the rest or canceled" (
   mains: [Sketch; 3],
   alternates: [Sketch; 3],
+  is_cramped: Bool,
   actions: List<(Designer, Action)>,
 ) with Fs, Disk, FileInfo, FileControl = FakeDisk.new(), Env = FakeEnv {} {
   // z has no accent, so it's built whatever was drawn. Detaching y gives previews one to leave
   // alone, and `spare` is a part that can be erased.
-  set_up = opening(mains, alternates)
+  steps = opening(mains, alternates)
     + [Step.define(:z, :letter, []), Step.detach(:y), Step.draw(:spare, 0, alternates[0])]
+  var set_up = steps.map(step => Action.send(step))
+
+  // The smallest cell seldom holds what was detached in the usual one.
+  if is_cramped {
+    set_up.extend(CharId.all.map(id => Action.send(:detach(id))))
+    set_up.extend([Action.send(:resize((0, 0))), Action.confirm])
+  }
+
   ending = Designer.all.flat_map(designer => List.filled(2, (designer, Action.confirm)))
 
   with saved_state.Store = database.open_in("data") {
     var model = Model {}, desks = [Desk {}, Desk {}], sessions = [Session(), Session()]
-    for (designer, action) in set_up.map(step => (Designer.ana, Action.send(step)))
-        + actions
-        + ending {
+    for (designer, action) in set_up.map(action => (Designer.ana, action)) + actions + ending {
       reply = sessions[Int(designer)].respond(request_for(action), _ => true)
       expect answer_in(reply) == desks[Int(designer)].act(edit model, action)
       expect_saved(model)

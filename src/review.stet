@@ -31,6 +31,17 @@ pub fn apply(edit font: Font, edits: [Edit], approved: [Change]) -> Survey {
     }
   }
 
+  // Kept pixels are never lost, unless her parts now give those very pixels or she has seen them go.
+  claim if succeeds {
+    every c: Char {
+      if (old font).characters.row(c)?.detached is some(kept) {
+        font.characters.row(c)?.detached == kept
+          or result.get(c)?.ink() == kept
+          or any change in approved { change.character == c and change.before == kept }
+      }
+    }
+  }
+
   claim if succeeds { identical(result, survey.of(font)) }
 
   // No edit is skipped.
