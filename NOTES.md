@@ -3,7 +3,6 @@
 ## Open questions
 - **What does "where the designer allows it" cover?** Here she allows it for one accent of one character, such as the cedilla of ç. That accent may then touch or overlap the piece that it hangs from, anywhere along it, and nothing else. Dots that meet at a corner count as touching. So it can even lie wholly inside the letter's ink, and its main shape is used however much it overlaps. The alternative is to allow contact but not overlap.
 - **What if an edit leaves a dependent with no room?** The preview says so, and she may still confirm it. The character then has no pixels, and is reported until it fits again. Keeping its old pixels would hide that it's out of date.
-- **Should dropping a detached character's kept pixels need a preview while it's unbuilt?** Here it doesn't. If the cell has shrunk so that they don't fit, `undefine` is saved at once, and so is an `attach` or `define` that leaves it unbuilt. No pixels that she can see change, but the kept ones can no longer come back. The alternative is to preview those edits too, with the kept pixels as the old picture.
 - **Should a drawing whose rows are indented unevenly be refused?** Here spaces around a row are ignored, so that she can retype one row of what `part` prints. But if she uses spaces in place of dots, as in the rows `  #`, ` #` and `#`, her slanted accent is saved as an upright bar, with no warning.
 - **Does she need characters that have no single Unicode code, such as Guaraní's g̃?** Here they can't be defined, and a proof prints the letter and its mark in separate cells.
 - **Who may edit?** SPEC.md has one designer and no accounts, so the server listens only on this machine, and anyone who connects may edit.
@@ -18,6 +17,7 @@
 7. What the server says that it saved is still there after a crash.
 8. An edit that I've previewed is never dropped unless I cancel it or the connection ends.
 9. Edits that wait together are saved all or none, even through a crash.
+10. A detached character's kept pixels are never lost unless I've confirmed a preview that shows them, or its parts give those very pixels at that moment.
 
 ## Other rules
 - How alike two characters are is the ink that they share divided by the ink of either, at the best nudge of up to one dot each way. Ties go to the pair with fewer differing dots. Identical pairs are listed apart from the ranking, and pairs at 0% aren't ranked.
@@ -26,7 +26,7 @@
 - If a main shape lacks a hook or an anchor, the character is unbuilt, and no alternate is tried. An alternate that lacks one is passed over.
 - The main shapes decide which piece an accent hangs from. An alternate needn't be shorter than its main shape.
 - `draw` replaces a shape whole, with its marks. One bad line, or rows of different lengths, refuses the whole drawing. So does a second hook, but of two `at` lines, or two anchors with one name, the later one counts.
-- If another client's edit alters what the waiting edits would change, `confirm` previews them again, unless they would now change nothing.
+- If another client's edit alters what the waiting edits would change, `confirm` previews them again, unless they would now change nothing. That includes giving a character different kept pixels from those that they would drop, or a cell that makes it built or unbuilt.
 - If another client's edit makes a waiting edit impossible, `confirm` is refused with that edit's error, and so is each further `draw` or `mark`. The edits go on waiting until they're canceled, or can be made again.
 - Defining a detached character again attaches it. A detached character still keeps its parts from being erased.
 - A detached character that no longer fits a smaller cell is unbuilt, and comes back whole when there's room.

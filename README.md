@@ -76,10 +76,12 @@ There are three marks. X counts to the right and Y counts down, both from 0.
 
 An accent may touch what it hangs from only if it's written `ACCENT:touch`. If the main shapes leave the cell or touch, alternates are tried in the order that you first drew them: the last accent's first, and the letter's last.
 
-A reply is any number of indented lines, and then one that begins with `OK`, `PREVIEW` or `ERR`. An edit that would change any existing character's pixels gets a `PREVIEW` of each, before and after, and waits for `confirm`. Other edits are saved at once. Every edit, preview and proof also lists the font's unbuilt and identical characters.
+A reply is any number of indented lines, and then one that begins with `OK`, `PREVIEW` or `ERR`. An edit that would change any existing character's pixels gets a `PREVIEW` of each, before and after, and waits for `confirm`. Other edits are saved at once, unless they drop kept pixels as described below. Every edit, preview and proof also lists the font's unbuilt and identical characters.
+
+If a detached character is unbuilt because the cell is too small for it, `attach`, `define` and `undefine` drop its kept pixels, so they always get a preview. Its old picture has every kept dot, with `X` for each that's outside the cell.
 
 While a preview is waiting on your connection:
-- A `draw` or `mark` joins it, so you can paste several shapes and confirm once. The edits apply in the order sent, and the reply previews them all, from the saved font to the final result. If together they change no pixels, they're saved at once.
+- A `draw` or `mark` joins it, so you can paste several shapes and confirm once. The edits apply in the order sent, and the reply previews them all, from the saved font to the final result. If together they need no preview, they're saved at once.
 - Any other edit gets `ERR waiting`, until you confirm or cancel. A refused edit or a canceled drawing leaves the preview as it was.
 - `confirm` saves all of the edits or none. `cancel`, or closing the connection, drops them all.
 - `show`, `part`, `list`, `check` and `proof` answer from the saved font.
@@ -101,7 +103,8 @@ Warnings:
 
 Previews and saving:
 - Every change to the saved font goes through review. That makes the edits once each, in the order sent, and refuses them only if one can't be made. That an edit which should be possible can be made is only tested.
-- The edits pass just when no existing character's pixels change, or the changes are exactly those approved. Otherwise they get a preview, which holds every change and no others, and they aren't saved. Drawing the preview's pictures, and its list of characters left alone, is only tested.
+- The edits pass just when no existing character's pixels change and no unbuilt one loses its kept pixels, or the changes are exactly those approved. Otherwise they get a preview, which holds every change and no others, and they aren't saved. Drawing the preview's pictures, and its list of characters left alone, is only tested.
+- A detached character's kept pixels are lost only if the preview that you confirmed held those very pixels, or its parts now give them. That the picture shows every dot of them is only tested.
 - Only the line `confirm` approves anything, and it approves the changes in the last preview that your connection was given. Each reply is handed to the connection before the next request runs.
 - A previewed edit begins to wait, after those that were waiting. If there's no memory for its preview, it's refused. After any request but the line `cancel`, and as long as the connection lasts, the edits that were waiting are still waiting, in order, or the store has accepted a change that made every one of them.
 - Once a request has run, the server ends the connection only on `quit`, or when reading from it or writing to it fails. A line that's too long isn't such a failure, and no part of it is run. How long it waits for you is only tested.

@@ -112,6 +112,18 @@ fn row_fits(row: u32, left: Int, width: Width) -> Bool {
   left + row.trailing_zeros() >= 0 and left + max_width - row.leading_zeros() <= width
 }
 
+// The cell, with as many more columns and rows as it takes to hold the ink.
+pub fn Cell.grown_for(self, ink: Ink) -> Cell {
+  var grown = self
+  for y, row in ink.rows {
+    if row == 0 { continue }
+    grown.width = max(grown.width, max_width - row.leading_zeros())
+    grown.height = max(grown.height, y + 1)
+  }
+
+  grown
+}
+
 // This drops whatever leaves the largest grid, so ask `fits` first.
 pub fn Ink.moved(self, by: Dot) -> Ink {
   claim every x in 0..max_width, y in 0..max_height { result.has(x, y) == @has(x - by.x, y - by.y) }

@@ -504,6 +504,51 @@ test "an unbuilt character's kept pixels are shown before an edit drops them" {
   })
 }
 
+test "kept dots to the right of the cell and below it are shown whole, beside other changes" {
+  with_server(() => {
+    _ = send("ana", "draw big\n#...#\n.....\n.....\n.....\n.#.#.\nsave\ndefine b big\ndetach b")
+    _ = send("ana", "draw dot\n#\nsave\ndefine a dot\ndefine c dot\nmark dot at 1 0\nconfirm")
+    confirmed("ana", "cell 2 2")
+    expect status(send("ana", "undefine b")) == one_change
+    expect send("ana", "mark dot at 1 1").lines()[..6] == [
+      "  a             b             c",
+      "  .#   ..       #.  X   ░░    .#   ..",
+      "  .. > .#       ..      ░░    .. > .#",
+      "                      >",
+      "  ",
+      "                 X X",
+    ]
+  })
+}
+
+test "a preview is repeated if another client hides or restores the kept pixels that it drops" {
+  with_server(() => {
+    hide_foot_of_l()
+    expect status(send("ana", "undefine L")) == one_change
+    confirmed("other", "cell 4 4")
+    expect send("ana", "confirm").contains("  ##..   ░░░░\n")
+    confirmed("other", "cell 4 3")
+    expect send("ana", "confirm").contains("  XX\n")
+
+    // They're still the pixels that she saw.
+    expect status(send("other", "cell 4 2")) == "OK saved"
+    expect send("ana", "confirm") == "OK saved"
+  })
+}
+
+test "when I confirm as another client detaches new pixels, I drop only those that I saw" {
+  with_server(() => {
+    hide_foot_of_l()
+    expect status(send("client-0", "undefine L")) == one_change
+    requests = ["confirm", "cell 4 4\nconfirm\nattach L\nconfirm\ndetach L\ncell 4 3\nconfirm"]
+    replies = simulate(only: [], () => tasks.map_index(2, i => send("client-{i}", requests[i])))
+    is_removed = status(replies[0]) == "OK saved"
+    expect (send("reader", "show L") == "ERR missing: L isn't defined") == is_removed
+    expect replies[1].contains("ERR missing: L isn't defined") == is_removed
+    if not is_removed { expect status(replies[0]) == one_change }
+  })
+}
+
 // ## What doesn't end the connection
 
 const too_long = "ERR invalid: that line or drawing is too long"

@@ -2,10 +2,15 @@
 import ./font { Edit, Font }
 import ./ink { Cell, Ink }
 import ./refusal { Refusal }
-import ./survey { Survey }
+import ./survey { Look, Survey }
 
 // A character has no ink while it's unbuilt, or once it's removed.
-pub data Change { character: Char, before: Ink?, after: Ink? }
+pub data Change {
+  character: Char,
+  before: Ink?,
+  after: Ink?,
+  lost: Ink?,  // The kept pixels that it would lose, if it's detached and unbuilt.
+}
 
 // What some edits would do together. Only this module can make or alter one.
 pub type Preview {
@@ -26,18 +31,23 @@ pub fn apply(edit font: Font, edits: [Edit], approved: [Change]) -> Survey {
       if (old font).characters.row(c) is some(character) {
         before = survey.look_of(old font, character).ink()
         after = result.get(c)?.ink()
-        before == after or approved.has(Change { character: c, before, after })
+        before == after or any change in approved {
+          change.character == c and change.before == before and change.after == after
+        }
       }
     }
   }
 
-  // Kept pixels are never lost, unless her parts now give those very pixels or she has seen them go.
+  // Kept pixels are never lost, unless her parts now give those very pixels or she has seen them
+  // go.
   claim if succeeds {
     every c: Char {
       if (old font).characters.row(c)?.detached is some(kept) {
         font.characters.row(c)?.detached == kept
           or result.get(c)?.ink() == kept
-          or any change in approved { change.character == c and change.before == kept }
+          or any change in approved {
+            change.character == c and (change.before == kept or change.lost == kept)
+          }
       }
     }
   }
@@ -66,7 +76,8 @@ pub fn apply(edit font: Font, edits: [Edit], approved: [Change]) -> Survey {
   claim before Font.apply(target, _) { is_left_by_edits(target, old font) }
   claim if not fails Refusal(_) { is_left_by_edits(font, old font) }
 
-  // They need a preview just when they change some pixels, and that isn't what was approved.
+  // They need a preview just when they change or lose some pixels, and that isn't what was
+  // approved.
   claim if succeeds {
     real = changes(survey.of(old font), result)
     real.is_empty() or real == approved
@@ -86,6 +97,14 @@ pub fn apply(edit font: Font, edits: [Edit], approved: [Change]) -> Survey {
   for request in edits { font.apply(request) }
   new_survey = survey.of(font)
   found = changes(old_survey, new_survey)
+  prove every c, look in old_survey {
+    if look.hidden() is some(kept) {
+      new_survey.get(c)?.hidden() == kept
+        or new_survey.get(c)?.ink() == kept
+        or any change in found { change.character == c and change.lost == kept }
+    }
+  }
+
   if not found.is_empty() and found != approved {
     left_alone = detached_users(font, edits)
     fail Preview { changes: found, left_alone, old_cell, new_cell: font.cell, after: new_survey }
@@ -110,22 +129,32 @@ fn detached_users(font: Font, edits: [Edit]) -> List<Char> {
 // A new character isn't a change, since it replaces nothing.
 fn changes(before: Survey, after: Survey) -> List<Change> {
   claim every c, look in before {
-    look.ink() == after.get(c)?.ink()
-      or result.has(Change { character: c, before: look.ink(), after: after.get(c)?.ink() })
+    ink = after.get(c)?.ink()
+    lost = lost_pixels(look, after.get(c))
+    (look.ink() == ink and lost is none)
+      or result.has(Change { character: c, before: look.ink(), after: ink, lost })
   }
 
   claim every change in result {
-    change.before != change.after
+    (change.before != change.after or change.lost is not none)
       and before.get(change.character) is some(look)
       and change.before == look.ink()
       and change.after == after.get(change.character)?.ink()
+      and change.lost == lost_pixels(look, after.get(change.character))
   }
 
   var found = List<Change>()
   for c, look in before {
-    change = Change { character: c, before: look.ink(), after: after.get(c)?.ink() }
-    if change.before != change.after { found.push(change) }
+    lost = lost_pixels(look, after.get(c))
+    change = Change { character: c, before: look.ink(), after: after.get(c)?.ink(), lost }
+    if change.before != change.after or lost is not none { found.push(change) }
   }
 
   found
+}
+
+// Hidden pixels are safe if they stay hidden, or come back into view.
+fn lost_pixels(before: Look, after: read Look?) -> Ink? {
+  hidden = try before.hidden()
+  if after?.hidden() == hidden or after?.ink() == hidden { none } else { hidden }
 }

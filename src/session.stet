@@ -164,11 +164,7 @@ fn Session.submit(
       describe_saved(after)
     }
     :previewed(preview) => {
-      count = preview.changes.size
-      make_room(
-        pictures.memory_for(count, preview.old_cell) + pictures.memory_for(count, preview.new_cell),
-        reserve,
-      )
+      make_room(pictures.memory_for_preview(preview), reserve)
       @pending = Pending { edits, changes: preview.changes }
       describe_preview(preview, is_repeated: is_confirming)
     }

@@ -2,13 +2,18 @@
 import ./builder
 import ./characters { Character, label, labels }
 import ./explain
-import ./font { Font }
+import ./font { Font, detached_pixels_are_kept }
 import ./ink { Ink }
 
-pub type Look = built(Ink) | unbuilt(reason: Text)
+// A detached character still has its kept pixels while it's unbuilt, though they're hidden.
+pub type Look = built(Ink) | unbuilt(reason: Text, hidden: Ink?)
 
 pub fn Look.ink(self) -> Ink? {
   if self is :built(ink) { ink } else { none }
+}
+
+pub fn Look.hidden(self) -> Ink? {
+  if self is :unbuilt(_, hidden) { hidden } else { none }
 }
 
 // Each character's look, in the order of their codes.
@@ -21,10 +26,25 @@ pub fn look_of(font: Font, character: Character) -> Look {
     else => result.ink() is none
   }
 
+  claim accounts_for(result, character.detached)
+
+  if character.detached is some(kept) {
+    proof detached_pixels_are_kept(font, character, kept)
+  }
+
   components = font.components(character)
   attempt = builder.build(font.cell, components)
-  :built(glyph) = attempt.outcome else return :unbuilt(explain.outcome(components, attempt))
+  :built(glyph) =
+    attempt.outcome else return :unbuilt(explain.outcome(components, attempt), character.detached)
   :built(glyph.ink)
+}
+
+// Any kept pixels are either in view or hidden, and nothing else is hidden.
+spec fn accounts_for(look: Look, kept: Ink?) -> Bool {
+  match look {
+    :built(ink) => kept is none or kept == ink
+    :unbuilt(_, hidden) => hidden == kept
+  }
 }
 
 // A detached character looks the same whatever becomes of the parts.
@@ -40,6 +60,8 @@ pub fn of(font: Font) -> Survey {
   claim every c, look in result {
     font.characters.row(c) is some(character) and look == look_of(font, character)
   }
+
+  claim every c, look in result { accounts_for(look, font.characters.row(c)?.detached) }
 
   var survey = Survey()
   for (c, character) in font.characters.all().to_list() { survey[c] = look_of(font, character) }
@@ -107,7 +129,7 @@ spec fn are_twins(survey: Survey, group: [Char]) -> Bool {
 pub fn warnings(survey: Survey) -> List<Text> {
   // Every unbuilt character has a line, and every identical pair is named in one line.
   claim every c, look in survey {
-    if look is :unbuilt(reason) { result.has("unbuilt: {label(c)}: {reason}") }
+    if look is :unbuilt(reason, _) { result.has("unbuilt: {label(c)}: {reason}") }
   }
 
   claim every a: Char, b: Char {
@@ -121,13 +143,13 @@ pub fn warnings(survey: Survey) -> List<Text> {
   // There are no other lines.
   claim every line in result {
     (any c, look in survey {
-      look is :unbuilt(reason) and line == "unbuilt: {label(c)}: {reason}"
+      look is :unbuilt(reason, _) and line == "unbuilt: {label(c)}: {reason}"
     }) or any group in twins(survey) { line == "identical: {labels(group)}" }
   }
 
   var lines = List<Text>()
   for c, look in survey {
-    if look is :unbuilt(reason) { lines.push("unbuilt: {label(c)}: {reason}") }
+    if look is :unbuilt(reason, _) { lines.push("unbuilt: {label(c)}: {reason}") }
   }
 
   for group in twins(survey) { lines.push("identical: {labels(group)}") }
