@@ -17,7 +17,7 @@ fn send(connection: Str, lines: Str) -> Text {
 
 test "a drawing survives a power failure, and prints as it would be typed" {
   with_server(() => {
-    expect send("before", "draw tilde\r\n.#.#\r\n\n// The lower row.\n  #.#.\nsave") == "OK saved"
+    expect send("before", "draw tilde\r\n  .#.#\r\n\n// The lower row.\n  #.#.\nsave") == "OK saved"
     expect send("before", "draw tilde/flat\n####\nsave") == "OK saved"
 
     power_loss()
@@ -45,6 +45,44 @@ test "a drawing that's bad or canceled gets one reply, and isn't saved" {
     expect send("client", "draw n\n##\ncancel") == "OK nothing saved"
     expect send("client", "draw n/short\n##\nsave") == "ERR missing: there's no part named n"
     expect send("client", "part n") == "ERR missing: there's no part named n"
+  })
+}
+
+fn uneven(row: Int) -> Text {
+  "ERR invalid: row {row} doesn't begin with the same white space as the first; write blanks as dots"
+}
+
+test "a slant that's drawn with spaces is refused, and so is any uneven indent" {
+  with_server(() => {
+    for rows in ["  #\n #\n#", "  .#\n#.", "\t.#\n #."] {
+      expect send("ana", "draw acute\n{rows}\nsave") == uneven(2)
+    }
+
+    // Only rows are counted, and the indent is blamed before the length.
+    expect send("ana", "draw acute\nat 0 0\n##\n\n// Next.\n##\n #\nsave") == uneven(3)
+    expect send("ana", "part acute") == "ERR missing: there's no part named acute"
+  })
+}
+
+test "rows may share any indent, so what part prints can be pasted back" {
+  typed = "draw acute\n    ..#  \n    .#.\n\n    #..\nhook top 0 2\nsave\n".replace("\n", "\r\n")
+  printed = "  draw acute\n  ..#\n  .#.\n  #..\n  hook top 0 2\n  save"
+  with_server(() => {
+    expect write_bytes("ana", typed, 5s).bytes() == "OK saved\n"
+    expect send("ana", "part acute") == "{printed}\nOK"
+    expect send("ana", printed) == "OK saved"
+    expect send("ana", "part acute") == "{printed}\nOK"
+  })
+}
+
+test "a drawing with an uneven indent leaves the preview waiting" {
+  with_server(() => {
+    expect send("ana", "cell 3 3\ndraw dot\n#\nsave\ndefine x dot")
+      == "OK saved\nOK saved\nOK saved"
+    expect status(send("ana", "mark dot at 1 1")) == one_change
+    expect send("ana", "draw dot\n #\n#\nsave") == uneven(2)
+    expect send("ana", "confirm") == "OK saved"
+    expect send("ana", "show x") == "  x = dot\n  dot: fits\n  ...\n  .#.\n  ...\nOK built"
   })
 }
 
