@@ -678,3 +678,62 @@ test "however long or slow a request is, it gets one reply and the edits go on w
     expect (status(reply) == too_long) == request.is_too_long()
   })
 }
+
+// ## White space in a drawing
+
+table Blank       | typed: Str {
+  space           | " "
+  tab             | "\t"
+  form_feed       | "\u{c}"
+  carriage_return | "\r"
+}
+
+type Blanks = List<Blank> where it.size <= 3
+
+fn typed_blanks(blanks: Blanks) -> Text { blanks.map(blank => blank.typed).join("") }
+
+// What can come between two rows.
+table Aside | typed: Str {
+  empty     | ""
+  comment   | "// #."
+  mark      | "at 0 0"
+}
+
+data TypedRow {
+  own_indent: Blanks?,  // In place of the one that the rows share.
+  dots: [Bool; 3],
+  ending: Blanks,
+  aside: (Blanks, Aside)?,
+}
+
+type TypedRows = List<TypedRow> where 1 <= it.size <= 5
+
+test "however a drawing is spaced, it's saved with its dots lined up as typed, or refused" (
+  shared_indent: Blanks,
+  rows: TypedRows,
+  is_even: Bool,
+  around: Blanks,
+) {
+  indents = rows.map(row => {
+    typed_blanks(if is_even { shared_indent } else { row.own_indent else shared_indent })
+  })
+
+  dots = rows.map(row => row.dots.map(is_inked => if is_inked { "#" } else { "." }).join(""))
+  margin = typed_blanks(around)
+  var typed = "{margin}draw p{margin}\n"
+  for y, row in rows {
+    if row.aside is some((indent, aside)) { typed.add("{typed_blanks(indent)}{aside.typed}\n") }
+    typed.add("{indents[y]}{dots[y]}{typed_blanks(row.ending)}\n")
+  }
+
+  with_server(() => {
+    reply = send("ana", "{typed}{margin}save{margin}")
+    if indents.find_where(indent => indent != indents[0]) is some(y) {
+      expect reply == uneven(y + 1)
+      expect send("ana", "part p") == "ERR missing: there's no part named p"
+    } else {
+      expect reply == "OK saved"
+      expect send("ana", "part p") == "  draw p\n  {dots.join("\n  ")}\n  save\nOK"
+    }
+  })
+}
