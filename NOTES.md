@@ -3,7 +3,6 @@
 ## Open questions
 - **What does "where the designer allows it" cover?** Here she allows it for one accent of one character, such as the cedilla of ç. That accent may then touch or overlap the piece that it hangs from, anywhere along it, and nothing else. Dots that meet at a corner count as touching. So it can even lie wholly inside the letter's ink, and its main shape is used however much it overlaps. The alternative is to allow contact but not overlap.
 - **What if an edit leaves a dependent with no room?** The preview says so, and she may still confirm it. The character then has no pixels, and is reported until it fits again. Keeping its old pixels would hide that it's out of date.
-- **Should a drawing whose rows are indented unevenly be refused?** Here spaces around a row are ignored, so that she can retype one row of what `part` prints. But if she uses spaces in place of dots, as in the rows `  #`, ` #` and `#`, her slanted accent is saved as an upright bar, with no warning.
 - **Does she need characters that have no single Unicode code, such as Guaraní's g̃?** Here they can't be defined, and a proof prints the letter and its mark in separate cells.
 - **Who may edit?** SPEC.md has one designer and no accounts, so the server listens only on this machine, and anyone who connects may edit.
 
@@ -18,6 +17,7 @@
 8. An edit that I've previewed is never dropped unless I cancel it or the connection ends.
 9. Edits that wait together are saved all or none, even through a crash.
 10. A detached character's kept pixels are never lost unless I've confirmed a preview that shows them, or its parts give those very pixels at that moment.
+11. In a drawing that's accepted, the dots stand to one another in each row and column as I typed them, leaving out skipped lines.
 
 ## Other rules
 - How alike two characters are is the ink that they share divided by the ink of either, at the best nudge of up to one dot each way. Ties go to the pair with fewer differing dots. Identical pairs are listed apart from the ranking, and pairs at 0% aren't ranked.

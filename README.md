@@ -69,6 +69,8 @@ For more to play with, load the demo into a server with no data, and try `proof 
 
 A SHAPE is a part's main shape, such as `A`, or an alternate, such as `A/short`. A CHAR is a character, or a code such as `U+0020`. Blank lines and lines that begin with `//` are skipped.
 
+Every row of a drawing must begin with exactly the same white space as its first row, which may be none, or else the whole drawing is refused. So write blanks as dots, and write an empty row as dots too, since a blank line is skipped. Other lines may be indented in any way, and white space at the end of a line is ignored.
+
 There are three marks. X counts to the right and Y counts down, both from 0.
 - `at X Y` is where a letter's top left dot goes in the cell, which is `0 0` by default.
 - `anchor NAME X Y` is a point that accents can hang from. It's measured from the drawing's top left dot, and may be outside the drawing.
@@ -90,7 +92,7 @@ A cell or a drawing can be 32 by 64. A font can have 4,096 parts and 4,096 chara
 
 ## What's proved
 Building a character:
-- Rows of `#` and `.` become just those dots, and a drawing is stored whole. Picking the rows and marks out of what you type is only tested, and so is what `mark` and `erase` do to the part that they name, and that `draw` keeps its other shapes.
+- Rows of `#` and `.` become just those dots, and a drawing is stored whole. Picking the rows and marks out of what you type, and refusing rows that are indented unevenly, is only tested. So is what `mark` and `erase` do to the part that they name, and that `draw` keeps its other shapes.
 - A built character has every dot of its chosen shapes and no others, all inside the cell. The letter is where its `at` puts it. Each accent's hook lies on the anchor of that name, in the nearest earlier part whose main shape has the anchor for the accent's main shape.
 - An accent without `:touch` touches neither its letter nor an earlier accent, even at a corner. With `:touch`, it touches none of them but the one that it hangs from.
 - Alternates are used only if the main shapes leave the cell or touch. If the main shapes have their hooks and anchors, and any choice of shapes fits, the character is built from the first such choice, in the order given above. That alternates stay in the order that you drew them is only tested.

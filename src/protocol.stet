@@ -43,7 +43,7 @@ pub fn parse(line: Str, drawing: [Text] = []) -> Request fails Refusal {
 
   words = line.words().list()
   match words[..] {
-    ["draw", ..] if drawing.last() != "save" => :discard_drawing
+    ["draw", ..] if drawing.last()?.trim() != "save" => :discard_drawing
     ["draw", name] =>
       :change(:draw(parse_shape(parse_shape_name(name), drawing[..drawing.size - 1])))
     ["mark", name, _, ..] => :change(:mark(parse_shape_name(name), parse_mark(words[2..])))
@@ -70,11 +70,14 @@ pub fn parse(line: Str, drawing: [Text] = []) -> Request fails Refusal {
 
 // One bad line refuses the whole drawing, so that a shape is never saved with a row missing.
 fn parse_shape(name: ShapeName, lines: [Text]) -> Shape {
-  var rows = List<Str>(), marks = List<Mark>()
+  var rows = List<Str>(), indents = List<Str>(), marks = List<Mark>()
   for index, line in lines {
     words = line.words().list()
     match words[..] {
-      [row] if row.bytes.all(dot => dot is '#' | '.') => rows.push(row)
+      [row] if row.bytes.all(dot => dot is '#' | '.') => {
+        rows.push(row)
+        indents.push(indent_of(line))
+      }
       ["at" | "anchor" | "hook", ..] => marks.push(parse_mark(words))
       else =>
         fail refusal.invalid("line {index + 1} of the drawing isn't a row of # and . or a mark")
@@ -82,6 +85,12 @@ fn parse_shape(name: ShapeName, lines: [Text]) -> Shape {
   }
 
   height = Height.of(rows.size) else fail refusal.invalid("a drawing has 1 to {max_height} rows")
+  if indents.find_where(indent => indent != indents[0]) is some(index) {
+    fail refusal.invalid(
+      "row {index + 1} doesn't begin with the same white space as the first; write blanks as dots"
+    )
+  }
+
   width = Width.of(rows[0].size) else fail refusal.invalid("a row has 1 to {max_width} dots")
   if rows.find_where(row => row.size != width) is some(index) {
     fail refusal.invalid("row {index + 1} has {rows[index].size} dots, but the first has {width}")
@@ -93,6 +102,8 @@ fn parse_shape(name: ShapeName, lines: [Text]) -> Shape {
   for mark in marks { shape.mark(mark) }
   shape
 }
+
+fn indent_of(line: Str) -> Str { line[..line.size - line.trim_start().size] }
 
 fn parse_mark(words: [Str]) -> Mark {
   match words {

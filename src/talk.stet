@@ -105,7 +105,7 @@ fn read_drawing(edit connection: listener.Connection) -> List<Text> {
   lines
 }
 
-// Skips blank lines and comments.
+// Skips blank lines and comments. A line keeps its indent, which matters in a drawing.
 fn read_line(edit connection: listener.Connection) -> Line {
   loop {
     connection.mark_idle()  // A shutdown doesn't wait for someone to type.
@@ -116,7 +116,7 @@ fn read_line(edit connection: listener.Connection) -> Line {
     }
 
     text = bytes.utf8_lossy()
-    if not protocol.is_ignored(text) { return Line { text: text.trim(), is_whole: true } }
+    if not protocol.is_ignored(text) { return Line { text: text.trim_end(), is_whole: true } }
   }
 }
 
