@@ -20,8 +20,8 @@ pub table Command | usage: Str                     | purpose: Str {
   undefine        | "undefine CHAR"                | "remove a character"
   erase           | "erase SHAPE"                  | "remove an alternate, or an unused part"
   cell            | "cell WIDTH HEIGHT"            | "resize the cell"
-  confirm         | "confirm"                      | "save the edit that was previewed"
-  cancel          | "cancel"                       | "drop the edit that was previewed"
+  confirm         | "confirm"                      | "save all the waiting edits"
+  cancel          | "cancel"                       | "drop all the waiting edits"
   show            | "show CHAR"                    | "print a character, or why it doesn't fit"
   list            | "list"                         | "list the parts and the characters"
   check           | "check"                        | "list the unbuilt and the identical characters"

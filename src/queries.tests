@@ -69,3 +69,9 @@ test "list, check and show" {
   expect ask(font, :check) == ["identical: m n", "OK 1 warning"]
   expect ask(font, :show('n')).has("identical: m n")
 }
+
+test "help says that confirm and cancel cover all the waiting edits" {
+  lines = ask(Font(), :help).map(line => line.words().list().join(" "))
+  expect lines.has("confirm save all the waiting edits")
+  expect lines.has("cancel drop all the waiting edits")
+}
