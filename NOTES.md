@@ -1,10 +1,7 @@
 # Notes
 
 ## Open questions
-- **What does "where the designer allows it" cover?** Here she allows it for one accent of one character, such as the cedilla of ç. That accent may then touch or overlap the piece that it hangs from, anywhere along it, and nothing else. Dots that meet at a corner count as touching. So it can even lie wholly inside the letter's ink, and its main shape is used however much it overlaps. The alternative is to allow contact but not overlap.
-- **What if an edit leaves a dependent with no room?** The preview says so, and she may still confirm it. The character then has no pixels, and is reported until it fits again. Keeping its old pixels would hide that it's out of date.
-- **Does she need characters that have no single Unicode code, such as Guaraní's g̃?** Here they can't be defined, and a proof prints the letter and its mark in separate cells.
-- **Who may edit?** SPEC.md has one designer and no accounts, so the server listens only on this machine, and anyone who connects may edit.
+None.
 
 ## Rules that must always hold
 1. None of my ink is ever cut off. A character has every dot of its parts inside the cell, or I'm told that it doesn't fit.
@@ -20,9 +17,12 @@
 11. In a drawing that's accepted, the dots stand to one another in each row and column as I typed them, leaving out skipped lines.
 
 ## Other rules
+- `:touch` is for one accent of one character. That accent may touch the piece that it hangs from, and overlap it by any amount, as in ø and ł.
+- I may confirm an edit that leaves a dependent unbuilt. The character then has no pixels, and is reported until it fits again.
+- Anyone on this machine may edit.
 - How alike two characters are is the ink that they share divided by the ink of either, at the best nudge of up to one dot each way. Ties go to the pair with fewer differing dots. Identical pairs are listed apart from the ranking, and pairs at 0% aren't ranked.
 - Two blank characters are identical. An unbuilt one is identical to nothing, and can't be detached.
-- A proof treats a run of spaces as one, and shades a character that's undefined or unbuilt. An undefined space is blank.
+- A proof treats a run of spaces as one, and shades a character that's undefined or unbuilt. A letter and a mark that have no single code get a cell each. An undefined space is blank.
 - If a main shape lacks a hook or an anchor, the character is unbuilt, and no alternate is tried. An alternate that lacks one is passed over.
 - The main shapes decide which piece an accent hangs from. An alternate needn't be shorter than its main shape.
 - `draw` replaces a shape whole, with its marks. One bad line, or rows of different lengths, refuses the whole drawing. So does a second hook, but of two `at` lines, or two anchors with one name, the later one counts.

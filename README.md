@@ -69,6 +69,8 @@ For more to play with, load the demo into a server with no data, and try `proof 
 
 A SHAPE is a part's main shape, such as `A`, or an alternate, such as `A/short`. A CHAR is a character, or a code such as `U+0020`. Blank lines and lines that begin with `//` are skipped.
 
+A character is one Unicode code. One that has no code of its own, such as Guaraní's g̃, can be given a private code, as in `define U+E000 g tilde`.
+
 Every row of a drawing must begin with exactly the same white space as its first row, which may be none, or else the whole drawing is refused. So write blanks as dots, and write an empty row as dots too, since a blank line is skipped. Other lines may be indented in any way, and white space at the end of a line is ignored.
 
 There are three marks. X counts to the right and Y counts down, both from 0.

@@ -274,6 +274,19 @@ test "a Latin-1 ñ is refused, and doesn't become some other character" {
   })
 }
 
+test "a character is one code, so a g with a tilde needs a private one" {
+  with_server(() => {
+    set_up()
+    expect send("ana", "draw g\n###\n..#\nat 0 3\nanchor top 1 -2\nsave") == "OK saved"
+    expect send("ana", "define g\u{303} g tilde")
+      == "ERR invalid: write one character, or its code, as in ñ or U+00F1"
+    expect send("ana", "define U+E000 g tilde") == "OK saved"
+    expect status(send("ana", "show \u{e000}")) == "OK built"
+    expect not send("ana", "proof \u{e000}").contains("░")
+    expect send("ana", "proof g\u{303}").contains("░".repeat(16))
+  })
+}
+
 // ## Edits that wait together
 
 // Each shape of a part, as `part` prints it.
