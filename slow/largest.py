@@ -98,6 +98,17 @@ def main():
             timed(port, client, "mark p0 at 0 7", "ERR full")
             timed(port, client, "confirm")
 
+            # A detached character that's unbuilt would lose its kept pixels.
+            client.send("detach 一")
+            client.send("cell 32 62", "PREVIEW 4,096")
+            client.send("confirm")
+            for request in ["attach 一", "define 一 p1", "undefine 一"]:
+                timed(port, client, request, "PREVIEW 1 ")
+                client.send("cancel")
+            client.send("cell 32 64", "PREVIEW 4,096")
+            client.send("confirm")
+            client.send("attach 一")
+
             # Now every character tries all 256 choices of shapes, and each fails at its last piece.
             for alternate in "abc":
                 client.send(f"draw low/{alternate}\n#\nhook top 0 0\nanchor top 0 -2\nsave")

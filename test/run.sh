@@ -67,5 +67,13 @@ start_server
 expect_line 'list' '  cell 32 63'
 expect_line 'part p999' "  $row"
 
+# The largest kept pixels are pictured whole before they're lost, even in the smallest cell.
+expect_line 'cell 32 64' "$one_change"
+expect_line 'confirm' 'OK saved'
+expect_line 'detach █' 'OK saved'
+expect_line 'cell 1 1' 'PREVIEW 2 characters would change; confirm or cancel'
+expect_line 'confirm' 'OK saved'
+expect_line 'undefine █' "  ${row//#/X} >"
+
 kill "$server"
 wait "$server"
