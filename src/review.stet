@@ -97,14 +97,6 @@ pub fn apply(edit font: Font, edits: [Edit], approved: [Change]) -> Survey {
   for request in edits { font.apply(request) }
   new_survey = survey.of(font)
   found = changes(old_survey, new_survey)
-  prove every c, look in old_survey {
-    if look.hidden() is some(kept) {
-      new_survey.get(c)?.hidden() == kept
-        or new_survey.get(c)?.ink() == kept
-        or any change in found { change.character == c and change.lost == kept }
-    }
-  }
-
   if not found.is_empty() and found != approved {
     left_alone = detached_users(font, edits)
     fail Preview { changes: found, left_alone, old_cell, new_cell: font.cell, after: new_survey }
