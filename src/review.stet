@@ -38,8 +38,7 @@ pub fn apply(edit font: Font, edits: [Edit], approved: [Change]) -> Survey {
     }
   }
 
-  // Kept pixels are never lost, unless her parts now give those very pixels or she has seen them
-  // go.
+  // Kept pixels are never lost, unless the parts now give them or she approved a preview of them.
   claim if succeeds {
     every c: Char {
       if (old font).characters.row(c)?.detached is some(kept) {
@@ -76,8 +75,7 @@ pub fn apply(edit font: Font, edits: [Edit], approved: [Change]) -> Survey {
   claim before Font.apply(target, _) { is_left_by_edits(target, old font) }
   claim if not fails Refusal(_) { is_left_by_edits(font, old font) }
 
-  // They need a preview just when they change or lose some pixels, and that isn't what was
-  // approved.
+  // They need a preview just when they change or lose pixels, and that isn't what was approved.
   claim if succeeds {
     real = changes(survey.of(old font), result)
     real.is_empty() or real == approved
@@ -90,6 +88,18 @@ pub fn apply(edit font: Font, edits: [Edit], approved: [Change]) -> Survey {
       and preview.changes != approved
       and preview.old_cell == (old font).cell
       and preview.new_cell == font.cell
+  }
+
+  // A preview calls kept pixels lost only if the character had them, and no longer does.
+  claim if fails Preview(preview) {
+    every change in preview.changes {
+      if change.lost is some(kept) {
+        change.before is none
+          and change.after != kept
+          and (old font).characters.row(change.character)?.detached == kept
+          and font.characters.row(change.character)?.detached != kept
+      }
+    }
   }
 
   old_cell = font.cell
