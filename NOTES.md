@@ -15,6 +15,9 @@ None.
 9. Edits that wait together are saved all or none, even through a crash.
 10. A detached character's kept pixels are never lost unless I've confirmed a preview that shows them, or its parts give those very pixels at that moment.
 11. In a drawing that's accepted, the dots stand to one another in each row and column as I typed them, leaving out skipped lines.
+12. Each of my characters in an export has exactly the dots that `show` prints, in the same places, at the scale that I asked for.
+13. An export has each of my characters once, except that a draft leaves out the unbuilt ones and names them all.
+14. Every identical pair in an export can be found from its comments.
 
 ## Other rules
 - `:touch` is for one accent of one character. That accent may touch the piece that it hangs from, and overlap it by any amount, as in ø and ł.
@@ -33,4 +36,7 @@ None.
 - Part names are case-sensitive, normalized to NFC, and up to 64 bytes. A name or a CHAR that isn't UTF-8 is refused. Coordinates run from -128 to 127.
 - A line over 4,096 bytes, or a drawing over 256 lines, is read to its end and refused.
 - The connection is closed if its first line isn't a command, or if the client sends or reads nothing for 8 hours. A later typo only gets an error. While the server is short of memory, a client gets only seconds to go on reading a large reply.
-- A preview or a proof that doesn't fit in the server's memory gets `ERR busy`, after up to a minute. Edits that were waiting go on waiting.
+- A preview, a proof or an export that doesn't fit in the server's memory gets `ERR busy`, after up to a minute. Edits that were waiting go on waiting.
+- The name and the baseline can be changed, but not unset. A name's 40 characters are counted once its words are joined. While my preview waits, a malformed `name` or `baseline` gets `ERR invalid`, and any other gets `ERR waiting`, even for a row that isn't in the cell.
+- An export's characters, and its comments, go in order of code. A comment on identical pixels names the lowest character in the file that has them. The blank U+0020 that an export adds counts like any other, so it can be identical to a lower code.
+- In an export, the ascent is the baseline plus 1, and the descent is the rest of the height. `SWIDTH` is 1000 times the width over the height, rounded down.
