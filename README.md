@@ -60,6 +60,8 @@ For more to play with, load the demo into a server with no data, and try `proof 
 | `detach CHAR`, `attach CHAR` | Keeps a character's pixels whatever its parts become, or has it follow them again. |
 | `undefine CHAR`, `erase SHAPE` | Removes a character, an alternate, or a part that nothing uses. |
 | `cell WIDTH HEIGHT` | Resizes the cell, which starts at 8 by 16. |
+| `baseline ROW` | Sets the last row of letters that have no descender, counted from 0 at the top. It must be in the cell. There's none until you set it, and resizing the cell never moves it. |
+| `name WORDS` | Names the font. The words have only ASCII letters and digits, and are joined by single spaces, making 1 to 40 characters. |
 | `confirm`, `cancel` | Saves or drops all the edits that were previewed. |
 | `show CHAR` | Prints a character and the shapes that were tried. If it doesn't fit, `X` marks the dots at fault. |
 | `part PART` | Prints a part's shapes, ready to edit and paste back. |

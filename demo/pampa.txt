@@ -1,5 +1,7 @@
-// The start of a Spanish terminal typeface. Its baseline is row 8.
+// The start of a Spanish terminal typeface.
 cell 6 11
+name Pampa
+baseline 8
 
 // Accents. The flat tilde is for capitals, which leave only two rows above them.
 

@@ -3,17 +3,25 @@ import server/saved_state
 import server/store
 import ./builder { Component }
 import ./characters { Character, Recipe, label, labels }
-import ./ink { Cell, Ink, max_height, max_width }
+import ./ink { Cell, Ink, Row, max_height, max_width }
 import ./parts { Mark, Name, Part, Shape, ShapeName }
 import ./refusal { Refusal }
 
 pub const max_parts = 4_096
 pub const max_characters = 4_096
+pub const max_font_name_size = 40
+
+// An export prints the name as it is, between quotes and between dashes.
+pub type FontName = Text
+  where 1 <= it.size <= max_font_name_size
+    and it.bytes.all(c => c is 'A'..='Z' | 'a'..='z' | '0'..='9' | ' ')
 
 pub type Font {
   pub readonly cell: Cell = Cell { width: 8, height: 16 },
   pub readonly parts: store.Table<Name, Part> = store.Table(max_rows: max_parts),
   pub readonly characters: store.Table<Char, Character> = store.Table(max_rows: max_characters),
+  pub readonly name: FontName? = none,
+  pub readonly baseline: Row? = none,  // The cell may have shrunk since, and no longer have it.
 }
 
 pub Font is store.Tables
@@ -105,6 +113,8 @@ pub type Edit =
   | undefine(Char)
   | erase(ShapeName)
   | resize(Cell)
+  | set_name(FontName)
+  | set_baseline(Int)
 
 // The part whose shapes this edit changes.
 pub fn Edit.part(self) -> Name? {
@@ -112,6 +122,7 @@ pub fn Edit.part(self) -> Name? {
     :draw(shape) => shape.name.part
     :mark(shape, _) | :erase(shape) => shape.part
     :define(_, _) | :detach(_) | :attach(_) | :undefine(_) | :resize(_) => none
+    :set_name(_) | :set_baseline(_) => none
   }
 }
 
@@ -138,6 +149,14 @@ pub fn Font.apply(edit self, request: Edit) {
   // The cell becomes the size that she gave, and a character that she removes is gone.
   claim if request is :resize(cell) { succeeds and @cell == cell }
   claim if succeeds and request is :undefine(c) { @characters.row(c) is none }
+
+  // The name and the baseline are what she last gave, and a new baseline is a row of the cell.
+  claim if request is :set_name(name) { succeeds and @name == name } else { @name == old @name }
+  claim if request is :set_baseline(row) and 0 <= row < @cell.height {
+    succeeds and @baseline == row
+  } else {
+    @baseline == old @baseline and (fails or request is not :set_baseline(_))
+  }
 
   // A drawing is stored whole, where its name finds it.
   claim if succeeds and request is :draw(shape) {
@@ -178,7 +197,17 @@ pub fn Font.apply(edit self, request: Edit) {
     }
     :erase(shape) => @erase(shape)
     :resize(cell) => @cell = cell
+    :set_name(name) => @name = name
+    :set_baseline(row) => @set_baseline(row)
   }
+}
+
+fn Font.set_baseline(edit self, row: Int) {
+  if not (0 <= row < @cell.height) {
+    fail refusal.invalid("the cell's rows are 0 to {@cell.height - 1}")
+  }
+
+  @baseline = row
 }
 
 fn Font.draw(edit self, shape: Shape) {

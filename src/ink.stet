@@ -5,6 +5,7 @@ pub const max_height = 64
 
 pub type Width = Int where 1 <= it <= max_width
 pub type Height = Int where 1 <= it <= max_height
+pub type Row = Int where 0 <= it < max_height
 
 pub data Dot { x: i16, y: i16 }
 

@@ -250,7 +250,7 @@ const demo: Str = embed "../demo/pampa.txt"
 
 fn load_demo() {
   replies = write_bytes_until("setup", "{demo}quit\n", 1m, reply => reply.is_closed())
-  expect replies.bytes() == "{"OK saved\n".repeat(64)}OK bye\n"
+  expect replies.bytes() == "{"OK saved\n".repeat(66)}OK bye\n"
 }
 
 test "the demo font loads with no warnings, and its capitals use their alternates" {
@@ -284,6 +284,36 @@ test "a character is one code, so a g with a tilde needs a private one" {
     expect status(send("ana", "show \u{e000}")) == "OK built"
     expect not send("ana", "proof \u{e000}").contains("░")
     expect send("ana", "proof g\u{303}").contains("░".repeat(16))
+  })
+}
+
+// ## The name and the baseline
+
+test "the name and the baseline are saved at once, and outlast a resize and a power failure" {
+  with_server(() => {
+    expect send("ana", "baseline {each(-1, 16, 64)}") == "ERR invalid: the cell's rows are 0 to 15"
+    expect send("ana", "list") == "  cell 8 16\nOK"
+    expect send("ana", "baseline 0\nlist") == "OK saved\n  cell 8 16\n  baseline 0\nOK"
+
+    _ = send("ana", "draw bar\n#\nsave\ndefine l bar\ndefine I bar")
+    for request in ["baseline 15", "name Other", "name Pampa   Mono", "cell 3 4"] {
+      expect send("ana", request) == "  identical: I l\nOK saved"
+    }
+
+    power_loss()
+    start([])
+    expect send("later", "list").lines()[..4]
+      == ["  cell 3 4", "  name Pampa Mono", "  baseline 15", "  part bar"]
+  })
+}
+
+test "whatever fails, a name or a baseline that was saved is kept" {
+  with_server(() => {
+    replies = simulate(() => send("ana", "name Pampa\nbaseline 4")).lines().map(line => "{line}")
+    listed = send("reader", "list").lines().map(line => "{line}")
+    for i, line in ["  name Pampa", "  baseline 4"] {
+      if replies.get(i) == "OK saved" { expect listed.has(line) }
+    }
   })
 }
 
@@ -401,7 +431,8 @@ test "a refused edit or a canceled drawing leaves the preview as it was" {
   with_server(() => {
     set_up()
     preview_two_edits("ana")
-    for request in ["define m n", "detach ñ", "attach ñ", "undefine n", "erase n", "cell 9 16"] {
+    requests = ["define m n", "detach ñ", "attach ñ", "undefine n", "erase n", "cell 9 16"]
+    for request in requests[..] + ["name Other", "baseline 3"] {
       expect send("ana", request) == confirm_first
     }
 

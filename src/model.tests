@@ -17,6 +17,8 @@ type Small = Int where 0 <= it <= 2  // As the number of a shape, 0 is the main 
 type Pair = (Small, Small)
 type PartId = letter | acute | cedilla | spare
 type CharId = w | x | y | z
+type Title = pampa | andes
+type RowNumber = Int where -1 <= it <= 16
 type Side = top | bottom
 type Accents = List<(PartId, Bool)> where it.size <= 3  // Each with whether it may touch.
 
@@ -43,6 +45,8 @@ type Step =
   | detach(CharId)
   | attach(CharId)
   | resize(Pair)
+  | name(Title)
+  | baseline(RowNumber)
 
 data ModelShape { dots: Dots, at: Spot, anchors: Map<Side, Spot>, hook: (Side, Spot)? }
 data ModelCharacter { parts: List<PartId>, touches: List<Bool>, kept: Dots? = none }
@@ -50,6 +54,8 @@ data ModelCharacter { parts: List<PartId>, touches: List<Bool>, kept: Dots? = no
 data Model {
   width: Int = 8,
   height: Int = 16,
+  title: Title? = none,
+  baseline: Int? = none,
   shapes: Map<PartId, Map<Small, ModelShape>> = Map(),
   characters: Map<CharId, ModelCharacter> = Map(),
 }
@@ -196,6 +202,11 @@ fn Model.take_step(edit self, step: Step) -> Bool {
       @width = cell_size(size).0
       @height = cell_size(size).1
     }
+    :name(title) => @title = title
+    :baseline(row) => {
+      if not @holds([(0, row)]) { return false }
+      @baseline = row
+    }
   }
 
   true
@@ -254,6 +265,8 @@ fn command_for(step: Step) -> Text {
     :detach(id) => "detach {id.name}"
     :attach(id) => "attach {id.name}"
     :resize(size) => "cell {typed(cell_size(size))}"
+    :name(title) => "name {title.name}"
+    :baseline(row) => "baseline {row}"
   }
 }
 
@@ -496,6 +509,7 @@ fn expect_saved(model: Model) {
   font = database.state()
   looks = survey.of(font)
   expect font.cell.width == model.width and font.cell.height == model.height
+  expect font.name == model.title.map(title => "{title.name}") and font.baseline == model.baseline
   expect font.parts.size() == model.shapes.size
   for part, shapes in model.shapes {
     lines =

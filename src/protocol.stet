@@ -2,7 +2,7 @@
 // `draw` to `save`.
 import unicode
 import ./characters { Ingredient, Recipe, is_visible, max_accents }
-import ./font { Edit }
+import ./font { Edit, FontName, max_font_name_size }
 import ./ink { Cell, Height, Ink, Width, max_height, max_width }
 import ./parts { Hook, Mark, Name, Point, Shape, ShapeName, max_name_size }
 import ./refusal { Refusal }
@@ -20,6 +20,8 @@ pub table Command | usage: Str                     | purpose: Str {
   undefine        | "undefine CHAR"                | "remove a character"
   erase           | "erase SHAPE"                  | "remove an alternate, or an unused part"
   cell            | "cell WIDTH HEIGHT"            | "resize the cell"
+  baseline        | "baseline ROW"                 | "set the last row of letters with no descender"
+  name            | "name WORDS"                   | "name the font"
   confirm         | "confirm"                      | "save all the waiting edits"
   cancel          | "cancel"                       | "drop all the waiting edits"
   show            | "show CHAR"                    | "print a character, or why it doesn't fit"
@@ -55,6 +57,8 @@ pub fn parse(line: Str, drawing: [Text] = []) -> Request fails Refusal {
     ["undefine", c] => :change(:undefine(parse_character(c)))
     ["erase", name] => :change(:erase(parse_shape_name(name)))
     ["cell", width, height] => :change(:resize(parse_cell(width, height)))
+    ["baseline", row] => :change(:set_baseline(parse_row(row)))
+    ["name", _, ..] => :change(:set_name(parse_font_name(words[1..])))
     ["confirm"] => :confirm
     ["cancel"] => :cancel
     ["list"] => :ask(:list)
@@ -128,6 +132,16 @@ fn parse_cell(width: Str, height: Str) -> Cell {
 
 fn read_cell(width: Str, height: Str) -> Cell? {
   Cell { width: try Width.of(try width.to_int()), height: try Height.of(try height.to_int()) }
+}
+
+fn parse_row(word: Str) -> Int {
+  word.to_int() else fail refusal.invalid("a baseline is a row of the cell, counted from 0")
+}
+
+fn parse_font_name(words: [Str]) -> FontName {
+  FontName.of(words.join(" ")) else fail refusal.invalid(
+    "a font's name has 1 to {max_font_name_size} ASCII letters, digits and spaces"
+  )
 }
 
 fn parse_shape_name(word: Str) -> ShapeName {

@@ -40,6 +40,23 @@ test "cell sizes" {
     == "a cell is from 1 by 1 to 32 by 64"
 }
 
+test "a font's name is ASCII words, and its size is counted once they're joined" {
+  expect parse("name  Pampa \t Mono2") == :change(:set_name("Pampa Mono2"))
+  expect objection("name {"a".repeat(20)}     {"b".repeat(19)}") == ""
+  expect objection("name") == "write name WORDS"
+
+  too_long = ["a".repeat(41), "{"a".repeat(20)} {"b".repeat(20)}"]
+  for name in too_long[..] + ["Ñandú", "Pampa-Mono", "\"Pampa\"", "a\u{a0}b", "a_b"] {
+    expect objection("name {name}") == "a font's name has 1 to 40 ASCII letters, digits and spaces"
+  }
+}
+
+test "a baseline is one whole number" {
+  expect objection("baseline {each("x", "1.5", "99999999999999999999")}")
+    == "a baseline is a row of the cell, counted from 0"
+  expect objection(each("baseline", "baseline 1 2")) == "write baseline ROW"
+}
+
 test "a proof's text is the rest of its line" {
   expect parse("proof  el  ñandú") == :ask(:proof("el  ñandú"))
     and parse("proof") == :ask(:proof(""))

@@ -76,6 +76,8 @@ fn show(font: Font, c: Char) -> Text {
 fn list(font: Font) -> Text {
   var reply = Reply()
   reply.add("cell {font.cell.width} {font.cell.height}")
+  if font.name is some(name) { reply.add("name {name}") }
+  if font.baseline is some(row) { reply.add("baseline {row}") }
   for part in font.parts.all().values() {
     reply.add("part {part.shapes.map(shape => shape.name.text()).join(" ")}")
   }

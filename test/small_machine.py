@@ -28,6 +28,8 @@ class Client:
 # Requests that picture no more than a few characters, and how each one's status begins.
 SMALL_REQUESTS = [
     ("help", "OK"),
+    ("name Small", "OK saved"),
+    ("baseline 12", "OK saved"),
     ("list", "OK"),
     ("check", "OK"),
     ("part shared", "OK"),
