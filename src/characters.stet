@@ -25,11 +25,12 @@ pub fn Character.describe(self) -> Text {
   if @detached is none { words } else { "{words} (detached)" }
 }
 
+pub fn code(c: Char) -> Text { "U+{Int(c).hex(4).upper_ascii()}" }
+
 // Anything beyond ASCII comes with its code, since a Cyrillic А looks just like a Latin A.
 pub fn label(c: Char) -> Text {
-  code = "U+{Int(c).hex(4).upper_ascii()}"
-  if not is_visible(c) or unicode.char_width(c) == 0 { return code }
-  if Int(c) < 128 { "{c}" } else { "{c} ({code})" }
+  if not is_visible(c) or unicode.char_width(c) == 0 { return code(c) }
+  if Int(c) < 128 { "{c}" } else { "{c} ({code(c)})" }
 }
 
 pub fn labels(characters: [Char]) -> Text {

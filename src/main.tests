@@ -781,3 +781,86 @@ test "however a drawing is spaced, it's saved with its dots lined up as typed, o
     }
   })
 }
+
+// ## Exports
+
+// The lines of the file in an export's reply.
+fn file_in(reply: Str) -> List<Text> {
+  reply.lines().filter_map(line => line.strip_prefix("  ").map(rest => "{rest}"))
+}
+
+fn draw_small_enye() {
+  requests = [
+    "cell 3 7",
+    "draw n\n##.\n#.#\n#.#\nat 0 2\nanchor top 0 -2\nsave",
+    "draw tilde\n###\nhook top 0 0\nsave",
+    "define ñ n tilde",
+  ]
+  for request in requests { expect send("ana", request) == "OK saved" }
+}
+
+const small_file = """
+  STARTFONT 2.1
+  FONT -misc-Pampa Mono-Medium-R-Normal--7-70-72-72-C-30-ISO10646-1
+  SIZE 7 72 72
+  FONTBOUNDINGBOX 3 7 0 -2
+  STARTPROPERTIES 8
+  FAMILY_NAME "Pampa Mono"
+  PIXEL_SIZE 7
+  SPACING "C"
+  AVERAGE_WIDTH 30
+  CHARSET_REGISTRY "ISO10646"
+  CHARSET_ENCODING "1"
+  FONT_ASCENT 5
+  FONT_DESCENT 2
+  ENDPROPERTIES
+  CHARS 2
+  STARTCHAR U+0020
+  ENCODING 32
+  SWIDTH 428 0
+  DWIDTH 3 0
+  BBX 3 7 0 -2
+  BITMAP
+  00
+  00
+  00
+  00
+  00
+  00
+  00
+  ENDCHAR
+  STARTCHAR U+00F1
+  ENCODING 241
+  SWIDTH 428 0
+  DWIDTH 3 0
+  BBX 3 7 0 -2
+  BITMAP
+  E0
+  00
+  C0
+  A0
+  A0
+  00
+  00
+  ENDCHAR
+  ENDFONT
+  """
+
+test "an export needs a baseline, and is a BDF file with a space that the font doesn't get" {
+  with_server(() => {
+    draw_small_enye()
+    expect send("ana", "export")
+      == "ERR baseline: the font has no baseline; set one with baseline ROW"
+    for row in [7, -1] {
+      expect send("ana", "baseline {row}").starts_with("ERR invalid: ")
+    }
+
+    expect send("ana", "baseline 4") == "OK saved"
+    expect file_in(send("ana", "export")).has("FAMILY_NAME \"Untitled\"")
+
+    expect send("ana", "name Pampa   Mono") == "OK saved"
+    expect send("ana", "list")
+      == "  cell 3 7\n  name Pampa Mono\n  baseline 4\n  part n\n  part tilde\n  ñ (U+00F1) = n tilde\nOK"
+    expect send("ana", "export") == "  {small_file.replace("\n", "\n  ")}\nOK exported 2"
+  })
+}

@@ -8,7 +8,7 @@ import ./parts { Hook, Mark, Name, Point, Shape, ShapeName, max_name_size }
 import ./refusal { Refusal }
 
 pub type Request = ask(Query) | change(Edit) | confirm | cancel | discard_drawing | quit
-pub type Query = help | part(Name) | show(Char) | list | check | proof(Text)
+pub type Query = help | part(Name) | show(Char) | list | check | proof(Text) | export
 
 pub table Command | usage: Str                     | purpose: Str {
   draw            | "draw SHAPE"                   | "then rows of # and ., any marks, and save or cancel"
@@ -28,6 +28,7 @@ pub table Command | usage: Str                     | purpose: Str {
   list            | "list"                         | "list the parts and the characters"
   check           | "check"                        | "list the unbuilt and the identical characters"
   proof           | "proof [TEXT]"                 | "print TEXT or the font, and rank look-alikes"
+  export          | "export"                       | "print the font as a BDF file"
   help            | "help"                         | "print this list"
   quit            | "quit"                         | "close the connection"
 }
@@ -64,6 +65,7 @@ pub fn parse(line: Str, drawing: [Text] = []) -> Request fails Refusal {
     ["list"] => :ask(:list)
     ["check"] => :ask(:check)
     ["proof", ..] => :ask(:proof(line.trim().trim_prefix("proof").trim()))
+    ["export"] => :ask(:export)
     ["help"] => :ask(:help)
     ["quit"] => :quit
     [word, ..] if Command.from_name(word) is some(command) =>

@@ -1,7 +1,9 @@
 // The requests that only read the font.
+import ./bdf
 import ./builder { Attempt }
 import ./characters { label, labels }
 import ./explain
+import ./export
 import ./font { Font }
 import ./parts { Hook, Name }
 import ./protocol { Command, Query }
@@ -22,6 +24,7 @@ pub fn answer(font: Font, query: Query) -> Text {
     :list => list(font)
     :check => check(font)
     :proof(text) => print_proof(font, text)
+    :export => bdf.print(export.contents(font))
   }
 }
 

@@ -1,13 +1,15 @@
 // Why a request wasn't carried out. The client gets "ERR", the kind and the message.
 
 pub type Kind =
-  | unknown  // There's no such command.
-  | invalid  // The request is malformed, or a number is out of range.
-  | missing  // It names something that doesn't exist.
-  | in_use   // It would remove a part that a character needs.
-  | waiting  // It can't be made while a preview is waiting.
-  | full     // It would go over a quota.
-  | busy     // There isn't enough memory for its reply.
+  | unknown   // There's no such command.
+  | invalid   // The request is malformed, or a number is out of range.
+  | missing   // It names something that doesn't exist.
+  | in_use    // It would remove a part that a character needs.
+  | waiting   // It can't be made while a preview is waiting.
+  | full      // It would go over a quota.
+  | baseline  // It's an export, and the font has no baseline in its cell.
+  | unbuilt   // It's an export that would lack some characters.
+  | busy      // There isn't enough memory for its reply.
 
 pub data Refusal { kind: Kind, message: Text }
 

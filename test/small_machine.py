@@ -52,7 +52,7 @@ SMALL_REQUESTS = [
 
 def check(client):
     commands = {line.split()[0] for line in client.send("help")}
-    assert commands == {request.split()[0] for request, _ in SMALL_REQUESTS} | {"cell", "quit"}
+    assert commands == {request.split()[0] for request, _ in SMALL_REQUESTS} | {"cell", "export", "quit"}
 
     client.send("draw shared\n" + "########\n" * 16 + "save")
     for i in range(QUOTA):
@@ -60,6 +60,8 @@ def check(client):
 
     # In the usual cell, there's room to picture the whole font.
     client.send("proof")
+    client.send("baseline 12")
+    client.send("export", "OK exported 4097")
     client.send("cell 8 15", "PREVIEW 4,096 ")
     client.send("cancel")
     for cell in ["8 16", "32 64"]:

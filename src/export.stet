@@ -1,0 +1,55 @@
+// Decides what goes into an export of the font, or refuses it.
+import ./characters { label }
+import ./font { Font, FontName }
+import ./ink { Cell, Ink, Row }
+import ./refusal { Refusal }
+import ./survey { Survey }
+
+pub data Bitmap { character: Char, ink: Ink }
+
+// The bitmaps are in the order of their codes.
+pub data Contents { name: FontName, cell: Cell, baseline: Row, bitmaps: List<Bitmap> }
+
+pub fn contents(font: Font) -> Contents fails Refusal {
+  baseline = baseline_of(font)
+  var looks = survey.of(font)
+
+  // A terminal needs a space.
+  if not looks.has(' ') { looks[' '] = :built(Ink {}) }
+  codes = looks.keys().sorted()
+  refuse_unbuilt(looks, codes)
+
+  Contents {
+    name: font.name else "Untitled",
+    cell: font.cell,
+    baseline,
+    bitmaps: bitmaps_of(looks, codes),
+  }
+}
+
+fn baseline_of(font: Font) -> Row {
+  row = font.baseline else fail no_baseline("the font has no baseline")
+  if row >= font.cell.height {
+    fail no_baseline("the cell no longer has row {row}, the baseline")
+  }
+
+  row
+}
+
+fn no_baseline(reason: Str) -> Refusal {
+  Refusal { kind: :baseline, message: "{reason}; set one with baseline ROW" }
+}
+
+fn refuse_unbuilt(looks: Survey, codes: [Char]) {
+  unbuilt = codes.filter(c => looks[c].ink() is none)
+  lowest = unbuilt.first() else return
+  count = unbuilt.size.with_noun("character is", "characters are")
+  fail Refusal {
+    kind: :unbuilt,
+    message: "{count} unbuilt, starting with {label(lowest)}; try check",
+  }
+}
+
+fn bitmaps_of(looks: Survey, codes: [Char]) -> List<Bitmap> {
+  codes.filter_map(c => looks[c].ink().map(ink => Bitmap { character: c, ink }))
+}
