@@ -1,6 +1,6 @@
 // Prints an export as a file in the Glyph Bitmap Distribution Format, version 2.1.
 import ./characters { code }
-import ./export { Bitmap, Contents }
+import ./export { Bitmap, Comment, Contents }
 import ./ink { Ink }
 import ./reply { Reply }
 
@@ -23,10 +23,24 @@ pub fn print(contents: Contents) -> Text {
   var reply = Reply()
   metrics = metrics_of(contents)
   reply.add("STARTFONT 2.1")
+  reply.add_all(contents.comments.map(comment => comment_line(comment)))
   reply.add_all(header(contents, metrics))
   for bitmap in contents.bitmaps { reply.add_all(character_lines(bitmap, metrics)) }
   reply.add("ENDFONT")
-  reply.finish("OK exported {contents.bitmaps.size}")
+  reply.finish(status(contents))
+}
+
+fn status(contents: Contents) -> Text {
+  left_out = contents.comments.count(comment => comment is :left_out(_))
+  twins = contents.comments.count(comment => comment is :twin(_, _))
+  "OK exported {contents.bitmaps.size}, left out {left_out}, identical {twins}"
+}
+
+fn comment_line(comment: Comment) -> Text {
+  match comment {
+    :left_out(c) => "COMMENT {code(c)} is unbuilt and left out"
+    :twin(c, lowest) => "COMMENT {code(c)} is identical to {code(lowest)}"
+  }
 }
 
 fn header(contents: Contents, metrics: Metrics) -> List<Text> {

@@ -5,25 +5,36 @@ import ./ink { Cell, Ink, Row }
 import ./refusal { Refusal }
 import ./survey { Survey }
 
+pub data Options { is_draft: Bool = false }
+
 pub data Bitmap { character: Char, ink: Ink }
 
-// The bitmaps are in the order of their codes.
-pub data Contents { name: FontName, cell: Cell, baseline: Row, bitmaps: List<Bitmap> }
+pub type Comment = left_out(Char) | twin(character: Char, lowest: Char)
 
-pub fn contents(font: Font) -> Contents fails Refusal {
+// The bitmaps and the comments are both in the order of their codes.
+pub data Contents {
+  name: FontName,
+  cell: Cell,
+  baseline: Row,
+  bitmaps: List<Bitmap>,
+  comments: List<Comment>,
+}
+
+pub fn contents(font: Font, options: Options) -> Contents fails Refusal {
   baseline = baseline_of(font)
   var looks = survey.of(font)
 
   // A terminal needs a space.
   if not looks.has(' ') { looks[' '] = :built(Ink {}) }
   codes = looks.keys().sorted()
-  refuse_unbuilt(looks, codes)
+  if not options.is_draft { refuse_unbuilt(looks, codes) }
 
   Contents {
     name: font.name else "Untitled",
     cell: font.cell,
     baseline,
     bitmaps: bitmaps_of(looks, codes),
+    comments: comments_on(looks, codes),
   }
 }
 
@@ -46,10 +57,23 @@ fn refuse_unbuilt(looks: Survey, codes: [Char]) {
   count = unbuilt.size.with_noun("character is", "characters are")
   fail Refusal {
     kind: :unbuilt,
-    message: "{count} unbuilt, starting with {label(lowest)}; try check",
+    message: "{count} unbuilt, starting with {label(lowest)}; try check or export draft",
   }
 }
 
 fn bitmaps_of(looks: Survey, codes: [Char]) -> List<Bitmap> {
   codes.filter_map(c => looks[c].ink().map(ink => Bitmap { character: c, ink }))
+}
+
+fn comments_on(looks: Survey, codes: [Char]) -> List<Comment> {
+  var comments = List<Comment>(), first_with = Map<Ink, Char>()
+  for c in codes {
+    match looks[c] {
+      :unbuilt(_, _) => comments.push(:left_out(c))
+      :built(ink) if first_with.get(ink) is some(lowest) => comments.push(:twin(c, lowest))
+      :built(ink) => first_with[ink] = c
+    }
+  }
+
+  comments
 }

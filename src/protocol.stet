@@ -2,13 +2,22 @@
 // `draw` to `save`.
 import unicode
 import ./characters { Ingredient, Recipe, is_visible, max_accents }
+import ./export
 import ./font { Edit, FontName, max_font_name_size }
 import ./ink { Cell, Height, Ink, Width, max_height, max_width }
 import ./parts { Hook, Mark, Name, Point, Shape, ShapeName, max_name_size }
 import ./refusal { Refusal }
 
 pub type Request = ask(Query) | change(Edit) | confirm | cancel | discard_drawing | quit
-pub type Query = help | part(Name) | show(Char) | list | check | proof(Text) | export
+
+pub type Query =
+  | help
+  | part(Name)
+  | show(Char)
+  | list
+  | check
+  | proof(Text)
+  | export(export.Options)
 
 pub table Command | usage: Str                     | purpose: Str {
   draw            | "draw SHAPE"                   | "then rows of # and ., any marks, and save or cancel"
@@ -28,7 +37,7 @@ pub table Command | usage: Str                     | purpose: Str {
   list            | "list"                         | "list the parts and the characters"
   check           | "check"                        | "list the unbuilt and the identical characters"
   proof           | "proof [TEXT]"                 | "print TEXT or the font, and rank look-alikes"
-  export          | "export"                       | "print the font as a BDF file"
+  export          | "export [draft]"               | "print the font as a BDF file"
   help            | "help"                         | "print this list"
   quit            | "quit"                         | "close the connection"
 }
@@ -65,7 +74,7 @@ pub fn parse(line: Str, drawing: [Text] = []) -> Request fails Refusal {
     ["list"] => :ask(:list)
     ["check"] => :ask(:check)
     ["proof", ..] => :ask(:proof(line.trim().trim_prefix("proof").trim()))
-    ["export"] => :ask(:export)
+    ["export", ..] => :ask(:export(parse_export(words[1..])))
     ["help"] => :ask(:help)
     ["quit"] => :quit
     [word, ..] if Command.from_name(word) is some(command) =>
@@ -144,6 +153,14 @@ fn parse_font_name(words: [Str]) -> FontName {
   FontName.of(words.join(" ")) else fail refusal.invalid(
     "a font's name has 1 to {max_font_name_size} ASCII letters, digits and spaces"
   )
+}
+
+fn parse_export(words: [Str]) -> export.Options {
+  match words {
+    [] => export.Options {}
+    ["draft"] => export.Options { is_draft: true }
+    else => fail refusal.invalid("write {Command.export.usage}")
+  }
 }
 
 fn parse_shape_name(word: Str) -> ShapeName {

@@ -24,7 +24,7 @@ pub fn answer(font: Font, query: Query) -> Text {
     :list => list(font)
     :check => check(font)
     :proof(text) => print_proof(font, text)
-    :export => bdf.print(export.contents(font))
+    :export(options) => bdf.print(export.contents(font, options))
   }
 }
 
