@@ -67,6 +67,7 @@ For more to play with, load the demo into a server with no data, and try `proof 
 | `part PART` | Prints a part's shapes, ready to edit and paste back. |
 | `check` | Lists the characters that are unbuilt, and those with identical pixels. |
 | `proof [TEXT]` | Prints the text, or the whole font, and ranks its 20 most alike pairs. |
+| `export [2x\|3x\|4x] [draft]` | Prints the font as a BDF file. |
 | `list`, `help`, `quit` | Lists the font, lists the commands, or closes the connection. |
 
 A SHAPE is a part's main shape, such as `A`, or an alternate, such as `A/short`. A CHAR is a character, or a code such as `U+0020`. Blank lines and lines that begin with `//` are skipped.
@@ -90,7 +91,7 @@ While a preview is waiting on your connection:
 - A `draw` or `mark` joins it, so you can paste several shapes and confirm once. The edits apply in the order sent, and the reply previews them all, from the saved font to the final result. If together they need no preview, they're saved at once.
 - Any other edit gets `ERR waiting`, until you confirm or cancel. A refused edit or a canceled drawing leaves the preview as it was.
 - `confirm` saves all of the edits or none. `cancel`, or closing the connection, drops them all.
-- `show`, `part`, `list`, `check` and `proof` answer from the saved font.
+- `show`, `part`, `list`, `check`, `proof` and `export` answer from the saved font.
 
 A cell or a drawing can be 32 by 64. A font can have 4,096 parts and 4,096 characters, a part 3 alternates, a shape 16 anchors, and a character 3 accents. Up to 1,000 edits can wait in one preview, and any more are refused.
 

@@ -1,19 +1,17 @@
 // Prints an export as a file in the Glyph Bitmap Distribution Format, version 2.1.
 import ./characters { code }
-import ./export { Bitmap, Comment, Contents }
+import ./export { Bitmap, Comment, Contents, Scale }
 import ./ink { Ink }
 import ./reply { Reply }
 
-// The sizes that the file gives, in dots.
-data Metrics { width: Size, height: Size, ascent: Int, descent: Int }
+// The sizes that the file gives, which have been scaled.
+data Metrics { scale: Scale, width: Size, height: Size, ascent: Int, descent: Int }
 
 fn metrics_of(contents: Contents) -> Metrics {
-  Metrics {
-    width: contents.cell.width,
-    height: contents.cell.height,
-    ascent: contents.baseline + 1,
-    descent: contents.cell.height - contents.baseline - 1,
-  }
+  scale = contents.scale
+  height = scale * contents.cell.height
+  ascent = scale * (contents.baseline + 1)
+  Metrics { scale, width: scale * contents.cell.width, height, ascent, descent: height - ascent }
 }
 
 fn Metrics.box(self) -> Text { "{@width} {@height} 0 {-@descent}" }
@@ -44,7 +42,7 @@ fn comment_line(comment: Comment) -> Text {
 }
 
 fn header(contents: Contents, metrics: Metrics) -> List<Text> {
-  Metrics { width, height, ascent, descent } = metrics
+  Metrics { width, height, ascent, descent, .. } = metrics
   sizes = "{height}-{10 * height}-72-72-C-{10 * width}"
   [
     "FONT -misc-{contents.name}-Medium-R-Normal--{sizes}-ISO10646-1",
@@ -83,19 +81,15 @@ fn character_lines(bitmap: Bitmap, metrics: Metrics) -> List<Text> {
 fn hex_row(ink: Ink, y: Int, metrics: Metrics) -> Text {
   var row = ""
   for index in 0..2 * metrics.width.ceil_div(8) {
-    x = 4 * index
-    row.push(
-      hex_digit(
-        8 * bit(ink, x, y) + 4 * bit(ink, x + 1, y) + 2 * bit(ink, x + 2, y) + bit(ink, x + 3, y)
-      )
-    )
+    var value: u8 = 0
+    for i in 0..4 {
+      if ink.is_inked((4 * index + i) / metrics.scale, y / metrics.scale) { value |= u8(8) >> i }
+    }
+
+    row.push(hex_digit(value))
   }
 
   row
-}
-
-fn bit(ink: Ink, x: Int, y: Int) -> u8 {
-  if ink.is_inked(x, y) { 1 } else { 0 }
 }
 
 fn hex_digit(value: u8) -> Ascii {

@@ -5,7 +5,10 @@ import ./ink { Cell, Ink, Row }
 import ./refusal { Refusal }
 import ./survey { Survey }
 
-pub data Options { is_draft: Bool = false }
+// Each dot becomes a square with this side.
+pub type Scale = Int where 1 <= it <= 4
+
+pub data Options { scale: Scale = 1, is_draft: Bool = false }
 
 pub data Bitmap { character: Char, ink: Ink }
 
@@ -16,6 +19,7 @@ pub data Contents {
   name: FontName,
   cell: Cell,
   baseline: Row,
+  scale: Scale,
   bitmaps: List<Bitmap>,
   comments: List<Comment>,
 }
@@ -33,6 +37,7 @@ pub fn contents(font: Font, options: Options) -> Contents fails Refusal {
     name: font.name else "Untitled",
     cell: font.cell,
     baseline,
+    scale: options.scale,
     bitmaps: bitmaps_of(looks, codes),
     comments: comments_on(looks, codes),
   }

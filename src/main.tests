@@ -880,6 +880,38 @@ fn entry_in(reply: Str, code: Str) -> List<Text> {
 
 fn rows_in(reply: Str, code: Str) -> Text { entry_in(reply, code)[5..].join(" ") }
 
+test "a scale grows every dot and size" {
+  with_server(() => {
+    draw_small_enye()
+    expect send("ana", "export 5x").starts_with("ERR invalid: ")
+    _ = send("ana", "baseline 4\nname Pampa Mono")
+    tripled = send("ana", "export 3x")
+    lines = [
+      "FONT -misc-Pampa Mono-Medium-R-Normal--21-210-72-72-C-90-ISO10646-1",
+      "SIZE 21 72 72",
+      "FONTBOUNDINGBOX 9 21 0 -6",
+      "PIXEL_SIZE 21",
+      "AVERAGE_WIDTH 90",
+      "FONT_ASCENT 15",
+      "FONT_DESCENT 6",
+    ]
+    for line in lines { expect file_in(tripled).has(line) }
+    expect entry_in(tripled, "U+00F1")[1..4] == ["SWIDTH 428 0", "DWIDTH 9 0", "BBX 9 21 0 -6"]
+    rows = ["FF80", "0000", "FC00", "E380", "E380", "0000", "0000"]
+    expect rows_in(tripled, "U+00F1") == rows.map(row => "{row} {row} {row}").join(" ")
+
+    for words in ["1x", "5x", "2x 3x", "draft draft"] {
+      expect send("ana", "export {words}").starts_with("ERR invalid: ")
+    }
+
+    for words in ["", "Ñandú", "Pampa-Mono", "a".repeat(41)] {
+      expect send("ana", "name {words}").starts_with("ERR invalid: ")
+    }
+
+    expect send("ana", "export 3x") == tripled
+  })
+}
+
 test "an export names its twins, ignores what's waiting, and as a draft names what it leaves out" {
   with_server(() => {
     draw_small_enye()
@@ -917,6 +949,8 @@ test "an export names its twins, ignores what's waiting, and as a draft names wh
     ]
     expect rows_in(draft, "U+006E") == "00 00 C0 A0 A0 00 00"
     expect status(draft) == "OK exported 4, left out 2, identical 1"
+    doubled = send("ana", "export draft 2x")
+    expect doubled == send("ana", "export 2x draft") and status(doubled) == status(draft)
 
     // Her own space isn't replaced by a blank one, even while it's unbuilt.
     expect status(send("ana", "define U+0020 n")) == "OK saved"

@@ -37,7 +37,7 @@ pub table Command | usage: Str                     | purpose: Str {
   list            | "list"                         | "list the parts and the characters"
   check           | "check"                        | "list the unbuilt and the identical characters"
   proof           | "proof [TEXT]"                 | "print TEXT or the font, and rank look-alikes"
-  export          | "export [draft]"               | "print the font as a BDF file"
+  export          | "export [2x|3x|4x] [draft]"    | "print the font as a BDF file"
   help            | "help"                         | "print this list"
   quit            | "quit"                         | "close the connection"
 }
@@ -159,9 +159,25 @@ fn parse_export(words: [Str]) -> export.Options {
   match words {
     [] => export.Options {}
     ["draft"] => export.Options { is_draft: true }
-    else => fail refusal.invalid("write {Command.export.usage}")
+    [scale] => export.Options { scale: parse_scale(scale) }
+    ["draft", scale] | [scale, "draft"] => export.Options {
+      scale: parse_scale(scale),
+      is_draft: true,
+    }
+    else => fail bad_export()
   }
 }
+
+fn parse_scale(word: Str) -> export.Scale {
+  match word {
+    "2x" => 2
+    "3x" => 3
+    "4x" => 4
+    else => fail bad_export()
+  }
+}
+
+fn bad_export() -> Refusal { refusal.invalid("write {Command.export.usage}") }
 
 fn parse_shape_name(word: Str) -> ShapeName {
   (part, alternate) = word.cut('/')

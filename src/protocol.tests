@@ -57,6 +57,19 @@ test "a baseline is one whole number" {
   expect objection(each("baseline", "baseline 1 2")) == "write baseline ROW"
 }
 
+test "an export takes one scale and draft, in either order" {
+  scale = each(2..5)
+  expect parse("export {scale}x") == :ask(:export(export.Options { scale }))
+  expect parse(each("export {scale}x draft", "export draft {scale}x"))
+    == :ask(:export(export.Options { scale, is_draft: true }))
+}
+
+test "an export takes no other word, and none twice" {
+  words =
+    each("1x", "5x", "02x", "2X", "2", "Draft", "2x 3x", "2x 2x", "draft draft", "2x draft 2x")
+  expect objection("export {words}") == "write export [2x|3x|4x] [draft]"
+}
+
 test "a proof's text is the rest of its line" {
   expect parse("proof  el  ñandú") == :ask(:proof("el  ñandú"))
     and parse("proof") == :ask(:proof(""))
