@@ -64,6 +64,7 @@ def largest_drawing(shape):
 
 def fill(client):
     client.send("cell 32 64")
+    client.send("baseline 50")
     client.send("draw low\n#\nhook top 0 0\nanchor top 0 -2\nsave")
     client.send("draw high\n#\nhook top 0 0\nsave")
     for i in range(QUOTA - 2):
@@ -86,6 +87,8 @@ def main():
             print(f"filled in {time.time() - start:.0f} s")
 
             for request in ["list", "check", "part p0", "show 一", "proof", "proof " + "一" * 1360]:
+                timed(port, client, request)
+            for request in ["name " + "n" * 40, "baseline 63", "export", "export 4x"]:
                 timed(port, client, request)
             timed(port, client, "mark high hook top -1 0", "PREVIEW 4,096")
             timed(port, client, "confirm")
@@ -116,6 +119,8 @@ def main():
             timed(port, client, "mark high hook top 0 -1", "PREVIEW 4,096")
             for request in ["confirm", "check", "show 一", "proof", "mark p0 at 0 7"]:
                 timed(port, client, request)
+            timed(port, client, "export", "ERR unbuilt")
+            timed(port, client, "export draft 4x")
             with open(f"/proc/{server.pid}/status") as status:
                 print(next(line for line in status if line.startswith("VmHWM")), end="")
         finally:

@@ -16,9 +16,34 @@ fn metrics_of(contents: Contents) -> Metrics {
 
 fn Metrics.box(self) -> Text { "{@width} {@height} 0 {-@descent}" }
 
+fn Metrics.digits_per_row(self) -> Size { 2 * @width.ceil_div(8) }
+
+// The most bytes that parts of the reply take, with their indents and line ends.
+const max_header_size = 600  // This includes the first line and the last two.
+const max_comment_size = 48
+const max_character_size = 112  // This is without its rows.
+
+// What it takes to build a character, and hold its pixels until the reply is done.
+const memory_per_character = 1 << 10
+
+fn max_reply_size(contents: Contents) -> Int {
+  metrics = metrics_of(contents)
+  rows_size = metrics.height * (metrics.digits_per_row() + 3)
+  max_header_size
+    + contents.comments.size * max_comment_size
+    + contents.bitmaps.size * (max_character_size + rows_size)
+}
+
+// The most memory that an export takes while it's built. The reply counts twice, since it may be
+// copied when the task that built it hands it over.
+pub fn memory_for(contents: Contents) -> Int {
+  2 * max_reply_size(contents) + contents.bitmaps.size * memory_per_character
+}
+
 // The reply's indented lines are the file.
 pub fn print(contents: Contents) -> Text {
   var reply = Reply()
+  reply.reserve(max_reply_size(contents))
   metrics = metrics_of(contents)
   reply.add("STARTFONT 2.1")
   reply.add_all(contents.comments.map(comment => comment_line(comment)))
@@ -80,7 +105,7 @@ fn character_lines(bitmap: Bitmap, metrics: Metrics) -> List<Text> {
 // bytes.
 fn hex_row(ink: Ink, y: Int, metrics: Metrics) -> Text {
   var row = ""
-  for index in 0..2 * metrics.width.ceil_div(8) {
+  for index in 0..metrics.digits_per_row() {
     var value: u8 = 0
     for i in 0..4 {
       if ink.is_inked((4 * index + i) / metrics.scale, y / metrics.scale) { value |= u8(8) >> i }

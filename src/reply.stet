@@ -5,6 +5,9 @@ pub type Reply { body: Text = "" }
 
 pub fn Reply.new() -> Reply { Reply {} }
 
+// A reply that grows bit by bit can take twice its size in memory.
+pub fn Reply.reserve(edit self, bytes: Int) { @body.reserve(bytes) }
+
 pub fn Reply.add(edit self, line: Str) { @body.add("  {line}\n") }
 
 pub fn Reply.add_all(edit self, lines: [Text]) {

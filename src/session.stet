@@ -3,7 +3,9 @@ import cores
 import error
 import server/rules
 import server/saved_state
+import ./bdf
 import ./characters { labels }
+import ./export
 import ./font { database, Edit, Font }
 import ./pictures
 import ./protocol { Query, Request }
@@ -115,6 +117,13 @@ fn ask(query: Query, reserve: fn(Int) -> Bool) -> Text {
   if query is :proof(text) {
     cells = if text.is_empty() { font.characters.size() } else { text.char_count() }
     make_room(pictures.memory_for(cells, font.cell), reserve)
+  }
+
+  // This refuses an export for any other reason first. It keeps nothing while it waits for memory.
+  if query is :export(options) {
+    bytes =
+      cores.compute(() => bdf.memory_for(export.contents(font, options))) else return reply.busy
+    make_room(bytes, reserve)
   }
 
   cores.compute(() => queries.answer(font, query)) else reply.busy

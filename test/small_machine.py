@@ -7,6 +7,7 @@ The test runner sets PROGRAM.
 import os
 import socket
 import subprocess
+from concurrent.futures import ThreadPoolExecutor
 
 QUOTA = 4096
 
@@ -50,7 +51,8 @@ SMALL_REQUESTS = [
 ]
 
 
-def check(client):
+def check(port):
+    client, other = Client(port), Client(port)
     commands = {line.split()[0] for line in client.send("help")}
     assert commands == {request.split()[0] for request, _ in SMALL_REQUESTS} | {"cell", "export", "quit"}
 
@@ -69,9 +71,20 @@ def check(client):
         for request, expected in SMALL_REQUESTS:
             client.send(request, expected)
 
-    # In the largest there isn't, and only that request is refused.
+    # There's room for only one of these exports at a time, so the other waits its turn.
+    with ThreadPoolExecutor() as pool:
+        exports = pool.map(lambda each: each.send("export 2x")[-1], [client, other])
+        assert list(exports) == ["  ENDFONT\n"] * 2
+
+    # In the largest cell there's no room to picture it, or to export it at 4x, and only those
+    # requests are refused. Each waits a while first, so they're sent together.
     client.send("undefine 一", "PREVIEW 1 ")
-    client.send("mark shared at 1 1", "ERR busy")
+    other.send("undefine 丁", "PREVIEW 1 ")
+    with ThreadPoolExecutor() as pool:
+        export = pool.submit(other.send, "export 4x", "ERR busy")
+        client.send("mark shared at 1 1", "ERR busy")
+        assert export.result() == []
+    other.send("confirm", "OK saved")
     client.send("confirm", "OK saved")
     client.send("show 一", "ERR missing")
     client.send("quit")
@@ -83,7 +96,7 @@ def main():
     server = subprocess.Popen(command, env=settings, stdout=subprocess.PIPE, text=True)
     try:
         port = int(server.stdout.readline().rpartition(":")[2])
-        check(Client(port))
+        check(port)
     finally:
         server.terminate()
         server.wait()
