@@ -1,9 +1,10 @@
 // Checks whole sessions of edits against a slow model, which knows dots only as pairs of numbers.
 import system { FakeDisk, FakeEnv }
 import server/saved_state
+import ./export { Scale }
 import ./font { database, Font }
-import ./helpers { edit_of }
-import ./ink { Ink }
+import ./helpers { apply, edit_of }
+import ./ink { Cell, Ink }
 import ./protocol { Request }
 import ./queries
 import ./refusal { Refusal }
@@ -356,7 +357,13 @@ test "pixels, previews and twins match the model" (
 type Designer = ana | bea
 
 // `paste` makes drawings common, so that several often wait together.
-type Action = send(Step) | paste(PartId, shape: Small, Sketch) | confirm | cancel | cancel_drawing
+type Action =
+  | send(Step)
+  | paste(PartId, shape: Small, Sketch)
+  | confirm
+  | cancel
+  | cancel_drawing
+  | export(Scale, is_draft: Bool)
 
 // A reply's lines, each with single spaces between its words, and without any reason for a fault.
 type Answer = List<Text>
@@ -380,6 +387,7 @@ fn Desk.act(edit self, edit saved: Model, action: Action) -> Answer {
       nothing_saved
     }
     :cancel_drawing => nothing_saved
+    :export(scale, is_draft) => saved.export(scale, is_draft)
   }
 }
 
@@ -485,6 +493,83 @@ fn Model.leaves_alone(self, id: CharId, step: Step) -> Bool {
     and character.parts.has(part)
 }
 
+fn code_of(id: CharId) -> Text { "U+00{Int(char_of(id)).hex(2).upper_ascii()}" }
+
+// The whole reply to `export`. The model never defines a space, or has a blank character.
+fn Model.export(self, scale: Int, is_draft: Bool) -> Answer {
+  baseline = @baseline else return refused
+  if not @holds([(0, baseline)]) { return refused }
+
+  var comments = List<Text>(), entries = @entry("U+0020", 32, [], scale), left_out = 0, count = 1
+  for id in CharId.all.filter(id => @characters.has(id)) {
+    dots = @pixels(id) else {
+      if not is_draft { return refused }
+      comments.push("COMMENT {code_of(id)} is unbuilt and left out")
+      left_out += 1
+      continue
+    }
+
+    if CharId.all.first_where(other => @pixels(other) == dots) is some(lowest) and lowest != id {
+      comments.push("COMMENT {code_of(id)} is identical to {code_of(lowest)}")
+    }
+
+    entries.append(@entry(code_of(id), Int(char_of(id)), dots, scale))
+    count += 1
+  }
+
+  (width, height, descent) = (@width * scale, @height * scale, @descent(scale))
+  name = @title?.name else "Untitled"
+  header: Answer = [
+    "FONT -misc-{name}-Medium-R-Normal--{height}-{height}0-72-72-C-{width}0-ISO10646-1",
+    "SIZE {height} 72 72",
+    "FONTBOUNDINGBOX {width} {height} 0 {-descent}",
+    "STARTPROPERTIES 8",
+    "FAMILY_NAME \"{name}\"",
+    "PIXEL_SIZE {height}",
+    "SPACING \"C\"",
+    "AVERAGE_WIDTH {width}0",
+    "CHARSET_REGISTRY \"ISO10646\"",
+    "CHARSET_ENCODING \"1\"",
+    "FONT_ASCENT {height - descent}",
+    "FONT_DESCENT {descent}",
+    "ENDPROPERTIES",
+    "CHARS {count}",
+  ]
+  status = "OK exported {count}, left out {left_out}, identical {comments.size - left_out}"
+  ["STARTFONT 2.1"] + comments + header + entries + ["ENDFONT", status]
+}
+
+fn Model.descent(self, scale: Int) -> Int {
+  (@height - 1 - (@baseline else panic("an export has a baseline"))) * scale
+}
+
+fn Model.entry(self, code: Str, encoding: Int, dots: Dots, scale: Int) -> List<Text> {
+  var lines: Answer = [
+    "STARTCHAR {code}",
+    "ENCODING {encoding}",
+    "SWIDTH {1_000 * @width / @height} 0",
+    "DWIDTH {@width * scale} 0",
+    "BBX {@width * scale} {@height * scale} 0 {-@descent(scale)}",
+    "BITMAP",
+  ]
+  for y in 0..@height {
+    lines.append(List.filled(scale, in_hex(row_of(dots, y, @width), scale)))
+  }
+
+  lines + ["ENDCHAR"]
+}
+
+// Turns a row of # and . into a BDF row.
+fn in_hex(row: Str, scale: Int) -> Text {
+  binary = row.replace("#", "1".repeat(scale)).replace(".", "0".repeat(scale))
+  padded = binary.pad_end(binary.size.round_up(8), '0')
+  padded.bytes.chunks(8)
+    .map(byte => {
+      Int(byte.parse_digits(2) else panic("it's binary")).hex(2).upper_ascii()
+    })
+    .join("")
+}
+
 fn request_for(action: Action) -> Request {
   match action {
     :send(step) => :change(edit_of(command_for(step)))
@@ -492,6 +577,7 @@ fn request_for(action: Action) -> Request {
     :confirm => :confirm
     :cancel => :cancel
     :cancel_drawing => :discard_drawing
+    :export(scale, is_draft) => :ask(:export(export.Options { scale, is_draft }))
   }
 }
 
@@ -530,6 +616,7 @@ test "whatever two designers send, each edit waits until it's saved with the res
   mains: [Sketch; 3],
   alternates: [Sketch; 3],
   is_cramped: Bool,
+  baseline: RowNumber?,
   actions: List<(Designer, Action)>,
 ) with Fs, Disk, FileInfo, FileControl = FakeDisk.new(), Env = FakeEnv {} {
   // z has no accent, so it's built whatever was drawn. Detaching y gives previews one to leave
@@ -537,6 +624,7 @@ test "whatever two designers send, each edit waits until it's saved with the res
   steps = opening(mains, alternates)
     + [Step.define(:z, :letter, []), Step.detach(:y), Step.draw(:spare, 0, alternates[0])]
   var set_up = steps.map(step => Action.send(step))
+  if baseline is some(row) { set_up.push(:send(:baseline(row))) }
 
   // The smallest cell seldom holds what was detached in the usual one.
   if is_cramped {
@@ -544,7 +632,8 @@ test "whatever two designers send, each edit waits until it's saved with the res
     set_up.extend([Action.send(:resize((0, 0))), Action.confirm])
   }
 
-  ending = Designer.all.flat_map(designer => List.filled(2, (designer, Action.confirm)))
+  var ending = Designer.all.flat_map(designer => List.filled(2, (designer, Action.confirm)))
+  ending.extend([(Designer.ana, Action.send(:baseline(4))), (Designer.ana, Action.export(2, true))])
 
   with saved_state.Store = database.open_in("data") {
     var model = Model {}, desks = [Desk {}, Desk {}], sessions = [Session(), Session()]
@@ -553,5 +642,30 @@ test "whatever two designers send, each edit waits until it's saved with the res
       expect answer_in(reply) == desks[Int(designer)].act(edit model, action)
       expect_saved(model)
     }
+  }
+}
+
+test "in any cell, an export has the rows that show prints" (
+  cell: Cell,
+  dots: [u32; 64],
+  scale: Scale,
+  is_detached: Bool,
+) {
+  var font = Font()
+  for size in [cell, Cell { width: 32, height: 64 }] {
+    rows = Ink { rows: dots }.to_rows(size.width, size.height).join(";")
+    apply(edit font, [
+      "cell {size.width} {size.height}",
+      "baseline 0",
+      "draw p;{rows}",
+      "define x p",
+    ])
+    if is_detached { apply(edit font, ["detach x", "draw p; #"]) }
+
+    shown = answer_in(queries.answer(font, :show('x')))[2..][..size.height].map(row => copy row)
+    file = answer_in(queries.answer(font, :export(export.Options { scale })))
+    start = file.find("STARTCHAR U+0078") else panic("x is in the file")
+    expect file[start + 6..file.size - 3]
+      == shown.flat_map(row => List.filled(scale, in_hex(row, scale)))
   }
 }
