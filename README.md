@@ -95,6 +95,31 @@ While a preview is waiting on your connection:
 
 A cell or a drawing can be 32 by 64. A font can have 4,096 parts and 4,096 characters, a part 3 alternates, a shape 16 anchors, and a character 3 accents. Up to 1,000 edits can wait in one preview, and any more are refused.
 
+## Taking the font out
+Set the `baseline`, and then run this in a shell. It shows the reply's last line, and replaces pampa.bdf only if the whole export arrived.
+
+    bash -c 'exec 3<>/dev/tcp/127.0.0.1/7070 && printf "export\nquit\n" >&3 && cat <&3' |
+      awk '/^  / { print substr($0, 3) > "pampa.bdf.part"; next }
+        { last = $0; exit }
+        END {
+          print (last ~ /^(OK|ERR) / ? last : "the reply was cut short")
+          exit (last !~ /^OK exported .* identical [0-9]+$/)
+        }' &&
+      mv pampa.bdf.part pampa.bdf
+
+`export` prints the saved font as it stood at one moment, and changes nothing. The reply's indented lines are the file, in ASCII.
+- Each character has its whole cell. If you haven't defined U+0020, the file gets a blank one. An unnamed font is called Untitled.
+- `export 2x`, `3x` or `4x` makes each dot a square of that side, for dense screens.
+- `export draft` leaves out the unbuilt characters. It combines with a scale, in either order.
+- Comments at the top name each character that's left out, and each that has the same pixels as a lower one.
+- The last line, such as `OK exported 4, left out 2, identical 1`, counts the characters in the file and each kind of comment.
+
+A refused export prints none of the file. It gets the first of these that applies:
+1. `ERR invalid`, for any other word, a repeated word or two scales.
+2. `ERR baseline`, if there's none, or the cell no longer has its row.
+3. `ERR unbuilt`, if a character is unbuilt and you didn't say `draft`.
+4. `ERR busy`, if memory is short.
+
 ## What's proved
 Building a character:
 - Rows of `#` and `.` become just those dots, and a drawing is stored whole. Picking the rows and marks out of what you type, and refusing rows that are indented unevenly, is only tested. So is what `mark` and `erase` do to the part that they name, and that `draw` keeps its other shapes.

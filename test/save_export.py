@@ -1,0 +1,88 @@
+#!/usr/bin/env python3
+"""Runs README.md's command for saving an export, on the demo and on replies that are cut short.
+
+The test runner sets PROGRAM.
+"""
+import os
+import socket
+import subprocess
+import threading
+from pathlib import Path
+
+PROJECT = Path(__file__).resolve().parent.parent
+SAVED = Path("pampa.bdf")
+
+
+def save_export(port):
+    """Returns what the command shows, and whether it succeeded."""
+    paragraphs = (PROJECT / "README.md").read_text(encoding="utf-8").split("\n\n")
+    [command] = [text for text in paragraphs if text.startswith("    ") and SAVED.name in text]
+    done = subprocess.run(
+        ["sh", "-c", command.replace("7070", str(port))], capture_output=True, text=True, timeout=60
+    )
+    return done.stdout, done.returncode == 0
+
+
+def send(port, requests):
+    with socket.create_connection(("127.0.0.1", port), timeout=60) as connection:
+        connection.sendall(requests + b"quit\n")
+        return connection.makefile("rb").read().removesuffix(b"OK bye\n")
+
+
+def save_from(reply):
+    """Runs the command against a server that sends just these bytes."""
+    with socket.create_server(("127.0.0.1", 0)) as listener:
+        listener.settimeout(60)
+
+        def answer():
+            with listener.accept()[0] as connection:
+                connection.makefile("rb").read(len("export\nquit\n"))
+                connection.sendall(reply)
+
+        thread = threading.Thread(target=answer)
+        thread.start()
+        outcome = save_export(listener.getsockname()[1])
+        thread.join()
+    return outcome
+
+
+def check(port):
+    send(port, (PROJECT / "demo/pampa.txt").read_bytes())
+    assert save_export(port) == ("OK exported 34, left out 0, identical 0\n", True)
+    lines = SAVED.read_text(encoding="ascii").splitlines()
+    assert 'FAMILY_NAME "Pampa"' in lines and "FONTBOUNDINGBOX 6 11 0 -2" in lines
+    rows = lines[lines.index("STARTCHAR U+00F1") + 6:][:12]
+    assert rows == "00 68 90 00 B0 C8 88 88 88 00 00 ENDCHAR".split()
+    assert [f"  {line}" for line in lines] == send(port, b"export\n").decode().splitlines()[:-1]
+    earlier = SAVED.read_bytes()
+
+    # Another export stops at each of these points.
+    reply = send(port, b"export 2x\n")
+    status = reply.index(b"OK exported")
+    for size in [0, 1, 2, len(reply) // 2, status - 1, status, status + 1]:
+        assert save_from(reply[:size]) == ("the reply was cut short\n", False), size
+    assert save_from(reply[:status + 13]) == ("OK exported 3\n", False)
+    assert SAVED.read_bytes() == earlier
+
+    send(port, b"cell 6 10\nconfirm\n")
+    refusal = "ERR unbuilt: 4 characters are unbuilt, starting with g; try check or export draft\n"
+    assert save_export(port) == (refusal, False)
+    assert SAVED.read_bytes() == earlier
+
+    # What was left of the failed tries doesn't get into the next file.
+    send(port, b"cell 6 11\nconfirm\nname Other\n")
+    assert save_export(port)[1]
+    assert SAVED.read_bytes() == earlier.replace(b"Pampa", b"Other")
+
+
+def main():
+    command = [os.environ["PROGRAM"], "--port", "0", "--data", "data"]
+    server = subprocess.Popen(command, stdout=subprocess.PIPE, text=True)
+    try:
+        check(int(server.stdout.readline().rpartition(":")[2]))
+    finally:
+        server.terminate()
+        server.wait()
+
+
+main()
