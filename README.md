@@ -126,7 +126,7 @@ Building a character:
 - A built character has every dot of its chosen shapes and no others, all inside the cell. The letter is where its `at` puts it. Each accent's hook lies on the anchor of that name, in the nearest earlier part whose main shape has the anchor for the accent's main shape.
 - An accent without `:touch` touches neither its letter nor an earlier accent, even at a corner. With `:touch`, it touches none of them but the one that it hangs from.
 - Alternates are used only if the main shapes leave the cell or touch. If the main shapes have their hooks and anchors, and any choice of shapes fits, the character is built from the first such choice, in the order given above. That alternates stay in the order that you drew them is only tested.
-- A character that isn't detached is built from its parts as they are now. `define`, `undefine`, `attach` and `cell` do what they say, and an edit leaves alone the cell, the parts, the recipes and the kept pixels that it doesn't name.
+- A character that isn't detached is built from its parts as they are now. `define`, `undefine`, `attach`, `cell`, `name` and `baseline` do what they say, and an edit leaves alone the cell, the name, the baseline, the parts, the recipes and the kept pixels that it doesn't name.
 - Detaching keeps exactly the pixels that a character had. It then has those whenever the cell holds them, and none otherwise, whatever becomes of its parts.
 
 Warnings:
@@ -142,6 +142,12 @@ Previews and saving:
 - Once a request has run, the server ends the connection only on `quit`, or when reading from it or writing to it fails. A line that's too long isn't such a failure, and no part of it is run. How long it waits for you is only tested.
 - An edit gets `OK saved` only once the store has accepted it, and no request makes more than one change to the store.
 
+Exporting:
+- An export is of one saved font. It has each built character once, in order of code, and no others but the blank space. Unless it's a draft, it's refused if any character is unbuilt. It's also refused if the cell has no baseline. That these come before `ERR busy` is only tested.
+- A character's hex rows have exactly the dots that it's built with, each a square at the scale, with none cut off. That `show` prints those same dots is only tested.
+- There's a comment for each unbuilt character, and no other is called left out. Of any two identical characters in the file, one's comment names the other, or both name the same lowest one. There are no false pairs.
+- The file has all of those characters and comments. The wording of the comments, the header, the sizes before each character's rows and the counts in the last line are only tested. So is the shell command.
+
 The proofs are about requests that finish, and take the store's word that it keeps a change that it accepts, and none of one that fails. That this holds through a crash or a full disk is tested by simulation.
 
-Every save checks, at run time, that each character's parts exist. The rest is only tested, including parsing, pictures, the ranking and clients that edit at once. The ranking is compared with a plain model. So are sessions of two designers, with every kind of edit and accents above and below, where the model reads each reply's pictures and warnings. slow/largest.py times a font at its quotas, and test/small_machine.py edits one in 64 MB of memory.
+Every save checks, at run time, that each character's parts exist. The rest is only tested, including parsing, pictures, the ranking and clients that edit at once. The ranking is compared with a plain model. So are sessions of two designers, with every kind of edit and accents above and below, where the model reads each reply's pictures and warnings, and writes each export in full. slow/largest.py times a font at its quotas, and test/small_machine.py edits and exports one in 64 MB of memory.

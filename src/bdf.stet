@@ -2,12 +2,16 @@
 import ./characters { code }
 import ./export { Bitmap, Comment, Contents, Scale }
 import ./ink { Ink }
-import ./reply { Reply }
+import ./reply { Reply, indented }
 
 // The sizes that the file gives, which have been scaled.
 data Metrics { scale: Scale, width: Size, height: Size, ascent: Int, descent: Int }
 
 fn metrics_of(contents: Contents) -> Metrics {
+  claim result.scale == contents.scale
+    and result.width == contents.scale * contents.cell.width
+    and result.height == contents.scale * contents.cell.height
+
   scale = contents.scale
   height = scale * contents.cell.height
   ascent = scale * (contents.baseline + 1)
@@ -42,15 +46,30 @@ pub fn memory_for(contents: Contents) -> Int {
 
 // The reply's indented lines are the file.
 pub fn print(contents: Contents) -> Text {
+  // It has each comment and each character once, in order.
+  claim result
+    == "  STARTFONT 2.1\n"
+      + indented(contents.comments.map(comment => comment_line(comment)))
+      + indented(header(contents, metrics_of(contents)))
+      + contents.bitmaps.flat_map(bitmap => indented(character_lines(bitmap, metrics_of(contents))))
+      + "  ENDFONT\n{status(contents)}\n"
+
   var reply = Reply()
   reply.reserve(max_reply_size(contents))
   metrics = metrics_of(contents)
   reply.add("STARTFONT 2.1")
   reply.add_all(contents.comments.map(comment => comment_line(comment)))
   reply.add_all(header(contents, metrics))
-  for bitmap in contents.bitmaps { reply.add_all(character_lines(bitmap, metrics)) }
+  add_characters(edit reply, contents.bitmaps, metrics)
   reply.add("ENDFONT")
   reply.finish(status(contents))
+}
+
+fn add_characters(edit reply: Reply, bitmaps: [Bitmap], metrics: Metrics) {
+  claim reply.body
+    == (old reply).body + bitmaps.flat_map(it => indented(character_lines(it, metrics)))
+
+  for bitmap in bitmaps { reply.add_all(character_lines(bitmap, metrics)) }
 }
 
 fn status(contents: Contents) -> Text {
@@ -88,6 +107,11 @@ fn header(contents: Contents, metrics: Metrics) -> List<Text> {
 }
 
 fn character_lines(bitmap: Bitmap, metrics: Metrics) -> List<Text> {
+  claim result.size == metrics.height + 7
+    and result[1] == "ENCODING {Int(bitmap.character)}"
+    and result[5] == "BITMAP"
+  claim every y in 0..metrics.height { is_printed(result[6 + y], bitmap.ink, y, metrics) }
+
   var lines: List<Text> = [
     "STARTCHAR {code(bitmap.character)}",
     "ENCODING {Int(bitmap.character)}",
@@ -101,22 +125,50 @@ fn character_lines(bitmap: Bitmap, metrics: Metrics) -> List<Text> {
   lines
 }
 
-// Each digit holds four dots, with the leftmost in its highest bit. A row is a whole number of
-// bytes.
+// A row is the fewest whole bytes that hold the width, and each dot of the ink is a square.
+spec fn is_printed(row: Str, ink: Ink, y: Int, metrics: Metrics) -> Bool {
+  row.size % 2 == 0
+    and metrics.width <= 4 * row.size < metrics.width + 8
+    and every i in 0..row.size { is_digit_of(row[i], ink, 4 * i, y, metrics.scale) }
+}
+
+spec fn is_digit_of(digit: u8, ink: Ink, x: Int, y: Int, scale: Scale) -> Bool {
+  digit is '0'..='9' | 'A'..='F'
+    and every i in 0..4 { has_dot(digit, i) == ink.has((x + i) / scale, y / scale) }
+}
+
+// Whether a hex digit has the dot that's this far from its left.
+spec fn has_dot(digit: u8, x: Int) -> Bool {
+  match x {
+    0 => digit is '8' | '9' | 'A'..='F'
+    1 => digit is '4'..='7' | 'C'..='F'
+    2 => digit is '2' | '3' | '6' | '7' | 'A' | 'B' | 'E' | 'F'
+    else => digit is '1' | '3' | '5' | '7' | '9' | 'B' | 'D' | 'F'
+  }
+}
+
 fn hex_row(ink: Ink, y: Int, metrics: Metrics) -> Text {
+  claim is_printed(result, ink, y, metrics)
+
   var row = ""
   for index in 0..metrics.digits_per_row() {
-    var value: u8 = 0
-    for i in 0..4 {
-      if ink.is_inked((4 * index + i) / metrics.scale, y / metrics.scale) { value |= u8(8) >> i }
-    }
+    invariant row.size == index
+    invariant every i in 0..index { is_digit_of(row[i], ink, 4 * i, y, metrics.scale) }
 
-    row.push(hex_digit(value))
+    row.push(hex_digit(ink, 4 * index, y, metrics.scale))
   }
 
   row
 }
 
-fn hex_digit(value: u8) -> Ascii {
+// A digit holds the four dots from x on, with the leftmost in its highest bit.
+fn hex_digit(ink: Ink, x: Int, y: Int, scale: Scale) -> Ascii {
+  claim is_digit_of(result, ink, x, y, scale)
+
+  var value: u8 = 0
+  for i in 0..4 {
+    if ink.is_inked((x + i) / scale, y / scale) { value |= u8(8) >> i }
+  }
+
   if value < 10 { '0' + value } else { 'A' + value - 10 }
 }

@@ -25,22 +25,116 @@ pub data Contents {
 }
 
 pub fn contents(font: Font, options: Options) -> Contents fails Refusal {
+  // It's refused only for lack of a baseline, or else for an unbuilt character in a whole export.
+  claim if not (font.baseline is some(row) and row < font.cell.height) {
+    fails Refusal { kind: :baseline, .. }
+  } else if not options.is_draft and any c: Char { is_unbuilt(survey.of(font), c) } {
+    fails Refusal { kind: :unbuilt, .. }
+  } else {
+    succeeds
+  }
+
+  claim if succeeds {
+    result.cell == font.cell and result.baseline == font.baseline and result.scale == options.scale
+  }
+
+  // It has each built character once, with its own pixels, and nothing else but a blank space.
+  claim if succeeds {
+    every bitmap in result.bitmaps {
+      match survey.of(font).get(bitmap.character) {
+        some(look) => look.ink() == bitmap.ink
+        none => bitmap.character == ' ' and bitmap.ink == Ink {}
+      }
+    }
+  }
+
+  claim if succeeds {
+    every c: Char {
+      if survey.of(font).get(c)?.ink() is some(ink) {
+        result.bitmaps.has(Bitmap { character: c, ink })
+      }
+    }
+  }
+
+  claim if succeeds and not survey.of(font).has(' ') {
+    result.bitmaps.has(Bitmap { character: ' ', ink: Ink {} })
+  }
+
+  claim if succeeds { are_in_order(result.bitmaps) }
+
+  // None of their ink is outside the cell, where the file has no room for it.
+  claim if succeeds {
+    every bitmap in result.bitmaps { bitmap.ink.is_inside(result.cell) }
+  }
+
+  // The comments name just the unbuilt characters as left out.
+  claim if succeeds {
+    every c: Char {
+      result.comments.has(:left_out(c)) == is_unbuilt(survey.of(font), c)
+    }
+  }
+
+  claim if succeeds { links_every_pair(result.comments, result.bitmaps) }
+  claim if succeeds { names_lowest_twins(result.comments, result.bitmaps) }
+
   baseline = baseline_of(font)
   var looks = survey.of(font)
 
   // A terminal needs a space.
   if not looks.has(' ') { looks[' '] = :built(Ink {}) }
-  codes = looks.keys().sorted()
+  codes = codes_of(looks)
   if not options.is_draft { refuse_unbuilt(looks, codes) }
 
+  bitmaps = bitmaps_of(looks, codes)
+  comments = comments_on(looks, codes, bitmaps)
   Contents {
     name: font.name else "Untitled",
     cell: font.cell,
     baseline,
     scale: options.scale,
-    bitmaps: bitmaps_of(looks, codes),
-    comments: comments_on(looks, codes),
+    bitmaps,
+    comments,
   }
+}
+
+spec fn is_unbuilt(looks: Survey, c: Char) -> Bool { looks.get(c) is some(:unbuilt(_, _)) }
+
+spec fn are_in_order(bitmaps: [Bitmap]) -> Bool {
+  every j in 0..bitmaps.size, i in 0..j { bitmaps[i].character < bitmaps[j].character }
+}
+
+// Of two identical characters, either one's comment names the other, or both name the same third.
+spec fn links_every_pair(comments: [Comment], bitmaps: [Bitmap]) -> Bool {
+  every a in bitmaps, b in bitmaps {
+    if a.character < b.character and a.ink == b.ink {
+      any lowest: Char {
+        comments.has(:twin(b.character, lowest))
+          and (lowest == a.character or comments.has(:twin(a.character, lowest)))
+      }
+    }
+  }
+}
+
+// No pair is made up, and a comment names the lowest character that has those pixels.
+spec fn names_lowest_twins(comments: [Comment], bitmaps: [Bitmap]) -> Bool {
+  every comment in comments {
+    if comment is :twin(c, lowest) {
+      lowest < c and any bitmap in bitmaps {
+        bitmap.character == c
+          and bitmaps.has(Bitmap { character: lowest, ink: bitmap.ink })
+          and every other in bitmaps { other.ink != bitmap.ink or lowest <= other.character }
+      }
+    }
+  }
+}
+
+spec fn are_built_ones(bitmaps: [Bitmap], looks: Survey, codes: [Char]) -> Bool {
+  (every bitmap in bitmaps {
+    codes.has(bitmap.character) and looks.get(bitmap.character)?.ink() == bitmap.ink
+  })
+    and every c in codes {
+      if looks.get(c)?.ink() is some(ink) { bitmaps.has(Bitmap { character: c, ink }) }
+    }
 }
 
 fn baseline_of(font: Font) -> Row {
@@ -66,19 +160,56 @@ fn refuse_unbuilt(looks: Survey, codes: [Char]) {
   }
 }
 
-fn bitmaps_of(looks: Survey, codes: [Char]) -> List<Bitmap> {
-  codes.filter_map(c => looks[c].ink().map(ink => Bitmap { character: c, ink }))
+fn codes_of(looks: Survey) -> List<Char> {
+  claim every c: Char { result.has(c) == looks.has(c) }
+  claim every j in 0..result.size, i in 0..j { result[i] < result[j] }
+
+  looks.keys().sorted()
 }
 
-fn comments_on(looks: Survey, codes: [Char]) -> List<Comment> {
-  var comments = List<Comment>(), first_with = Map<Ink, Char>()
-  for c in codes {
-    match looks[c] {
-      :unbuilt(_, _) => comments.push(:left_out(c))
-      :built(ink) if first_with.get(ink) is some(lowest) => comments.push(:twin(c, lowest))
-      :built(ink) => first_with[ink] = c
+fn bitmaps_of(looks: Survey, codes: [Char]) -> List<Bitmap> {
+  proved require every j in 0..codes.size, i in 0..j { codes[i] < codes[j] }
+  claim are_in_order(result) and are_built_ones(result, looks, codes)
+
+  var bitmaps = List<Bitmap>()
+  for index, c in codes {
+    invariant are_in_order(bitmaps) and are_built_ones(bitmaps, looks, codes[..index])
+    invariant every bitmap in bitmaps, later in index..codes.size {
+      bitmap.character < codes[later]
     }
+
+    if looks[c].ink() is some(ink) { bitmaps.push(Bitmap { character: c, ink }) }
   }
 
-  comments
+  bitmaps
+}
+
+fn comments_on(looks: Survey, codes: [Char], bitmaps: [Bitmap]) -> List<Comment> {
+  proved require are_built_ones(bitmaps, looks, codes)
+  claim every c: Char {
+    result.has(:left_out(c)) == (codes.has(c) and is_unbuilt(looks, c))
+  }
+
+  claim links_every_pair(result, bitmaps)
+  claim names_lowest_twins(result, bitmaps)
+
+  lowest = lowest_codes(bitmaps)
+  codes.filter_map(c => {
+    ink = looks[c].ink() else return Comment.left_out(c)
+    if lowest[ink] < c { Comment.twin(c, lowest[ink]) } else { none }
+  })
+}
+
+// The lowest character that has each picture.
+fn lowest_codes(bitmaps: [Bitmap]) -> Map<Ink, Char> {
+  claim every ink, character in result { bitmaps.has(Bitmap { character, ink }) }
+  claim every bitmap in bitmaps { result.get(bitmap.ink) is some(c) and c <= bitmap.character }
+
+  var lowest = Map<Ink, Char>()
+  for bitmap in bitmaps {
+    if lowest.get(bitmap.ink) is some(c) and c < bitmap.character { continue }
+    lowest[bitmap.ink] = bitmap.character
+  }
+
+  lowest
 }

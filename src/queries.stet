@@ -17,6 +17,11 @@ pub fn answer(font: Font, query: Query) -> Text {
     succeeds and result.contains(indented(survey.warnings(survey.of(font))))
   }
 
+  // An export is of this font, with the options that she gave.
+  claim if succeeds and query is :export(options) {
+    result == bdf.print(export.contents(font, options))
+  }
+
   match query {
     :help => help()
     :part(name) => print_part(font, name)

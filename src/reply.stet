@@ -1,7 +1,7 @@
 // A reply is any number of indented lines, and then a status line that isn't indented.
 import ./refusal { Refusal }
 
-pub type Reply { body: Text = "" }
+pub type Reply { pub readonly body: Text = "" }
 
 pub fn Reply.new() -> Reply { Reply {} }
 

@@ -27,6 +27,7 @@ pub fn look_of(font: Font, character: Character) -> Look {
   }
 
   claim accounts_for(result, character.detached)
+  claim if result.ink() is some(ink) { ink.is_inside(font.cell) }
 
   if character.detached is some(kept) {
     proof detached_pixels_are_kept(font, character, kept)
@@ -62,6 +63,9 @@ pub fn of(font: Font) -> Survey {
   }
 
   claim every c, look in result { accounts_for(look, font.characters.row(c)?.detached) }
+  claim every _, look in result {
+    if look.ink() is some(ink) { ink.is_inside(font.cell) }
+  }
 
   var survey = Survey()
   for (c, character) in font.characters.all().to_list() { survey[c] = look_of(font, character) }
