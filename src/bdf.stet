@@ -151,12 +151,7 @@ fn hex_row(ink: Ink, y: Int, metrics: Metrics) -> Text {
   claim is_printed(result, ink, y, metrics)
 
   var row = ""
-  for index in 0..metrics.digits_per_row() {
-    invariant row.size == index
-    invariant every i in 0..index { is_digit_of(row[i], ink, 4 * i, y, metrics.scale) }
-
-    row.push(hex_digit(ink, 4 * index, y, metrics.scale))
-  }
+  for index in 0..metrics.digits_per_row() { row.push(hex_digit(ink, 4 * index, y, metrics.scale)) }
 
   row
 }

@@ -174,9 +174,6 @@ fn bitmaps_of(looks: Survey, codes: [Char]) -> List<Bitmap> {
   var bitmaps = List<Bitmap>()
   for index, c in codes {
     invariant are_in_order(bitmaps) and are_built_ones(bitmaps, looks, codes[..index])
-    invariant every bitmap in bitmaps, later in index..codes.size {
-      bitmap.character < codes[later]
-    }
 
     if looks[c].ink() is some(ink) { bitmaps.push(Bitmap { character: c, ink }) }
   }
