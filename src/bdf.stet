@@ -4,18 +4,26 @@ import ./export { Bitmap, Comment, Contents, Scale }
 import ./ink { Ink }
 import ./reply { Reply, indented }
 
-// The sizes that the file gives, which have been scaled.
-data Metrics { scale: Scale, width: Size, height: Size, ascent: Int, descent: Int }
+// The sizes that the file gives, which have been scaled. They're the same for both faces.
+data Metrics { scale: Scale, is_bold: Bool, width: Size, height: Size, ascent: Int, descent: Int }
 
 fn metrics_of(contents: Contents) -> Metrics {
   claim result.scale == contents.scale
+    and result.is_bold == contents.is_bold
     and result.width == contents.scale * contents.cell.width
     and result.height == contents.scale * contents.cell.height
 
   scale = contents.scale
   height = scale * contents.cell.height
   ascent = scale * (contents.baseline + 1)
-  Metrics { scale, width: scale * contents.cell.width, height, ascent, descent: height - ascent }
+  Metrics {
+    scale,
+    is_bold: contents.is_bold,
+    width: scale * contents.cell.width,
+    height,
+    ascent,
+    descent: height - ascent,
+  }
 }
 
 fn Metrics.box(self) -> Text { "{@width} {@height} 0 {-@descent}" }
@@ -88,12 +96,10 @@ fn comment_line(comment: Comment) -> Text {
 fn header(contents: Contents, metrics: Metrics) -> List<Text> {
   Metrics { width, height, ascent, descent, .. } = metrics
   sizes = "{height}-{10 * height}-72-72-C-{10 * width}"
-  [
-    "FONT -misc-{contents.name}-Medium-R-Normal--{sizes}-ISO10646-1",
-    "SIZE {height} 72 72",
-    "FONTBOUNDINGBOX {metrics.box()}",
-    "STARTPROPERTIES 8",
-    "FAMILY_NAME \"{contents.name}\"",
+  weight = if contents.is_bold { "Bold" } else { "Medium" }
+  var properties: List<Text> = ["FAMILY_NAME \"{contents.name}\""]
+  if contents.is_bold { properties.push("WEIGHT_NAME \"{weight}\"") }
+  properties.extend([
     "PIXEL_SIZE {height}",
     "SPACING \"C\"",
     "AVERAGE_WIDTH {10 * width}",
@@ -101,9 +107,15 @@ fn header(contents: Contents, metrics: Metrics) -> List<Text> {
     "CHARSET_ENCODING \"1\"",
     "FONT_ASCENT {ascent}",
     "FONT_DESCENT {descent}",
-    "ENDPROPERTIES",
-    "CHARS {contents.bitmaps.size}",
+  ])
+
+  start: List<Text> = [
+    "FONT -misc-{contents.name}-{weight}-R-Normal--{sizes}-ISO10646-1",
+    "SIZE {height} 72 72",
+    "FONTBOUNDINGBOX {metrics.box()}",
+    "STARTPROPERTIES {properties.size}",
   ]
+  start + properties + ["ENDPROPERTIES", "CHARS {contents.bitmaps.size}"]
 }
 
 fn character_lines(bitmap: Bitmap, metrics: Metrics) -> List<Text> {
@@ -129,12 +141,12 @@ fn character_lines(bitmap: Bitmap, metrics: Metrics) -> List<Text> {
 spec fn is_printed(row: Str, ink: Ink, y: Int, metrics: Metrics) -> Bool {
   row.size % 2 == 0
     and metrics.width <= 4 * row.size < metrics.width + 8
-    and every i in 0..row.size { is_digit_of(row[i], ink, 4 * i, y, metrics.scale) }
+    and every i in 0..row.size { is_digit_of(row[i], ink, 4 * i, y, metrics) }
 }
 
-spec fn is_digit_of(digit: u8, ink: Ink, x: Int, y: Int, scale: Scale) -> Bool {
+spec fn is_digit_of(digit: u8, ink: Ink, x: Int, y: Int, metrics: Metrics) -> Bool {
   digit is '0'..='9' | 'A'..='F'
-    and every i in 0..4 { has_dot(digit, i) == ink.has((x + i) / scale, y / scale) }
+    and every i in 0..4 { has_dot(digit, i) == is_inked(ink, x + i, y, metrics) }
 }
 
 // Whether a hex digit has the dot that's this far from its left.
@@ -151,19 +163,26 @@ fn hex_row(ink: Ink, y: Int, metrics: Metrics) -> Text {
   claim is_printed(result, ink, y, metrics)
 
   var row = ""
-  for index in 0..metrics.digits_per_row() { row.push(hex_digit(ink, 4 * index, y, metrics.scale)) }
+  for index in 0..metrics.digits_per_row() { row.push(hex_digit(ink, 4 * index, y, metrics)) }
 
   row
 }
 
 // A digit holds the four dots from x on, with the leftmost in its highest bit.
-fn hex_digit(ink: Ink, x: Int, y: Int, scale: Scale) -> Ascii {
-  claim is_digit_of(result, ink, x, y, scale)
+fn hex_digit(ink: Ink, x: Int, y: Int, metrics: Metrics) -> Ascii {
+  claim is_digit_of(result, ink, x, y, metrics)
 
   var value: u8 = 0
   for i in 0..4 {
-    if ink.is_inked((x + i) / scale, y / scale) { value |= u8(8) >> i }
+    if is_inked(ink, x + i, y, metrics) { value |= u8(8) >> i }
   }
 
   if value < 10 { '0' + value } else { 'A' + value - 10 }
+}
+
+// Bold thickens by one dot of the file, whatever the scale.
+fn is_inked(ink: Ink, x: Int, y: Int, metrics: Metrics) -> Bool {
+  scale = metrics.scale
+  ink.is_inked(x / scale, y / scale)
+    or (metrics.is_bold and x > 0 and ink.is_inked((x - 1) / scale, y / scale))
 }

@@ -3,6 +3,7 @@ import ./ink { Cell }
 test "the room that's set aside holds the longest codes, name and comments" (
   cell: Cell,
   scale: Scale,
+  is_bold: Bool,
   count: u8,
 ) {
   c = '\u{10ffff}'
@@ -12,6 +13,7 @@ test "the room that's set aside holds the longest codes, name and comments" (
       cell: size,
       baseline: 0,
       scale,
+      is_bold,
       bitmaps: List.filled(count % 8, Bitmap { character: c, ink: Ink {} }),
       comments: List.filled(count, Comment.twin(c, c)),
     }

@@ -8,8 +8,9 @@ import ./survey { Survey }
 // Each dot becomes a square with this side.
 pub type Scale = Int where 1 <= it <= 4
 
-pub data Options { scale: Scale = 1, is_draft: Bool = false }
+pub data Options { scale: Scale = 1, is_draft: Bool = false, is_bold: Bool = false }
 
+// The ink is the regular face's. It's scaled and thickened as it's printed.
 pub data Bitmap { character: Char, ink: Ink }
 
 pub type Comment = left_out(Char) | twin(character: Char, lowest: Char)
@@ -20,6 +21,7 @@ pub data Contents {
   cell: Cell,
   baseline: Row,
   scale: Scale,
+  is_bold: Bool,
   bitmaps: List<Bitmap>,
   comments: List<Comment>,
 }
@@ -92,6 +94,7 @@ pub fn contents(font: Font, options: Options) -> Contents fails Refusal {
     cell: font.cell,
     baseline,
     scale: options.scale,
+    is_bold: options.is_bold,
     bitmaps,
     comments,
   }

@@ -997,3 +997,108 @@ test "an export is of one moment, while another client edits" {
     for reply in replies[1..] { expect reply == before or reply == after }
   })
 }
+
+// ## The bold face
+
+fn draw_wide_enye() {
+  requests = [
+    "cell 6 7",
+    "name Pampa Mono",
+    "draw n\n###.\n#..#\n#..#\nat 0 2\nanchor top 0 -2\nsave",
+    "draw tilde\n####\nhook top 0 0\nsave",
+    "define ñ n tilde",
+  ]
+  for request in requests { expect send("ana", request) == "OK saved" }
+}
+
+const bold_enye = "F8 00 F0 D8 D8 00 00"
+
+test "a bold export has each dot again to its right, and leaves the regular face alone" {
+  with_server(() => {
+    draw_wide_enye()
+    expect send("ana", "export bold").starts_with("ERR baseline: ")
+    expect send("ana", "baseline 4") == "OK saved"
+    regular_queries = "export\nshow ñ\nproof\ncheck\nlist"
+    before = send("ana", regular_queries)
+
+    bold = send("ana", "export bold")
+    expect file_in(bold)[1..8] == [
+      "FONT -misc-Pampa Mono-Bold-R-Normal--7-70-72-72-C-60-ISO10646-1",
+      "SIZE 7 72 72",
+      "FONTBOUNDINGBOX 6 7 0 -2",
+      "STARTPROPERTIES 9",
+      "FAMILY_NAME \"Pampa Mono\"",
+      "WEIGHT_NAME \"Bold\"",
+      "PIXEL_SIZE 7",
+    ]
+    expect rows_in(bold, "U+00F1") == bold_enye
+    expect rows_in(bold, "U+0020") == "00 00 00 00 00 00 00"
+    expect status(bold) == "OK exported 2, left out 0, identical 0"
+
+    regular = send("ana", "export")
+    expect regular.contains("-Medium-") and not regular.contains("WEIGHT_NAME")
+    expect values_in(regular, "STARTPROPERTIES") == ["8"]
+    expect rows_in(regular, "U+00F1") == "F0 00 E0 90 90 00 00"
+    expect send("ana", regular_queries) == before
+  })
+}
+
+test "bold thickens by one dot of the file, after scaling" {
+  with_server(() => {
+    draw_wide_enye()
+    _ = send("ana", "baseline 4")
+    doubled = send("ana", "export bold 2x")
+    expect doubled == send("ana", "export 2x bold")
+    expect values_in(doubled, "FONTBOUNDINGBOX") == ["12 14 0 -4"]
+    expect entry_in(doubled, "U+00F1").has("DWIDTH 12 0")
+    rows = ["FF80", "0000", "FE00", "E380", "E380", "0000", "0000"]
+    expect rows_in(doubled, "U+00F1") == rows.map(row => "{row} {row}").join(" ")
+  })
+}
+
+test "help offers bold, which is refused if it's misspelled or repeated" {
+  with_server(() => {
+    expect send("ana", "help")
+      .contains("\n  export [2x|3x|4x] [bold] [draft]  print the font as a BDF file\n")
+    for words in ["bold bold", "Bold", "italic", "bold 2x 3x"] {
+      expect send("ana", "export {words}").starts_with("ERR invalid: ")
+    }
+  })
+}
+
+test "a bold export names its twins, ignores what's waiting, and can be a draft" {
+  with_server(() => {
+    draw_wide_enye()
+    _ = send("ana", "baseline 4\ndefine n n\ndefine h n")
+    whole = send("ana", "export bold")
+    expect rows_in(whole, "U+006E") == "00 00 F0 D8 D8 00 00"
+    expect values_in(whole, "COMMENT") == ["U+006E is identical to U+0068"]
+    expect status(whole) == "OK exported 4, left out 0, identical 1"
+
+    expect status(send("ana", "detach ñ\nmark n at 0 5")).starts_with("PREVIEW ")
+    expect send("ana", "export bold") == whole
+
+    expect status(send("ana", "confirm")) == "OK saved"
+    expect send("ana", "export bold")
+      .starts_with("ERR unbuilt: 2 characters are unbuilt, starting with h;")
+    draft = send("ana", "export draft bold")
+    expect values_in(draft, "COMMENT")
+      == ["U+0068 is unbuilt and left out", "U+006E is unbuilt and left out"]
+    expect rows_in(draft, "U+00F1") == bold_enye
+    expect status(draft) == "OK exported 2, left out 2, identical 0"
+
+    tripled = send("ana", "export bold draft 3x")
+    expect status(tripled) == status(draft)
+    others = ["bold 3x draft", "draft bold 3x", "draft 3x bold", "3x bold draft", "3x draft bold"]
+    for words in others { expect send("ana", "export {words}") == tripled }
+  })
+}
+
+test "the whole demo has a bold face" {
+  with_server(() => {
+    load_demo()
+    bold = send("ana", "export bold")
+    expect status(bold) == "OK exported 34, left out 0, identical 0"
+    expect rows_in(bold, "U+00F1") == "00 7C D8 00 F8 EC CC CC CC 00 00"
+  })
+}

@@ -19,27 +19,27 @@ pub type Query =
   | proof(Text)
   | export(export.Options)
 
-pub table Command | usage: Str                     | purpose: Str {
-  draw            | "draw SHAPE"                   | "then rows of # and ., any marks, and save or cancel"
-  mark            | "mark SHAPE MARK"              | "set at X Y, anchor NAME X Y or hook NAME X Y"
-  part            | "part PART"                    | "print a part's shapes"
-  define          | "define CHAR LETTER ACCENT..." | "build a character; ACCENT:touch allows contact"
-  detach          | "detach CHAR"                  | "keep its pixels, whatever its parts become"
-  attach          | "attach CHAR"                  | "have it follow its parts again"
-  undefine        | "undefine CHAR"                | "remove a character"
-  erase           | "erase SHAPE"                  | "remove an alternate, or an unused part"
-  cell            | "cell WIDTH HEIGHT"            | "resize the cell"
-  baseline        | "baseline ROW"                 | "set the last row of letters with no descender"
-  name            | "name WORDS"                   | "name the font"
-  confirm         | "confirm"                      | "save all the waiting edits"
-  cancel          | "cancel"                       | "drop all the waiting edits"
-  show            | "show CHAR"                    | "print a character, or why it doesn't fit"
-  list            | "list"                         | "list the parts and the characters"
-  check           | "check"                        | "list the unbuilt and the identical characters"
-  proof           | "proof [TEXT]"                 | "print TEXT or the font, and rank look-alikes"
-  export          | "export [2x|3x|4x] [draft]"    | "print the font as a BDF file"
-  help            | "help"                         | "print this list"
-  quit            | "quit"                         | "close the connection"
+pub table Command | usage: Str                         | purpose: Str {
+  draw            | "draw SHAPE"                       | "then rows of # and ., any marks, and save or cancel"
+  mark            | "mark SHAPE MARK"                  | "set at X Y, anchor NAME X Y or hook NAME X Y"
+  part            | "part PART"                        | "print a part's shapes"
+  define          | "define CHAR LETTER ACCENT..."     | "build a character; ACCENT:touch allows contact"
+  detach          | "detach CHAR"                      | "keep its pixels, whatever its parts become"
+  attach          | "attach CHAR"                      | "have it follow its parts again"
+  undefine        | "undefine CHAR"                    | "remove a character"
+  erase           | "erase SHAPE"                      | "remove an alternate, or an unused part"
+  cell            | "cell WIDTH HEIGHT"                | "resize the cell"
+  baseline        | "baseline ROW"                     | "set the last row of letters with no descender"
+  name            | "name WORDS"                       | "name the font"
+  confirm         | "confirm"                          | "save all the waiting edits"
+  cancel          | "cancel"                           | "drop all the waiting edits"
+  show            | "show CHAR"                        | "print a character, or why it doesn't fit"
+  list            | "list"                             | "list the parts and the characters"
+  check           | "check"                            | "list the unbuilt and the identical characters"
+  proof           | "proof [TEXT]"                     | "print TEXT or the font, and rank look-alikes"
+  export          | "export [2x|3x|4x] [bold] [draft]" | "print the font as a BDF file"
+  help            | "help"                             | "print this list"
+  quit            | "quit"                             | "close the connection"
 }
 
 pub fn is_ignored(line: Str) -> Bool { line.is_blank() or line.trim().starts_with("//") }
@@ -156,16 +156,17 @@ fn parse_font_name(words: [Str]) -> FontName {
 }
 
 fn parse_export(words: [Str]) -> export.Options {
-  match words {
-    [] => export.Options {}
-    ["draft"] => export.Options { is_draft: true }
-    [scale] => export.Options { scale: parse_scale(scale) }
-    ["draft", scale] | [scale, "draft"] => export.Options {
-      scale: parse_scale(scale),
-      is_draft: true,
+  var options = export.Options {}
+  for word in words {
+    match word {
+      "bold" if not options.is_bold => options.is_bold = true
+      "draft" if not options.is_draft => options.is_draft = true
+      _ if options.scale == 1 => options.scale = parse_scale(word)
+      else => fail bad_export()
     }
-    else => fail bad_export()
   }
+
+  options
 }
 
 fn parse_scale(word: Str) -> export.Scale {

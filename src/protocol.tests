@@ -67,7 +67,9 @@ test "an export takes one scale and draft, in either order" {
 test "an export takes no other word, and none twice" {
   words =
     each("1x", "5x", "02x", "2X", "2", "Draft", "2x 3x", "2x 2x", "draft draft", "2x draft 2x")
-  expect objection("export {words}") == "write export [2x|3x|4x] [draft]"
+  usage = "write export [2x|3x|4x] [bold] [draft]"
+  expect objection("export {each("", "bold ")}{words}") == usage
+  expect objection("export {each("Bold", "bold bold", "bold 2x bold", "bold draft bold")}") == usage
 }
 
 test "a proof's text is the rest of its line" {

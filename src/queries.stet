@@ -35,7 +35,7 @@ pub fn answer(font: Font, query: Query) -> Text {
 
 fn help() -> Text {
   var reply = Reply()
-  for command in Command.all { reply.add("{command.usage.pad_end(32)}{command.purpose}") }
+  for command in Command.all { reply.add("{command.usage.pad_end(30)}  {command.purpose}") }
   reply.finish("OK")
 }
 
