@@ -1,4 +1,5 @@
 // Decides what goes into an export of the font, or refuses it.
+import ./bold
 import ./characters { label }
 import ./font { Font, FontName }
 import ./ink { Cell, Ink, Row }
@@ -30,7 +31,7 @@ pub fn contents(font: Font, options: Options) -> Contents fails Refusal {
   // It's refused only for lack of a baseline, or else for an unbuilt character in a whole export.
   claim if not (font.baseline is some(row) and row < font.cell.height) {
     fails Refusal { kind: :baseline, .. }
-  } else if not options.is_draft and any c: Char { is_unbuilt(survey.of(font), c) } {
+  } else if not options.is_draft and any c: Char { is_unbuilt(looks_of(font, options), c) } {
     fails Refusal { kind: :unbuilt, .. }
   } else {
     succeeds
@@ -43,7 +44,7 @@ pub fn contents(font: Font, options: Options) -> Contents fails Refusal {
   // It has each built character once, with its own pixels, and nothing else but a blank space.
   claim if succeeds {
     every bitmap in result.bitmaps {
-      match survey.of(font).get(bitmap.character) {
+      match looks_of(font, options).get(bitmap.character) {
         some(look) => look.ink() == bitmap.ink
         none => bitmap.character == ' ' and bitmap.ink == Ink {}
       }
@@ -52,13 +53,13 @@ pub fn contents(font: Font, options: Options) -> Contents fails Refusal {
 
   claim if succeeds {
     every c: Char {
-      if survey.of(font).get(c)?.ink() is some(ink) {
+      if looks_of(font, options).get(c)?.ink() is some(ink) {
         result.bitmaps.has(Bitmap { character: c, ink })
       }
     }
   }
 
-  claim if succeeds and not survey.of(font).has(' ') {
+  claim if succeeds and not looks_of(font, options).has(' ') {
     result.bitmaps.has(Bitmap { character: ' ', ink: Ink {} })
   }
 
@@ -72,7 +73,7 @@ pub fn contents(font: Font, options: Options) -> Contents fails Refusal {
   // The comments name just the unbuilt characters as left out.
   claim if succeeds {
     every c: Char {
-      result.comments.has(:left_out(c)) == is_unbuilt(survey.of(font), c)
+      result.comments.has(:left_out(c)) == is_unbuilt(looks_of(font, options), c)
     }
   }
 
@@ -80,12 +81,12 @@ pub fn contents(font: Font, options: Options) -> Contents fails Refusal {
   claim if succeeds { names_lowest_twins(result.comments, result.bitmaps) }
 
   baseline = baseline_of(font)
-  var looks = survey.of(font)
+  var looks = looks_of(font, options)
 
   // A terminal needs a space.
   if not looks.has(' ') { looks[' '] = :built(Ink {}) }
   codes = codes_of(looks)
-  if not options.is_draft { refuse_unbuilt(looks, codes) }
+  if not options.is_draft { refuse_unbuilt(font, looks, codes) }
 
   bitmaps = bitmaps_of(looks, codes)
   comments = comments_on(looks, codes, bitmaps)
@@ -98,6 +99,10 @@ pub fn contents(font: Font, options: Options) -> Contents fails Refusal {
     bitmaps,
     comments,
   }
+}
+
+fn looks_of(font: Font, options: Options) -> Survey {
+  if options.is_bold { bold.looks(font) } else { survey.of(font) }
 }
 
 spec fn is_unbuilt(looks: Survey, c: Char) -> Bool { looks.get(c) is some(:unbuilt(_, _)) }
@@ -153,13 +158,22 @@ fn no_baseline(reason: Str) -> Refusal {
   Refusal { kind: :baseline, message: "{reason}; set one with baseline ROW" }
 }
 
-fn refuse_unbuilt(looks: Survey, codes: [Char]) {
+fn refuse_unbuilt(font: Font, looks: Survey, codes: [Char]) {
   unbuilt = codes.filter(c => looks[c].ink() is none)
   lowest = unbuilt.first() else return
   count = unbuilt.size.with_noun("character is", "characters are")
+
+  // `check` wouldn't explain a character that's unbuilt only in bold.
+  is_regular_built = survey.look_of(font, font.character(lowest)).ink() is not none
+  advice = if is_regular_built and looks[lowest] is :unbuilt(reason, _) {
+    "in bold, {reason}; try export bold draft"
+  } else {
+    "try check or export draft"
+  }
+
   fail Refusal {
     kind: :unbuilt,
-    message: "{count} unbuilt, starting with {label(lowest)}; try check or export draft",
+    message: "{count} unbuilt, starting with {label(lowest)}; {advice}",
   }
 }
 

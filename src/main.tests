@@ -1102,3 +1102,28 @@ test "the whole demo has a bold face" {
     expect rows_in(bold, "U+00F1") == "00 7C D8 00 F8 EC CC CC CC 00 00"
   })
 }
+
+test "a character with no room to thicken is unbuilt in bold, at any scale, and never cut off" {
+  scale = each("", "2x", "3x", "4x")
+  with_server(() => {
+    draw_wide_enye()
+    _ = send("ana", "baseline 4\ndraw bar\n######\nsave\ndefine _ bar")
+    expect send("ana", "export bold {scale}")
+      == "ERR unbuilt: 1 character is unbuilt, starting with _; in bold, it leaves the cell; try export bold draft"
+
+    draft = send("ana", "export bold draft {scale}")
+    expect values_in(draft, "COMMENT") == ["U+005F is unbuilt and left out"]
+    expect values_in(draft, "ENCODING") == ["32", "241"]
+    expect status(draft) == "OK exported 2, left out 1, identical 0"
+    expect status(send("ana", "export {scale}")) == "OK exported 3, left out 0, identical 0"
+    expect send("ana", "check") == "OK 0 warnings"
+
+    // It's counted along with one that's unbuilt in both faces.
+    _ = send("ana", "define A n n")
+    expect send("ana", "export bold {scale}")
+      == "ERR unbuilt: 2 characters are unbuilt, starting with A; try check or export draft"
+
+    expect status(send("ana", "undefine A\ncell 7 7")) == "OK saved"
+    expect rows_in(send("ana", "export bold"), "U+005F") == "FE 00 00 00 00 00 00"
+  })
+}
