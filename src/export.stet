@@ -77,8 +77,8 @@ pub fn contents(font: Font, options: Options) -> Contents fails Refusal {
     }
   }
 
-  claim if succeeds { links_every_pair(result.comments, result.bitmaps) }
-  claim if succeeds { names_lowest_twins(result.comments, result.bitmaps) }
+  claim if succeeds { links_every_pair(result.comments, result.bitmaps, options) }
+  claim if succeeds { names_lowest_twins(result.comments, result.bitmaps, options) }
 
   baseline = baseline_of(font)
   var looks = looks_of(font, options)
@@ -89,7 +89,7 @@ pub fn contents(font: Font, options: Options) -> Contents fails Refusal {
   if not options.is_draft { refuse_unbuilt(font, looks, codes) }
 
   bitmaps = bitmaps_of(looks, codes)
-  comments = comments_on(looks, codes, bitmaps)
+  comments = comments_on(looks, codes, bitmaps, options)
   Contents {
     name: font.name else "Untitled",
     cell: font.cell,
@@ -105,6 +105,12 @@ fn looks_of(font: Font, options: Options) -> Survey {
   if options.is_bold { bold.looks(font) } else { survey.of(font) }
 }
 
+// Two characters have the same dots in the file just when they have the same picture. Thickening
+// can fill a gap of one dot and make them so, but once they're scaled no gap is that narrow.
+fn Options.picture(self, ink: Ink) -> Ink {
+  if @is_bold and @scale == 1 { ink.thickened() } else { ink }
+}
+
 spec fn is_unbuilt(looks: Survey, c: Char) -> Bool { looks.get(c) is some(:unbuilt(_, _)) }
 
 spec fn are_in_order(bitmaps: [Bitmap]) -> Bool {
@@ -112,9 +118,9 @@ spec fn are_in_order(bitmaps: [Bitmap]) -> Bool {
 }
 
 // Of two identical characters, either one's comment names the other, or both name the same third.
-spec fn links_every_pair(comments: [Comment], bitmaps: [Bitmap]) -> Bool {
+spec fn links_every_pair(comments: [Comment], bitmaps: [Bitmap], options: Options) -> Bool {
   every a in bitmaps, b in bitmaps {
-    if a.character < b.character and a.ink == b.ink {
+    if a.character < b.character and options.picture(a.ink) == options.picture(b.ink) {
       any lowest: Char {
         comments.has(:twin(b.character, lowest))
           and (lowest == a.character or comments.has(:twin(a.character, lowest)))
@@ -124,16 +130,23 @@ spec fn links_every_pair(comments: [Comment], bitmaps: [Bitmap]) -> Bool {
 }
 
 // No pair is made up, and a comment names the lowest character that has those pixels.
-spec fn names_lowest_twins(comments: [Comment], bitmaps: [Bitmap]) -> Bool {
+spec fn names_lowest_twins(comments: [Comment], bitmaps: [Bitmap], options: Options) -> Bool {
   every comment in comments {
     if comment is :twin(c, lowest) {
       lowest < c and any bitmap in bitmaps {
-        bitmap.character == c
-          and bitmaps.has(Bitmap { character: lowest, ink: bitmap.ink })
-          and every other in bitmaps { other.ink != bitmap.ink or lowest <= other.character }
+        bitmap.character == c and is_lowest(lowest, options.picture(bitmap.ink), bitmaps, options)
       }
     }
   }
+}
+
+spec fn is_lowest(c: Char, picture: Ink, bitmaps: [Bitmap], options: Options) -> Bool {
+  (any bitmap in bitmaps {
+    bitmap.character == c and options.picture(bitmap.ink) == picture
+  })
+    and every other in bitmaps {
+      options.picture(other.ink) != picture or c <= other.character
+    }
 }
 
 spec fn are_built_ones(bitmaps: [Bitmap], looks: Survey, codes: [Char]) -> Bool {
@@ -198,31 +211,40 @@ fn bitmaps_of(looks: Survey, codes: [Char]) -> List<Bitmap> {
   bitmaps
 }
 
-fn comments_on(looks: Survey, codes: [Char], bitmaps: [Bitmap]) -> List<Comment> {
+fn comments_on(looks: Survey, codes: [Char], bitmaps: [Bitmap], options: Options) -> List<Comment> {
   proved require are_built_ones(bitmaps, looks, codes)
   claim every c: Char {
     result.has(:left_out(c)) == (codes.has(c) and is_unbuilt(looks, c))
   }
 
-  claim links_every_pair(result, bitmaps)
-  claim names_lowest_twins(result, bitmaps)
+  claim links_every_pair(result, bitmaps, options)
+  claim names_lowest_twins(result, bitmaps, options)
 
-  lowest = lowest_codes(bitmaps)
+  lowest = lowest_codes(bitmaps, options)
   codes.filter_map(c => {
     ink = looks[c].ink() else return Comment.left_out(c)
-    if lowest[ink] < c { Comment.twin(c, lowest[ink]) } else { none }
+    first = lowest[options.picture(ink)]
+    if first < c { Comment.twin(c, first) } else { none }
   })
 }
 
 // The lowest character that has each picture.
-fn lowest_codes(bitmaps: [Bitmap]) -> Map<Ink, Char> {
-  claim every ink, character in result { bitmaps.has(Bitmap { character, ink }) }
-  claim every bitmap in bitmaps { result.get(bitmap.ink) is some(c) and c <= bitmap.character }
+fn lowest_codes(bitmaps: [Bitmap], options: Options) -> Map<Ink, Char> {
+  claim every picture, c in result {
+    any bitmap in bitmaps {
+      bitmap.character == c and options.picture(bitmap.ink) == picture
+    }
+  }
+
+  claim every bitmap in bitmaps {
+    result.get(options.picture(bitmap.ink)) is some(c) and c <= bitmap.character
+  }
 
   var lowest = Map<Ink, Char>()
   for bitmap in bitmaps {
-    if lowest.get(bitmap.ink) is some(c) and c < bitmap.character { continue }
-    lowest[bitmap.ink] = bitmap.character
+    picture = options.picture(bitmap.ink)
+    if lowest.get(picture) is some(c) and c < bitmap.character { continue }
+    lowest[picture] = bitmap.character
   }
 
   lowest

@@ -152,6 +152,9 @@ pub fn Ink.union(self, other: Ink) -> Ink {
   both
 }
 
+// Adds the dot to the right of each. Like `moved`, this drops what leaves the largest grid.
+pub fn Ink.thickened(self) -> Ink { @union(@moved(Dot { x: 1, y: 0 })) }
+
 // Whether the two share a dot, or have dots that meet at a side or a corner.
 pub fn Ink.touches(self, other: Ink) -> Bool {
   claim result == any x: Int, y: Int, other_x: Int, other_y: Int {

@@ -1127,3 +1127,20 @@ test "a character with no room to thicken is unbuilt in bold, at any scale, and 
     expect rows_in(send("ana", "export bold"), "U+005F") == "FE 00 00 00 00 00 00"
   })
 }
+
+test "characters that only thickening makes identical are named, at the scale where they are" {
+  with_server(() => {
+    _ = send("ana", "cell 4 1\nbaseline 0\ndraw dots\n#.#\nsave\ndraw dash\n###\nsave")
+    _ = send("ana", "define - dash\ndefine : dots")
+    bold = send("ana", "export bold")
+    expect rows_in(bold, "U+002D") == "F0" and rows_in(bold, "U+003A") == "F0"
+    expect values_in(bold, "COMMENT") == ["U+003A is identical to U+002D"]
+    expect status(bold) == "OK exported 3, left out 0, identical 1"
+
+    for words in ["", "bold 2x", "bold 3x", "bold 4x"] {
+      expect status(send("ana", "export {words}")) == "OK exported 3, left out 0, identical 0"
+    }
+
+    expect send("ana", "check") == "OK 0 warnings"
+  })
+}
