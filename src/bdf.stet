@@ -1,7 +1,7 @@
 // Prints an export as a file in the Glyph Bitmap Distribution Format, version 2.1.
 import ./characters { code }
-import ./export { Bitmap, Comment, Contents, Scale }
-import ./ink { Ink }
+import ./export { Bitmap, Comment, Contents }
+import ./ink { Ink, Scale }
 import ./reply { Reply, indented }
 
 // The sizes that the file gives, which have been scaled. They're the same for both faces.

@@ -1,10 +1,10 @@
 import ./helpers { apply }
 
 // Why x is unbuilt in bold, or "" if it's built.
-fn objection(commands: [Text]) -> Text {
+fn objection(commands: [Text], scale: Scale = 1) -> Text {
   var font = Font()
   apply(edit font, commands.map(command => command[..]))
-  if looks(font)['x'] is :unbuilt(reason, _) { reason } else { "" }
+  if looks(font, scale)['x'] is :unbuilt(reason, _) { reason } else { "" }
 }
 
 test "bold needs the cell's last column, however wide the cell is" {
@@ -23,4 +23,45 @@ test "a narrower alternate isn't tried, since bold has only the regular dots to 
 
 test "a blank character fits even the smallest cell" {
   expect objection(["cell 1 1", "draw blank; .", "define x blank"]) == ""
+}
+
+// A stem in column 2, from row 1 to row 3, and a dot that hangs from it at this place in the cell.
+fn stem_and_dot(x: Int, y: Int, accent: Str = "dot") -> List<Text> {
+  [
+    "draw stem; #; #; #; at 2 1; anchor side {x - 2} {y - 1}",
+    "draw dot; #; hook side 0 0",
+    "define x stem {accent}",
+  ]
+}
+
+test "an accent one column from its letter would touch it, on either side and even at a corner" {
+  x = each(0, 4)
+  y = each(0..=4)
+  expect objection(stem_and_dot(x, y)) == "dot touches stem"
+  expect objection(stem_and_dot(x, y), each(2..=4)) == ""
+  expect objection(stem_and_dot(x, y, "dot:touch")) == ""
+}
+
+test "an accent that's two columns away, or a row away, stays apart" {
+  expect objection(stem_and_dot(5, 2)) == ""
+  expect objection(stem_and_dot(each(0..=4), 5)) == ""
+}
+
+test ":touch doesn't let an accent meet any piece but the one that it hangs from" {
+  commands: List<Text> = [
+    "draw base; #; at 0 4; anchor left 0 -2; anchor right 2 -2",
+    "draw grave; #; hook left 0 0",
+    "draw acute; #; hook right 0 0",
+    "define x base grave:touch acute:touch",
+  ]
+  expect objection(commands) == "acute touches grave"
+}
+
+test "a dot in the last column of the widest drawing is thickened too" {
+  commands: List<Text> = [
+    "draw stem; {".".repeat(31)}#; at -31 0; anchor side 33 0",
+    "draw dot; #; hook side 0 0",
+    "define x stem dot",
+  ]
+  expect objection(commands) == "dot touches stem"
 }

@@ -2,12 +2,9 @@
 import ./bold
 import ./characters { label }
 import ./font { Font, FontName }
-import ./ink { Cell, Ink, Row }
+import ./ink { Cell, Ink, Row, Scale }
 import ./refusal { Refusal }
 import ./survey { Survey }
-
-// Each dot becomes a square with this side.
-pub type Scale = Int where 1 <= it <= 4
 
 pub data Options { scale: Scale = 1, is_draft: Bool = false, is_bold: Bool = false }
 
@@ -102,7 +99,7 @@ pub fn contents(font: Font, options: Options) -> Contents fails Refusal {
 }
 
 fn looks_of(font: Font, options: Options) -> Survey {
-  if options.is_bold { bold.looks(font) } else { survey.of(font) }
+  if options.is_bold { bold.looks(font, options.scale) } else { survey.of(font) }
 }
 
 // Two characters have the same dots in the file just when they have the same picture. Thickening

@@ -7,6 +7,9 @@ pub type Width = Int where 1 <= it <= max_width
 pub type Height = Int where 1 <= it <= max_height
 pub type Row = Int where 0 <= it < max_height
 
+// In an export, each dot becomes a square with this side.
+pub type Scale = Int where 1 <= it <= 4
+
 pub data Dot { x: i16, y: i16 }
 
 // The grid that every character occupies.

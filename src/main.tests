@@ -1144,3 +1144,34 @@ test "characters that only thickening makes identical are named, at the scale wh
     expect send("ana", "check") == "OK 0 warnings"
   })
 }
+
+// The caron is one column from the stem, and the dots of the dieresis are one column apart.
+fn draw_close_accents() {
+  requests = [
+    "cell 4 4",
+    "baseline 3",
+    "draw l\n#\n#\n#\n#\nanchor side 2 0\nsave",
+    "draw caron\n#\nhook side 0 0\nsave",
+    "define ľ l caron",
+    "draw u\n#.#\n###\nat 0 2\nanchor top 0 -2\nsave",
+    "draw dieresis\n#.#\nhook top 0 0\nsave",
+    "define ü u dieresis",
+  ]
+  for request in requests { expect send("ana", request) == "OK saved" }
+}
+
+const caron_touches = "ERR unbuilt: 1 character is unbuilt, starting with ľ (U+013E); in bold, caron touches l; try export bold draft"
+
+test "thickening makes an accent touch its letter only if she allows it" {
+  with_server(() => {
+    draw_close_accents()
+    expect send("ana", "export bold") == caron_touches
+    draft = send("ana", "export bold draft")
+    expect values_in(draft, "COMMENT") == ["U+013E is unbuilt and left out"]
+    expect rows_in(draft, "U+00FC") == "F0 00 F0 F0"
+    expect rows_in(send("ana", "export bold 2x"), "U+013E") == "EE EE E0 E0 E0 E0 E0 E0"
+
+    expect send("ana", "define ľ l caron:touch") == "OK saved"
+    expect rows_in(send("ana", "export bold"), "U+013E") == "F0 C0 C0 C0"
+  })
+}

@@ -1,10 +1,10 @@
 // Checks whole sessions of edits against a slow model, which knows dots only as pairs of numbers.
 import system { FakeDisk, FakeEnv }
 import server/saved_state
-import ./export { Scale }
+import ./export
 import ./font { database, Font }
 import ./helpers { apply, edit_of }
-import ./ink { Cell, Ink }
+import ./ink { Cell, Ink, Scale }
 import ./protocol { Request }
 import ./queries
 import ./refusal { Refusal }

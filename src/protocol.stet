@@ -4,7 +4,7 @@ import unicode
 import ./characters { Ingredient, Recipe, is_visible, max_accents }
 import ./export
 import ./font { Edit, FontName, max_font_name_size }
-import ./ink { Cell, Height, Ink, Width, max_height, max_width }
+import ./ink { Cell, Height, Ink, Scale, Width, max_height, max_width }
 import ./parts { Hook, Mark, Name, Point, Shape, ShapeName, max_name_size }
 import ./refusal { Refusal }
 
@@ -169,7 +169,7 @@ fn parse_export(words: [Str]) -> export.Options {
   options
 }
 
-fn parse_scale(word: Str) -> export.Scale {
+fn parse_scale(word: Str) -> Scale {
   match word {
     "2x" => 2
     "3x" => 3
