@@ -28,6 +28,7 @@ fn look_of(font: Font, character: Character, scale: Scale) -> Look {
 }
 
 fn pieces_of(font: Font, character: Character) -> List<Piece> {
+  if character.detached is not none { return character.kept_pieces }
   :built(glyph) = builder.build(font.cell, font.components(character)).outcome
     else panic("the character is built")
   glyph.pieces

@@ -65,3 +65,15 @@ test "a dot in the last column of the widest drawing is thickened too" {
   ]
   expect objection(commands) == "dot touches stem"
 }
+
+test "a detached character is judged by where its accent was, however often it's detached" {
+  again = each("name Same", "detach x")
+  expect objection(stem_and_dot(4, 2) + ["detach x", "mark stem anchor side 3 1", again])
+    == "dot touches stem"
+  expect objection(stem_and_dot(5, 2) + ["detach x", "mark stem anchor side 2 1", again]) == ""
+}
+
+test "once it's attached, it's judged by its parts again" {
+  moved = stem_and_dot(4, 2) + ["detach x", "mark stem anchor side 3 1"]
+  expect objection(moved + [each("attach x", "define x stem dot")]) == ""
+}

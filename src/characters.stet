@@ -1,6 +1,7 @@
 // A character is a recipe that names its parts. Unless it's detached, its pixels aren't saved,
 // so they can't go stale.
 import unicode
+import ./glyph { Piece }
 import ./ink { Ink }
 import ./parts { Name }
 
@@ -15,6 +16,9 @@ pub type Recipe = List<Ingredient> where 1 <= it.size <= 1 + max_accents
 pub data Character {
   recipe: Recipe,
   detached: Ink? = none,  // The pixels that it had when it was detached from its parts.
+
+  // Which of those pixels came from each part. It's empty if an earlier version detached it.
+  kept_pieces: List<Piece> = [],
 }
 
 pub fn Character.has_part(self, name: Name) -> Bool { @recipe.any(it => it.part == name) }

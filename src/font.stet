@@ -190,7 +190,7 @@ pub fn Font.apply(edit self, request: Edit) {
     :mark(shape, mark) => @mark(shape, mark)
     :define(c, recipe) => @define(c, recipe)
     :detach(c) => @detach(c)
-    :attach(c) => @characters.put(c, Character { ..@character(c), detached: none })
+    :attach(c) => @characters.put(c, Character { ..@character(c), detached: none, kept_pieces: [] })
     :undefine(c) => {
       _ = @character(c)
       @characters.remove(c)
@@ -262,5 +262,8 @@ fn Font.detach(edit self, c: Char) {
   character = @character(c)
   :built(glyph) = builder.build(@cell, @components(character)).outcome
     else fail refusal.invalid("{label(c)} is unbuilt, so it has no pixels to keep")
-  @characters.put(c, Character { ..character, detached: glyph.ink })
+
+  // One that's already detached is built as a single piece, which would hide its accents.
+  if character.detached is not none { return }
+  @characters.put(c, Character { ..character, detached: glyph.ink, kept_pieces: glyph.pieces })
 }

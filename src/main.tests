@@ -1175,3 +1175,18 @@ test "thickening makes an accent touch its letter only if she allows it" {
     expect rows_in(send("ana", "export bold"), "U+013E") == "F0 C0 C0 C0"
   })
 }
+
+test "a detached character's accent is told from its letter, after redrawing and a power failure" {
+  with_server(() => {
+    draw_close_accents()
+    _ = send("ana", "detach ľ\ndetach ü")
+    for part in ["l", "caron", "u", "dieresis"] {
+      expect send("ana", "draw {part}\n#\nsave") == "OK saved"
+    }
+
+    power_loss()
+    start([])
+    expect send("later", "export bold") == caron_touches
+    expect rows_in(send("later", "export bold draft"), "U+00FC") == "F0 00 F0 F0"
+  })
+}
