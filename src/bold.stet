@@ -1,9 +1,9 @@
 // Decides which characters can be thickened. The bold face is only ever exported, and never saved.
 import ./builder
-import ./characters { Character }
+import ./characters { Character, Recipe }
 import ./font { Font }
 import ./glyph { Piece }
-import ./ink { Dot, Scale }
+import ./ink { Dot, Ink, Scale }
 import ./survey { Look, Survey }
 
 // Each character's regular look, except that one that can't be thickened is unbuilt.
@@ -23,15 +23,26 @@ fn look_of(font: Font, character: Character, scale: Scale) -> Look {
 
   // Scaling widens every gap to two dots or more, and thickening fills only one.
   if scale > 1 { return regular }
-  (accent, other) = find_contact(pieces_of(font, character)) else return regular
+
+  pieces = pieces_of(font, character) else {
+    if not might_touch(character.recipe, ink) { return regular }
+    return :unbuilt("an accent might touch, and its parts no longer show where that is", none)
+  }
+
+  (accent, other) = find_contact(pieces) else return regular
   :unbuilt("{character.recipe[accent].part} touches {character.recipe[other].part}", none)
 }
 
-fn pieces_of(font: Font, character: Character) -> List<Piece> {
-  if character.detached is not none { return character.kept_pieces }
-  :built(glyph) = builder.build(font.cell, font.components(character)).outcome
-    else panic("the character is built")
-  glyph.pieces
+// Which of a built character's dots came from each part. That's unknown only if it was detached
+// before its pieces were kept, and its parts no longer give its pixels.
+fn pieces_of(font: Font, character: Character) -> List<Piece>? {
+  if character.detached is not none and not character.kept_pieces.is_empty() {
+    return character.kept_pieces
+  }
+
+  components = font.components(Character { recipe: character.recipe })
+  :built(glyph) = builder.build(font.cell, components).outcome else return none
+  if character.detached is none or character.detached == glyph.ink { glyph.pieces } else { none }
 }
 
 // The indexes of an accent, and of an earlier piece that it mustn't touch but would in bold.
@@ -47,4 +58,12 @@ fn find_contact(pieces: [Piece]) -> (Size, Size)? {
   }
 
   none
+}
+
+// Any separate patch of the ink might be an accent. Two accents with `:touch` can even make one
+// patch of pieces that mustn't meet.
+fn might_touch(recipe: Recipe, ink: Ink) -> Bool {
+  touching = recipe.count(ingredient => ingredient.may_touch)
+  has_free_accent = recipe.size > 1 + touching
+  touching > 1 or (has_free_accent and ink.thickened().count_patches() < ink.count_patches())
 }

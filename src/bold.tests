@@ -77,3 +77,41 @@ test "once it's attached, it's judged by its parts again" {
   moved = stem_and_dot(4, 2) + ["detach x", "mark stem anchor side 3 1"]
   expect objection(moved + [each("attach x", "define x stem dot")]) == ""
 }
+
+// The same, for an x that an earlier version detached after `before`.
+fn objection_to_old(before: [Text], after: [Text], scale: Scale = 1) -> Text {
+  var font = Font()
+  apply(edit font, before.map(command => command[..]) + ["detach x"])
+  character = Character { ..font.character('x'), kept_pieces: [] }
+  apply(edit font, after.map(command => command[..]))
+  if look_of(font, character, scale) is :unbuilt(reason, _) { reason } else { "" }
+}
+
+const unsure = "an accent might touch, and its parts no longer show where that is"
+
+test "without kept pieces, its parts show where its accent is, so long as they give its pixels" {
+  expect objection_to_old(stem_and_dot(4, 2), []) == "dot touches stem"
+
+  dieresis = stem_and_dot(2, 5) + ["draw dot; #.#; hook side 0 0"]
+  expect objection_to_old(dieresis, []) == ""
+  expect objection_to_old(dieresis, ["mark stem at 3 1"]) == unsure
+}
+
+test "without kept pieces or its parts, any separate patch might be an accent" {
+  redrawn: List<Text> = [each("mark stem anchor side 3 3", "draw stem; #")]
+  expect objection_to_old(stem_and_dot(4, 2), redrawn) == unsure
+  expect objection_to_old(stem_and_dot(4, 2), redrawn, 2) == ""
+  expect objection_to_old(stem_and_dot(5, 2), redrawn) == ""
+  expect objection_to_old(stem_and_dot(4, 2, "dot:touch"), redrawn) == ""
+  expect objection_to_old(["draw stem; #.#", "define x stem"], ["draw stem; #"]) == ""
+}
+
+test "without kept pieces, a chain of :touch doesn't hide an accent that would meet the letter" {
+  chain: List<Text> = [
+    "draw base; #; anchor side 1 0",
+    "draw link; #; hook side 0 0; anchor side 1 0",
+    "define x base link:touch link:touch",
+  ]
+  expect objection(chain) == "link touches base"
+  expect objection_to_old(chain, ["draw base; #"]) == unsure
+}

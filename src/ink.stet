@@ -182,3 +182,32 @@ fn rows_touch(row: u32, other: u32) -> Bool {
 
   (row & (other | (other <<% 1) | (other >> 1))) != 0
 }
+
+// A patch is dots that are joined to one another at sides or corners.
+pub fn Ink.count_patches(self) -> Size {
+  var rest = self, count: Size = 0
+  for y in 0..max_height {
+    while rest.rows[y] != 0 {
+      rest.erase_patch(rest.rows[y].trailing_zeros(), y)
+      count += 1
+    }
+  }
+
+  count
+}
+
+fn Ink.erase_patch(edit self, start_x: Int, start_y: Int) {
+  var places: List<(Int, Int)> = [(start_x, start_y)]
+  while places.pop() is some((x, y)) {
+    if not @is_inked(x, y) { continue }
+    @rows[y] ^= u32(1) << x
+    for down in -1..=1 {
+      for across in -1..=1 { places.push((x + across, y + down)) }
+    }
+  }
+}
+
+expect Ink {}.count_patches() == 0
+  and Ink { rows: [u32.max_value(); max_height] }.count_patches() == 1
+
+expect Ink.from_rows(["#.#.#", "#.#..", ".#..#"]).count_patches() == 3
