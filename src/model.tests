@@ -50,7 +50,13 @@ type Step =
   | baseline(RowNumber)
 
 data ModelShape { dots: Dots, at: Spot, anchors: Map<Side, Spot>, hook: (Side, Spot)? }
-data ModelCharacter { parts: List<PartId>, touches: List<Bool>, kept: Dots? = none }
+
+data ModelCharacter {
+  parts: List<PartId>,
+  touches: List<Bool>,
+  kept: Dots? = none,
+  kept_layers: List<Layer> = [],
+}
 
 data Model {
   width: Int = 8,
@@ -118,23 +124,26 @@ fn hang(mains: [ModelShape], shapes: [ModelShape]) -> List<Layer>? {
   layers
 }
 
-fn Model.stack(self, layers: [Layer], touches: [Bool]) -> Dots? {
+fn Model.fits(self, layers: [Layer], touches: [Bool]) -> Bool {
   for i, layer in layers {
-    if not @holds(layer.dots) { return none }
+    if not @holds(layer.dots) { return false }
     for j in 0..i {
-      if touch(layer.dots, layers[j].dots) and not (touches[i] and layer.host == j) { return none }
+      if touch(layer.dots, layers[j].dots) and not (touches[i] and layer.host == j) { return false }
     }
   }
 
-  Set.of(layers.flat_map(layer => copy layer.dots)).keys().sorted()
+  true
 }
 
 // The first fit that begins with the shapes chosen so far.
-fn Model.first_fit(self, character: ModelCharacter, chosen: [ModelShape]) -> Dots? {
-  part = character.parts.get(chosen.size)
-    else return @stack(try hang(@mains(character), chosen), character.touches)
+fn Model.first_fit(self, character: ModelCharacter, chosen: [ModelShape]) -> List<Layer>? {
+  part = character.parts.get(chosen.size) else {
+    layers = try hang(@mains(character), chosen)
+    return if @fits(layers, character.touches) { layers } else { none }
+  }
+
   for _, shape in @shapes[part] {
-    if @first_fit(character, chosen + [shape]) is some(dots) { return dots }
+    if @first_fit(character, chosen + [shape]) is some(layers) { return layers }
   }
 
   none
@@ -145,9 +154,13 @@ fn Model.mains(self, character: ModelCharacter) -> List<ModelShape> {
 }
 
 fn Model.pixels(self, id: CharId) -> Dots? {
+  Set.of((try @layers(id)).flat_map(layer => copy layer.dots)).keys().sorted()
+}
+
+fn Model.layers(self, id: CharId) -> List<Layer>? {
   character = try @characters.get(id)
   if character.kept is some(dots) {
-    return if @holds(dots) { dots } else { none }
+    return if @holds(dots) { character.kept_layers } else { none }
   }
 
   mains = @mains(character)
@@ -192,8 +205,9 @@ fn Model.take_step(edit self, step: Step) -> Bool {
     }
     :undefine(id) => return @characters.swap_remove(id) is not none
     :detach(id) => {
-      dots = @pixels(id) else return false
-      @characters[id].kept = dots
+      layers = @layers(id) else return false
+      @characters[id].kept = @pixels(id)
+      @characters[id].kept_layers = layers
     }
     :attach(id) => {
       edit character = @characters.get(id) else return false
@@ -363,7 +377,7 @@ type Action =
   | confirm
   | cancel
   | cancel_drawing
-  | export(Scale, is_draft: Bool)
+  | export(Scale, is_draft: Bool, is_bold: Bool)
 
 // A reply's lines, each with single spaces between its words, and without any reason for a fault.
 type Answer = List<Text>
@@ -387,7 +401,7 @@ fn Desk.act(edit self, edit saved: Model, action: Action) -> Answer {
       nothing_saved
     }
     :cancel_drawing => nothing_saved
-    :export(scale, is_draft) => saved.export(scale, is_draft)
+    :export(scale, is_draft, is_bold) => saved.export(scale, is_draft, is_bold)
   }
 }
 
@@ -495,31 +509,60 @@ fn Model.leaves_alone(self, id: CharId, step: Step) -> Bool {
 
 fn code_of(id: CharId) -> Text { "U+00{Int(char_of(id)).hex(2).upper_ascii()}" }
 
+// The dots of the file that bold makes of these.
+fn thickened(dots: Dots, scale: Int) -> Dots {
+  var found = Dots()
+  for (x, y) in dots {
+    for down in 0..scale {
+      for across in 0..=scale { found.push((x * scale + across, y * scale + down)) }
+    }
+  }
+
+  found
+}
+
+// A character's rows in the file. In bold it has to fit by the same rules, once it's thickened.
+fn Model.exported(self, id: CharId, scale: Int, is_bold: Bool) -> List<Text>? {
+  if is_bold {
+    layers = (try @layers(id)).map(layer => Layer { ..layer, dots: thickened(layer.dots, scale) })
+    scaled = Model { width: @width * scale, height: @height * scale }
+    if not scaled.fits(layers, @characters[id].touches) { return none }
+  }
+
+  @hex_rows(try @pixels(id), scale, is_bold)
+}
+
+fn Model.hex_rows(self, dots: Dots, scale: Int, is_bold: Bool) -> List<Text> {
+  List.filled_by(@height * scale, y => in_hex(row_of(dots, y / scale, @width), scale, is_bold))
+}
+
 // The whole reply to `export`. The model never defines a space, or has a blank character.
-fn Model.export(self, scale: Int, is_draft: Bool) -> Answer {
+fn Model.export(self, scale: Int, is_draft: Bool, is_bold: Bool) -> Answer {
   baseline = @baseline else return refused
   if not @holds([(0, baseline)]) { return refused }
 
-  var comments = List<Text>(), entries = @entry("U+0020", 32, [], scale), left_out = 0, count = 1
+  var entries = @entry("U+0020", 32, @hex_rows([], scale, is_bold), scale)
+  var comments = List<Text>(), left_out = 0, count = 1
   for id in CharId.all.filter(id => @characters.has(id)) {
-    dots = @pixels(id) else {
+    rows = @exported(id, scale, is_bold) else {
       if not is_draft { return refused }
       comments.push("COMMENT {code_of(id)} is unbuilt and left out")
       left_out += 1
       continue
     }
 
-    if CharId.all.first_where(other => @pixels(other) == dots) is some(lowest) and lowest != id {
+    first = CharId.all.first_where(other => @exported(other, scale, is_bold) == rows)
+    if first is some(lowest) and lowest != id {
       comments.push("COMMENT {code_of(id)} is identical to {code_of(lowest)}")
     }
 
-    entries.append(@entry(code_of(id), Int(char_of(id)), dots, scale))
+    entries.append(@entry(code_of(id), Int(char_of(id)), rows, scale))
     count += 1
   }
 
   (width, height, descent) = (@width * scale, @height * scale, @descent(scale))
   name = @title?.name else "Untitled"
-  header: Answer = [
+  var header: Answer = [
     "FONT -misc-{name}-Medium-R-Normal--{height}-{height}0-72-72-C-{width}0-ISO10646-1",
     "SIZE {height} 72 72",
     "FONTBOUNDINGBOX {width} {height} 0 {-descent}",
@@ -535,6 +578,12 @@ fn Model.export(self, scale: Int, is_draft: Bool) -> Answer {
     "ENDPROPERTIES",
     "CHARS {count}",
   ]
+  if is_bold {
+    header[0] = header[0].replace("-Medium-", "-Bold-")
+    header[3] = "STARTPROPERTIES 9"
+    header.insert(5, "WEIGHT_NAME \"Bold\"")
+  }
+
   status = "OK exported {count}, left out {left_out}, identical {comments.size - left_out}"
   ["STARTFONT 2.1"] + comments + header + entries + ["ENDFONT", status]
 }
@@ -543,8 +592,8 @@ fn Model.descent(self, scale: Int) -> Int {
   (@height - 1 - (@baseline else panic("an export has a baseline"))) * scale
 }
 
-fn Model.entry(self, code: Str, encoding: Int, dots: Dots, scale: Int) -> List<Text> {
-  var lines: Answer = [
+fn Model.entry(self, code: Str, encoding: Int, rows: [Text], scale: Int) -> List<Text> {
+  lines: Answer = [
     "STARTCHAR {code}",
     "ENCODING {encoding}",
     "SWIDTH {1_000 * @width / @height} 0",
@@ -552,16 +601,13 @@ fn Model.entry(self, code: Str, encoding: Int, dots: Dots, scale: Int) -> List<T
     "BBX {@width * scale} {@height * scale} 0 {-@descent(scale)}",
     "BITMAP",
   ]
-  for y in 0..@height {
-    lines.append(List.filled(scale, in_hex(row_of(dots, y, @width), scale)))
-  }
-
-  lines + ["ENDCHAR"]
+  lines + rows + ["ENDCHAR"]
 }
 
 // Turns a row of # and . into a BDF row.
-fn in_hex(row: Str, scale: Int) -> Text {
-  binary = row.replace("#", "1".repeat(scale)).replace(".", "0".repeat(scale))
+fn in_hex(row: Str, scale: Int, is_bold: Bool = false) -> Text {
+  var binary = row.replace("#", "1".repeat(scale)).replace(".", "0".repeat(scale))
+  if is_bold { binary = binary.replace("10", "11") }
   padded = binary.pad_end(binary.size.round_up(8), '0')
   padded.bytes.chunks(8)
     .map(byte => {
@@ -577,7 +623,7 @@ fn request_for(action: Action) -> Request {
     :confirm => :confirm
     :cancel => :cancel
     :cancel_drawing => :discard_drawing
-    :export(scale, is_draft) => :ask(:export(export.Options { scale, is_draft }))
+    :export(scale, is_draft, is_bold) => :ask(:export(export.Options { scale, is_draft, is_bold }))
   }
 }
 
@@ -633,7 +679,10 @@ test "whatever two designers send, each edit waits until it's saved with the res
   }
 
   var ending = Designer.all.flat_map(designer => List.filled(2, (designer, Action.confirm)))
-  ending.extend([(Designer.ana, Action.send(:baseline(4))), (Designer.ana, Action.export(2, true))])
+  ending.push((Designer.ana, Action.send(:baseline(4))))
+  for (scale, is_bold) in [(2, false), (1, true), (2, true)] {
+    ending.push((Designer.ana, Action.export(scale, true, is_bold)))
+  }
 
   with saved_state.Store = database.open_in("data") {
     var model = Model {}, desks = [Desk {}, Desk {}], sessions = [Session(), Session()]
@@ -667,5 +716,38 @@ test "in any cell, an export has the rows that show prints" (
     start = file.find("STARTCHAR U+0078") else panic("x is in the file")
     expect file[start + 6..file.size - 3]
       == shown.flat_map(row => List.filled(scale, in_hex(row, scale)))
+  }
+}
+
+test "in any cell, a bold export thickens the rows that show prints, unless they reach its edge" (
+  cell: Cell,
+  dots: [u32; 64],
+  scale: Scale,
+  is_detached: Bool,
+) {
+  for size in [cell, Cell { width: 32, height: 64 }] {
+    for width in [size.width, max(size.width - 1, 1)] {
+      var font = Font()
+      rows = Ink { rows: dots }.to_rows(width, size.height).join(";")
+      apply(edit font, [
+        "cell {size.width} {size.height}",
+        "baseline 0",
+        "draw p;{rows}",
+        "define x p",
+      ])
+      if is_detached { apply(edit font, ["detach x", "draw p; #"]) }
+
+      shown = answer_in(queries.answer(font, :show('x')))[2..][..size.height].map(row => copy row)
+      query: protocol.Query = :export(export.Options { scale, is_bold: true })
+      if shown.any(row => row.ends_with("#")) {
+        expect queries.answer(font, query) fails Refusal { kind: :unbuilt, .. }
+        continue
+      }
+
+      file = answer_in(queries.answer(font, query))
+      start = file.find("STARTCHAR U+0078") else panic("x is in the file")
+      expect file[start + 6..file.size - 3]
+        == shown.flat_map(row => List.filled(scale, in_hex(row, scale, is_bold: true)))
+    }
   }
 }
