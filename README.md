@@ -67,7 +67,7 @@ For more to play with, load the demo into a server with no data, and try `proof 
 | `part PART` | Prints a part's shapes, ready to edit and paste back. |
 | `check` | Lists the characters that are unbuilt, and those with identical pixels. |
 | `proof [TEXT]` | Prints the text, or the whole font, and ranks its 20 most alike pairs. |
-| `export [2x\|3x\|4x] [draft]` | Prints the font as a BDF file. |
+| `export [2x\|3x\|4x] [bold] [draft]` | Prints the font, or a bold face made from it, as a BDF file. |
 | `list`, `help`, `quit` | Lists the font, lists the commands, or closes the connection. |
 
 A SHAPE is a part's main shape, such as `A`, or an alternate, such as `A/short`. A CHAR is a character, or a code such as `U+0020`. Blank lines and lines that begin with `//` are skipped.
@@ -96,28 +96,42 @@ While a preview is waiting on your connection:
 A cell or a drawing can be 32 by 64. A font can have 4,096 parts and 4,096 characters, a part 3 alternates, a shape 16 anchors, and a character 3 accents. Up to 1,000 edits can wait in one preview, and any more are refused.
 
 ## Taking the font out
-Set the `baseline`, and then run this in a shell. It shows the reply's last line, and replaces pampa.bdf only if the whole export arrived.
+Set the `baseline`, and then run this in a shell. It saves the regular face as pampa.bdf, and the bold one beside it as pampa-bold.bdf. For each, it shows the reply's last line, and replaces the file only if the whole export arrived.
 
-    bash -c 'exec 3<>/dev/tcp/127.0.0.1/7070 && printf "export\nquit\n" >&3 && cat <&3' |
-      awk '/^  / { print substr($0, 3) > "pampa.bdf.part"; next }
-        { last = $0; exit }
-        END {
-          print (last ~ /^(OK|ERR) / ? last : "the reply was cut short")
-          exit (last !~ /^OK exported .* identical [0-9]+$/)
-        }' &&
-      mv pampa.bdf.part pampa.bdf
+    save_face() {
+      bash -c 'exec 3<>/dev/tcp/127.0.0.1/7070 && printf "%s\nquit\n" "$0" >&3 && cat <&3' "$1" |
+        awk -v part="$2.part" '/^  / { print substr($0, 3) > part; next }
+          { last = $0; exit }
+          END {
+            print (last ~ /^(OK|ERR) / ? last : "the reply was cut short")
+            exit (last !~ /^OK exported .* identical [0-9]+$/)
+          }' &&
+        mv "$2.part" "$2"
+    }
+    save_face "export" pampa.bdf &&
+      save_face "export bold" pampa-bold.bdf
+
+For another size, give both the same scale, as in `"export 2x"` and `"export bold 2x"`.
 
 `export` prints the saved font as it stood at one moment, and changes nothing. The reply's indented lines are the file, in ASCII.
 - Each character has its whole cell. If you haven't defined U+0020, the file gets a blank one. An unnamed font is called Untitled.
 - `export 2x`, `3x` or `4x` makes each dot a square of that side, for dense screens.
-- `export draft` leaves out the unbuilt characters. It combines with a scale, in either order.
+- `export bold` inks the dot to the right of each dot too, after any scaling. It has the same family name, cell and baseline as the regular face.
+- `export draft` leaves out the unbuilt characters. It combines with `bold` and a scale, in any order.
 - Comments at the top name each character that's left out, and each that has the same pixels as a lower one.
 - The last line, such as `OK exported 4, left out 2, identical 1`, counts the characters in the file and each kind of comment.
+
+Thickening never cuts off a dot, or makes an accent touch where you didn't allow it. Such a character is unbuilt in bold, though `show`, `proof` and `check` go on describing the regular face:
+- If it has ink in the cell's last column, move it left or widen the cell.
+- If an accent is only one column from its letter or another accent, move it, or use a scale. `:touch` lets it meet what it hangs from.
+- If it was detached before this program had bold, and its parts have changed since, nothing says which dots are its accent. Then it's unbuilt if an accent might touch. Use a scale, or attach it.
+
+Thickening can also make two characters identical, such as `#.#` and `###`. The bold file's comments name those too.
 
 A refused export prints none of the file. It gets the first of these that applies:
 1. `ERR invalid`, for any other word, a repeated word or two scales.
 2. `ERR baseline`, if there's none, or the cell no longer has its row.
-3. `ERR unbuilt`, if a character is unbuilt and you didn't say `draft`.
+3. `ERR unbuilt`, if a character is unbuilt in that face and you didn't say `draft`.
 4. `ERR busy`, if memory is short.
 
 ## What's proved

@@ -1,5 +1,5 @@
 #!/usr/bin/env python3
-"""Runs README.md's command for saving an export, on the demo and on replies that are cut short.
+"""Runs README.md's command for saving both faces, on the demo and on replies that are cut short.
 
 The test runner sets PROGRAM.
 """
@@ -11,6 +11,8 @@ from pathlib import Path
 
 PROJECT = Path(__file__).resolve().parent.parent
 SAVED = Path("pampa.bdf")
+BOLD = Path("pampa-bold.bdf")
+EXPORTED = "OK exported 34, left out 0, identical 0\n"
 
 
 def save_export(port):
@@ -29,15 +31,16 @@ def send(port, requests):
         return connection.makefile("rb").read().removesuffix(b"OK bye\n")
 
 
-def save_from(reply):
-    """Runs the command against a server that sends just these bytes."""
+def save_from(*replies):
+    """Runs the command against a server that sends just these bytes, to each connection in turn."""
     with socket.create_server(("127.0.0.1", 0)) as listener:
         listener.settimeout(60)
 
         def answer():
-            with listener.accept()[0] as connection:
-                connection.makefile("rb").read(len("export\nquit\n"))
-                connection.sendall(reply)
+            for request, reply in zip(["export", "export bold"], replies):
+                with listener.accept()[0] as connection:
+                    connection.makefile("rb").read(len(f"{request}\nquit\n"))
+                    connection.sendall(reply)
 
         thread = threading.Thread(target=answer)
         thread.start()
@@ -48,13 +51,23 @@ def save_from(reply):
 
 def check(port):
     send(port, (PROJECT / "demo/pampa.txt").read_bytes())
-    assert save_export(port) == ("OK exported 34, left out 0, identical 0\n", True)
+    assert save_export(port) == (EXPORTED * 2, True)
     lines = SAVED.read_text(encoding="ascii").splitlines()
     assert 'FAMILY_NAME "Pampa"' in lines and "FONTBOUNDINGBOX 6 11 0 -2" in lines
     rows = lines[lines.index("STARTCHAR U+00F1") + 6:][:12]
     assert rows == "00 68 90 00 B0 C8 88 88 88 00 00 ENDCHAR".split()
     assert [f"  {line}" for line in lines] == send(port, b"export\n").decode().splitlines()[:-1]
-    earlier = SAVED.read_bytes()
+    earlier, earlier_bold = SAVED.read_bytes(), BOLD.read_bytes()
+
+    assert sorted(Path().glob("pampa*")) == [BOLD, SAVED]
+    assert b'WEIGHT_NAME "Bold"' in earlier_bold and b"WEIGHT_NAME" not in earlier
+    bold_reply = send(port, b"export bold\n")
+    assert [b"  " + line for line in earlier_bold.splitlines()] == bold_reply.splitlines()[:-1]
+
+    # The regular face arrives, but only half of the bold one does.
+    halves = send(port, b"export\n"), bold_reply[:len(bold_reply) // 2]
+    assert save_from(*halves) == (EXPORTED + "the reply was cut short\n", False)
+    assert BOLD.read_bytes() == earlier_bold
 
     # Another export stops at each of these points.
     reply = send(port, b"export 2x\n")
@@ -73,6 +86,7 @@ def check(port):
     send(port, b"cell 6 11\nconfirm\nname Other\n")
     assert save_export(port)[1]
     assert SAVED.read_bytes() == earlier.replace(b"Pampa", b"Other")
+    assert BOLD.read_bytes() == earlier_bold.replace(b"Pampa", b"Other")
 
 
 def main():
