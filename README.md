@@ -157,11 +157,12 @@ Previews and saving:
 - An edit gets `OK saved` only once the store has accepted it, and no request makes more than one change to the store.
 
 Exporting:
-- An export is of one saved font. It has each built character once, in order of code, and no others but the blank space. Unless it's a draft, it's refused if any character is unbuilt. It's also refused if the cell has no baseline. That these come before `ERR busy` is only tested.
-- A character's hex rows have exactly the dots that it's built with, each a square at the scale, with none cut off. That `show` prints those same dots is only tested.
-- There's a comment for each unbuilt character, and no other is called left out. Of any two identical characters in the file, one's comment names the other, or both name the same lowest one. There are no false pairs.
-- The file has all of those characters and comments. The wording of the comments, the header, the sizes before each character's rows and the counts in the last line are only tested. So is the shell command.
+- An export is of one saved font. It has each character that's built in its face once, in order of code, and no others but the blank space. Unless it's a draft, it's refused if any character is unbuilt in that face. It's also refused if the cell has no baseline. That these come before `ERR busy` is only tested.
+- A character's hex rows have exactly the dots that it's built with, each a square at the scale, with none cut off. In bold they have those regular dots and the file's dot to the right of each, and no others, again with none cut off. That `show` prints the regular dots is only tested.
+- A character that follows its parts is built in bold just when it's built in the regular face, has no ink in the last column, and has no accent that would touch what it may not at that scale. The same goes for a detached one, so long as the pieces kept with it make up its pixels, and detaching keeps just such pieces. Accents in a character that was detached before this program had bold are only tested.
+- There's a comment for each unbuilt character, and no other is called left out. Of any two identical characters in the file, one's comment names the other, or both name the same lowest one. There are no false pairs. Identical means having the same dots in that file, after scaling and thickening.
+- The file has all of those characters and comments. The wording of the comments, the header, the sizes before each character's rows and the counts in the last line are only tested, and so is that both faces have the same sizes and baseline. So is the shell command.
 
 The proofs are about requests that finish, and take the store's word that it keeps a change that it accepts, and none of one that fails. That this holds through a crash or a full disk is tested by simulation.
 
-Every save checks, at run time, that each character's parts exist. The rest is only tested, including parsing, pictures, the ranking and clients that edit at once. The ranking is compared with a plain model. So are sessions of two designers, with every kind of edit and accents above and below, where the model reads each reply's pictures and warnings, and writes each export in full. slow/largest.py times a font at its quotas, and test/small_machine.py edits and exports one in 64 MB of memory.
+Every save checks, at run time, that each character's parts exist. The rest is only tested, including parsing, pictures, the ranking and clients that edit at once. The ranking is compared with a plain model. So are sessions of two designers, with every kind of edit and accents above and below, where the model reads each reply's pictures and warnings, and writes each export in full, in both faces. slow/largest.py times a font at its quotas, and test/small_machine.py edits and exports one in 64 MB of memory.

@@ -1,6 +1,6 @@
 // Prints an export as a file in the Glyph Bitmap Distribution Format, version 2.1.
 import ./characters { code }
-import ./export { Bitmap, Comment, Contents }
+import ./export { Bitmap, Comment, Contents, is_in_file }
 import ./ink { Ink, Scale }
 import ./reply { Reply, indented }
 
@@ -137,7 +137,7 @@ fn character_lines(bitmap: Bitmap, metrics: Metrics) -> List<Text> {
   lines
 }
 
-// A row is the fewest whole bytes that hold the width, and each dot of the ink is a square.
+// A row is the fewest whole bytes that hold the width.
 spec fn is_printed(row: Str, ink: Ink, y: Int, metrics: Metrics) -> Bool {
   row.size % 2 == 0
     and metrics.width <= 4 * row.size < metrics.width + 8
@@ -145,8 +145,9 @@ spec fn is_printed(row: Str, ink: Ink, y: Int, metrics: Metrics) -> Bool {
 }
 
 spec fn is_digit_of(digit: u8, ink: Ink, x: Int, y: Int, metrics: Metrics) -> Bool {
-  digit is '0'..='9' | 'A'..='F'
-    and every i in 0..4 { has_dot(digit, i) == is_inked(ink, x + i, y, metrics) }
+  digit is '0'..='9' | 'A'..='F' and every i in 0..4 {
+    has_dot(digit, i) == is_in_file(ink, metrics.scale, metrics.is_bold, x + i, y)
+  }
 }
 
 // Whether a hex digit has the dot that's this far from its left.
@@ -159,7 +160,7 @@ spec fn has_dot(digit: u8, x: Int) -> Bool {
   }
 }
 
-fn hex_row(ink: Ink, y: Int, metrics: Metrics) -> Text {
+fn hex_row(ink: Ink, y: Size, metrics: Metrics) -> Text {
   claim is_printed(result, ink, y, metrics)
 
   var row = ""
@@ -169,7 +170,7 @@ fn hex_row(ink: Ink, y: Int, metrics: Metrics) -> Text {
 }
 
 // A digit holds the four dots from x on, with the leftmost in its highest bit.
-fn hex_digit(ink: Ink, x: Int, y: Int, metrics: Metrics) -> Ascii {
+fn hex_digit(ink: Ink, x: Size, y: Size, metrics: Metrics) -> Ascii {
   claim is_digit_of(result, ink, x, y, metrics)
 
   var value: u8 = 0
@@ -181,7 +182,9 @@ fn hex_digit(ink: Ink, x: Int, y: Int, metrics: Metrics) -> Ascii {
 }
 
 // Bold thickens by one dot of the file, whatever the scale.
-fn is_inked(ink: Ink, x: Int, y: Int, metrics: Metrics) -> Bool {
+fn is_inked(ink: Ink, x: Size, y: Size, metrics: Metrics) -> Bool {
+  claim result == is_in_file(ink, metrics.scale, metrics.is_bold, x, y)
+
   scale = metrics.scale
   ink.is_inked(x / scale, y / scale)
     or (metrics.is_bold and x > 0 and ink.is_inked((x - 1) / scale, y / scale))

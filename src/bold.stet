@@ -3,11 +3,24 @@ import ./builder
 import ./characters { Character, Recipe }
 import ./font { Font }
 import ./glyph { Piece }
-import ./ink { Dot, Ink, Scale }
+import ./ink { Cell, Dot, Ink, Scale }
 import ./survey { Look, Survey }
 
 // Each character's regular look, except that one that can't be thickened is unbuilt.
 pub fn looks(font: Font, scale: Scale) -> Survey {
+  claim every c: Char { result.has(c) == (font.characters.row(c) is not none) }
+  claim every c, look in result {
+    font.characters.row(c) is some(character) and look == look_of(font, character, scale)
+  }
+
+  claim every c, look in result {
+    if look.ink() is some(ink) {
+      has_room(ink, font.cell)
+        and font.characters.row(c) is some(character)
+        and survey.look_of(font, character).ink() == ink
+    }
+  }
+
   var found = Survey()
   for (c, character) in font.characters.all().to_list() {
     found[c] = look_of(font, character, scale)
@@ -17,6 +30,27 @@ pub fn looks(font: Font, scale: Scale) -> Survey {
 }
 
 fn look_of(font: Font, character: Character, scale: Scale) -> Look {
+  // It has its regular ink or none, and no dot that bold adds is outside the cell.
+  claim if result.ink() is some(ink) {
+    survey.look_of(font, character).ink() == ink and has_room(ink, font.cell)
+  }
+
+  // One that follows its parts is built just when it has room, and no accent touches what it may
+  // not.
+  claim if character.detached is none
+      and builder.build(font.cell, font.components(character)).outcome is :built(built) {
+    (result.ink() is not none)
+      == (has_room(built.ink, font.cell) and stay_apart(built.pieces, scale))
+  }
+
+  // So is one that's detached, going by the pieces that were kept with its pixels.
+  claim if character.detached is some(kept)
+      and not character.kept_pieces.is_empty()
+      and is_made_of(kept, character.kept_pieces, font.cell) {
+    (result.ink() is not none)
+      == (has_room(kept, font.cell) and stay_apart(character.kept_pieces, scale))
+  }
+
   regular = survey.look_of(font, character)
   ink = regular.ink() else return regular
   if not ink.fits(Dot { x: 1, y: 0 }, font.cell) { return :unbuilt("it leaves the cell", none) }
@@ -47,11 +81,11 @@ fn pieces_of(font: Font, character: Character) -> List<Piece>? {
 
 // The indexes of an accent, and of an earlier piece that it mustn't touch but would in bold.
 fn find_contact(pieces: [Piece]) -> (Size, Size)? {
-  // A piece is put in the cell first, since its own drawing may have no column to spare.
-  layers = pieces.map(piece => piece.ink.moved(piece.at).thickened())
+  claim if every piece in pieces { is_in_grid(piece) } { (result is none) == stay_apart(pieces, 1) }
+
   for index, piece in pieces {
     for earlier in 0..index {
-      if piece.may_touch != earlier and layers[index].touches(layers[earlier]) {
+      if piece.may_touch != earlier and touch_in_bold(piece, pieces[earlier]) {
         return (index, earlier)
       }
     }
@@ -60,10 +94,85 @@ fn find_contact(pieces: [Piece]) -> (Size, Size)? {
   none
 }
 
+fn touch_in_bold(piece: Piece, other: Piece) -> Bool {
+  claim if is_in_grid(piece) and is_in_grid(other) { result == meet(piece, other, 1) }
+
+  layer = thickened(piece)
+  other_layer = thickened(other)
+  prove if is_in_grid(piece) {
+    every x: Int, y: Int {
+      if piece.covers(x, y) { layer.has(x, y) and layer.has(x + 1, y) }
+    }
+  }
+
+  prove if is_in_grid(other) {
+    every x: Int, y: Int {
+      if other.covers(x, y) { other_layer.has(x, y) and other_layer.has(x + 1, y) }
+    }
+  }
+
+  layer.touches(other_layer)
+}
+
+// A piece is put in the cell first, since its own drawing may have no column to spare.
+fn thickened(piece: Piece) -> Ink {
+  claim if is_in_grid(piece) {
+    every x: Int, y: Int {
+      result.has(x, y) == (piece.covers(x, y) or piece.covers(x - 1, y))
+    }
+  }
+
+  piece.ink.moved(piece.at).thickened()
+}
+
 // Any separate patch of the ink might be an accent. Two accents with `:touch` can even make one
 // patch of pieces that mustn't meet.
 fn might_touch(recipe: Recipe, ink: Ink) -> Bool {
   touching = recipe.count(ingredient => ingredient.may_touch)
   has_free_accent = recipe.size > 1 + touching
   touching > 1 or (has_free_accent and ink.thickened().count_patches() < ink.count_patches())
+}
+
+// ## What the claims mean
+
+// Each dot is in the cell, and so is the one to its right.
+pub spec fn has_room(ink: Ink, cell: Cell) -> Bool {
+  every x: Int, y: Int {
+    if ink.has(x, y) { cell.has(x, y) and cell.has(x + 1, y) }
+  }
+}
+
+// The piece and the dots that bold adds to it are inside the largest cell.
+spec fn is_in_grid(piece: Piece) -> Bool {
+  every x: Int, y: Int {
+    if piece.covers(x, y) { 0 <= x < ink.max_width - 1 and 0 <= y < ink.max_height }
+  }
+}
+
+// This holds of every Glyph.
+spec fn is_made_of(ink: Ink, pieces: [Piece], cell: Cell) -> Bool {
+  glyph.fit_together(cell, pieces) and every x: Int, y: Int {
+    ink.has(x, y) == any piece in pieces { piece.covers(x, y) }
+  }
+}
+
+spec fn stay_apart(pieces: [Piece], scale: Scale) -> Bool {
+  every i in 0..pieces.size, earlier in 0..i {
+    if meet(pieces[i], pieces[earlier], scale) { pieces[i].may_touch == earlier }
+  }
+}
+
+// Whether the two touch in the bold file. There a dot is `scale` high, and one more than that wide.
+spec fn meet(piece: Piece, other: Piece, scale: Scale) -> Bool {
+  any x: Int, y: Int, other_x: Int, other_y: Int {
+    piece.covers(x, y)
+      and other.covers(other_x, other_y)
+      and runs_meet(scale * x, scale * other_x, scale + 1)
+      and runs_meet(scale * y, scale * other_y, scale)
+  }
+}
+
+// Two runs of dots with this length overlap, or have no gap between them.
+spec fn runs_meet(start: Int, other_start: Int, length: Int) -> Bool {
+  start <= other_start + length and other_start <= start + length
 }

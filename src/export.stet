@@ -2,7 +2,7 @@
 import ./bold
 import ./characters { label }
 import ./font { Font, FontName }
-import ./ink { Cell, Ink, Row, Scale }
+import ./ink { Cell, Ink, Row, Scale, max_height, max_width }
 import ./refusal { Refusal }
 import ./survey { Survey }
 
@@ -35,7 +35,10 @@ pub fn contents(font: Font, options: Options) -> Contents fails Refusal {
   }
 
   claim if succeeds {
-    result.cell == font.cell and result.baseline == font.baseline and result.scale == options.scale
+    result.cell == font.cell
+      and result.baseline == font.baseline
+      and result.scale == options.scale
+      and result.is_bold == options.is_bold
   }
 
   // It has each built character once, with its own pixels, and nothing else but a blank space.
@@ -65,6 +68,15 @@ pub fn contents(font: Font, options: Options) -> Contents fails Refusal {
   // None of their ink is outside the cell, where the file has no room for it.
   claim if succeeds {
     every bitmap in result.bitmaps { bitmap.ink.is_inside(result.cell) }
+  }
+
+  // In bold, each is still the regular character, and the cell has room for the dots that are
+  // added.
+  claim if succeeds and options.is_bold {
+    every bitmap in result.bitmaps {
+      bold.has_room(bitmap.ink, result.cell)
+        and if survey.of(font).get(bitmap.character) is some(look) { look.ink() == bitmap.ink }
+    }
   }
 
   // The comments name just the unbuilt characters as left out.
@@ -106,6 +118,43 @@ fn looks_of(font: Font, options: Options) -> Survey {
 // can fill a gap of one dot and make them so, but once they're scaled no gap is that narrow.
 fn Options.picture(self, ink: Ink) -> Ink {
   if @is_bold and @scale == 1 { ink.thickened() } else { ink }
+}
+
+// Whether the file has the dot at (x, y). Each dot of the ink is a square, and bold also has the
+// dots just to the right of those.
+pub spec fn is_in_file(ink: Ink, scale: Scale, is_bold: Bool, x: Int, y: Int) -> Bool {
+  is_in_square(ink, scale, x, y) or (is_bold and is_in_square(ink, scale, x - 1, y))
+}
+
+spec fn is_in_square(ink: Ink, scale: Scale, x: Int, y: Int) -> Bool {
+  x >= 0 and y >= 0 and ink.has(x / scale, y / scale)
+}
+
+// So the comments, which go by pictures, are about the very dots that the file has.
+pub proof fn pictures_match_the_file(options: Options, a: Ink, b: Ink) {
+  claim (options.picture(a) == options.picture(b))
+    == every x in 0..options.scale * max_width, y in 0..options.scale * max_height {
+      is_in_file(a, options.scale, options.is_bold, x, y)
+        == is_in_file(b, options.scale, options.is_bold, x, y)
+    }
+
+  spec scale = options.scale
+  spec is_bold = options.is_bold
+
+  // The file's last dot for each dot of the picture is that dot.
+  prove every x in 0..max_width, y in 0..max_height {
+    options.picture(a).has(x, y) == is_in_file(a, scale, is_bold, scale * x + scale - 1, scale * y)
+      and options.picture(b).has(x, y)
+        == is_in_file(b, scale, is_bold, scale * x + scale - 1, scale * y)
+  } by {
+    cases scale
+  }
+
+  if every x in 0..max_width, y in 0..max_height {
+    options.picture(a).has(x, y) == options.picture(b).has(x, y)
+  } {
+    ink.same_dots_are_equal(options.picture(a), options.picture(b))
+  }
 }
 
 spec fn is_unbuilt(looks: Survey, c: Char) -> Bool { looks.get(c) is some(:unbuilt(_, _)) }
@@ -218,11 +267,18 @@ fn comments_on(looks: Survey, codes: [Char], bitmaps: [Bitmap], options: Options
   claim names_lowest_twins(result, bitmaps, options)
 
   lowest = lowest_codes(bitmaps, options)
-  codes.filter_map(c => {
+  comments = codes.filter_map(c => {
     ink = looks[c].ink() else return Comment.left_out(c)
     first = lowest[options.picture(ink)]
     if first < c { Comment.twin(c, first) } else { none }
   })
+
+  prove every bitmap in bitmaps {
+    lowest.get(options.picture(bitmap.ink)) is some(first)
+      and (first == bitmap.character or comments.has(:twin(bitmap.character, first)))
+  }
+
+  comments
 }
 
 // The lowest character that has each picture.

@@ -185,6 +185,15 @@ pub fn Font.apply(edit self, request: Edit) {
       and built.ink.is_inside(@cell)
   }
 
+  // It also keeps the pieces that those pixels were made of, and detaching it again keeps the same.
+  claim if succeeds and request is :detach(c) {
+    (old @characters).row(c) is some(before)
+      and builder.build(@cell, (old self).components(before)).outcome is :built(built)
+      and @characters.row(c) is some(after)
+      and after.kept_pieces
+        == if before.detached is none { built.pieces } else { before.kept_pieces }
+  }
+
   match request {
     :draw(shape) => @draw(shape)
     :mark(shape, mark) => @mark(shape, mark)
@@ -264,6 +273,6 @@ fn Font.detach(edit self, c: Char) {
     else fail refusal.invalid("{label(c)} is unbuilt, so it has no pixels to keep")
 
   // One that's already detached is built as a single piece, which would hide its accents.
-  if character.detached is not none { return }
-  @characters.put(c, Character { ..character, detached: glyph.ink, kept_pieces: glyph.pieces })
+  kept_pieces = if character.detached is none { glyph.pieces } else { character.kept_pieces }
+  @characters.put(c, Character { ..character, detached: glyph.ink, kept_pieces })
 }

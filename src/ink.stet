@@ -156,7 +156,13 @@ pub fn Ink.union(self, other: Ink) -> Ink {
 }
 
 // Adds the dot to the right of each. Like `moved`, this drops what leaves the largest grid.
-pub fn Ink.thickened(self) -> Ink { @union(@moved(Dot { x: 1, y: 0 })) }
+pub fn Ink.thickened(self) -> Ink {
+  claim every x: Int, y: Int {
+    result.has(x, y) == (x < max_width and (@has(x, y) or @has(x - 1, y)))
+  }
+
+  @union(@moved(Dot { x: 1, y: 0 }))
+}
 
 // Whether the two share a dot, or have dots that meet at a side or a corner.
 pub fn Ink.touches(self, other: Ink) -> Bool {
