@@ -146,8 +146,6 @@ pub proof fn pictures_match_the_file(options: Options, a: Ink, b: Ink) {
     options.picture(a).has(x, y) == is_in_file(a, scale, is_bold, scale * x + scale - 1, scale * y)
       and options.picture(b).has(x, y)
         == is_in_file(b, scale, is_bold, scale * x + scale - 1, scale * y)
-  } by {
-    cases scale
   }
 
   if every x in 0..max_width, y in 0..max_height {
