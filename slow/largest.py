@@ -30,9 +30,13 @@ class Client:
 
 
 def noise(height):
-    """Rows of random dots. The first and last are full, so that neighbors are sure to touch."""
-    rows = [f"{random.getrandbits(32):032b}" for _ in range(height - 2)]
-    return "\n".join(["1" * 32, *rows, "1" * 32]).replace("1", "#").replace("0", ".")
+    """Rows of random dots. The first and last are full, so that neighbors are sure to touch.
+
+    The last column is left for bold.
+    """
+    full = "1" * 31 + "0"
+    rows = [f"{random.getrandbits(31):031b}0" for _ in range(height - 2)]
+    return "\n".join([full, *rows, full]).replace("1", "#").replace("0", ".")
 
 
 def timed(port, client, request, expected="OK"):
@@ -90,6 +94,8 @@ def main():
                 timed(port, client, request)
             for request in ["name " + "n" * 40, "baseline 63", "export", "export 4x"]:
                 timed(port, client, request)
+            for request in ["export bold", "export bold 4x"]:
+                timed(port, client, request, "OK exported 4097")
             timed(port, client, "mark high hook top -1 0", "PREVIEW 4,096")
             timed(port, client, "confirm")
 
@@ -121,6 +127,8 @@ def main():
                 timed(port, client, request)
             timed(port, client, "export", "ERR unbuilt")
             timed(port, client, "export draft 4x")
+            timed(port, client, "export bold", "ERR unbuilt")
+            timed(port, client, "export bold draft")
             with open(f"/proc/{server.pid}/status") as status:
                 print(next(line for line in status if line.startswith("VmHWM")), end="")
         finally:

@@ -52,6 +52,13 @@ expect_line 'cell 32 64' 'OK saved'
 expect_line "draw block\n$(for _ in $(seq 64); do echo "$row"; done)\nsave" 'OK saved'
 expect_line 'define █ block' 'OK saved'
 expect_line 'show █' "  $row"
+expect_line 'baseline 50' 'OK saved'
+expect_line 'export bold draft 4x' '  COMMENT U+2588 is unbuilt and left out'
+expect_line "draw wide\n$(for _ in $(seq 64); do echo "${row:1}"; done)\nsave" 'OK saved'
+expect_line 'define ▉ wide' 'OK saved'
+expect_line 'export bold draft 4x' '  FFFFFFFFFFFFFFFFFFFFFFFFFFFFFFF8'
+expect_line 'undefine ▉' 'PREVIEW 1 character would change; confirm or cancel'
+expect_line 'confirm' 'OK saved'
 expect_line 'cell 32 63' '  unbuilt: █ (U+2588): block leaves the cell'
 
 # That preview takes 999 more of the largest drawings, and then no more. All survive a kill.
