@@ -111,6 +111,9 @@ pub fn contents(font: Font, options: Options) -> Contents fails Refusal {
 }
 
 fn looks_of(font: Font, options: Options) -> Survey {
+  // Bold has no say in which characters a regular export has.
+  claim if not options.is_bold { identical(result, survey.of(font)) }
+
   if options.is_bold { bold.looks(font, options.scale) } else { survey.of(font) }
 }
 
