@@ -135,34 +135,42 @@ A refused export prints none of the file. It gets the first of these that applie
 4. `ERR busy`, if memory is short.
 
 ## What's proved
-Building a character:
+These rules say what happens when a request is carried out. That a good request isn't refused, and that what you type is understood correctly, are only tested.
+
+Building a character, in the regular face:
 - Rows of `#` and `.` become just those dots, and a drawing is stored whole. Picking the rows and marks out of what you type, and refusing rows that are indented unevenly, is only tested. So is what `mark` and `erase` do to the part that they name, and that `draw` keeps its other shapes.
-- A built character has every dot of its chosen shapes and no others, all inside the cell. The letter is where its `at` puts it. Each accent's hook lies on the anchor of that name, in the nearest earlier part whose main shape has the anchor for the accent's main shape.
+- A built character has every dot of its chosen shapes and no others, all inside the cell. The letter is where its `at` puts it.
+- Each accent's hook lies on the anchor of that name. It hangs from the nearest earlier part that has the anchor, going by the main shapes.
 - An accent without `:touch` touches neither its letter nor an earlier accent, even at a corner. With `:touch`, it touches none of them but the one that it hangs from.
 - Alternates are used only if the main shapes leave the cell or touch. If the main shapes have their hooks and anchors, and any choice of shapes fits, the character is built from the first such choice, in the order given above. That alternates stay in the order that you drew them is only tested.
-- A character that isn't detached is built from its parts as they are now. `define`, `undefine`, `attach`, `cell`, `name` and `baseline` do what they say, and an edit leaves alone the cell, the name, the baseline, the parts, the recipes and the kept pixels that it doesn't name.
+- A character that isn't detached is built from its parts as they are now.
+- `define`, `undefine`, `attach`, `cell`, `name` and `baseline` do what they say. No edit alters a part, a definition, kept pixels or a setting that it doesn't name.
 - Detaching keeps exactly the pixels that a character had. It then has those whenever the cell holds them, and none otherwise, whatever becomes of its parts.
 
-Warnings:
+Warnings, which are about the regular face:
 - They have a line for every unbuilt character, and name every identical pair together in one line. They have no other lines, and no false pairs.
-- The replies to `check`, `proof`, a saved edit and a previewed edit have all of them, unless the reply is an `ERR`. A query is answered from the saved font. How a character's name is spelled, the reason that it's unbuilt, and what `show` prints, are only tested.
+- The replies to `check`, `proof`, a saved edit and a previewed edit have all of them. How a character's name is spelled, and the reason that it's unbuilt, are only tested.
 
 Previews and saving:
-- Every change to the saved font goes through review. That makes the edits once each, in the order sent, and refuses them only if one can't be made. That an edit which should be possible can be made is only tested.
-- The edits pass just when no existing character's pixels change and no unbuilt one loses its kept pixels, or the changes are exactly those approved. Otherwise they get a preview, which holds every change and no others, and they aren't saved. Drawing the preview's pictures, and its list of characters left alone, is only tested.
-- A detached character's kept pixels are lost only if the preview that you confirmed held those very pixels, or its parts now give them. That the picture shows every dot of them is only tested.
+- Edits are made once each, in the order sent.
+- An edit that changes an existing character's pixels, or drops an unbuilt one's kept pixels, gets a preview. It isn't saved until you confirm exactly those changes. Other edits need no preview.
+- A preview is drawn from a list that has every such change and no others. That the reply pictures each of them, with every dot, is only tested. So is its list of characters left alone.
+- A detached character's kept pixels are lost only if the preview that you confirmed listed those very pixels, or its parts now give them.
 - Only the line `confirm` approves anything, and it approves the changes in the last preview that your connection was given. Each reply is handed to the connection before the next request runs.
-- A previewed edit begins to wait, after those that were waiting. If there's no memory for its preview, it's refused. After any request but the line `cancel`, and as long as the connection lasts, the edits that were waiting are still waiting, in order, or the store has accepted a change that made every one of them.
-- Once a request has run, the server ends the connection only on `quit`, or when reading from it or writing to it fails. A line that's too long isn't such a failure, and no part of it is run. How long it waits for you is only tested.
-- An edit gets `OK saved` only once the store has accepted it, and no request makes more than one change to the store.
+- A previewed edit waits behind any that were already waiting. If there's no memory for its preview, it's refused.
+- Waiting edits go on waiting, in order, until they're all saved, you `cancel`, or the connection ends. Meanwhile, commands such as `show` and `export` answer from the saved font.
+- Once a request has run, the server ends the connection only on `quit`, or when reading from it or writing to it fails. A line that's too long doesn't end it. That no part of such a line is run, and how long the server waits for you, are only tested.
+- An edit gets `OK saved` only once the store, which keeps the font on disk, has accepted it. Edits that wait together go to the store as one change.
 
 Exporting:
-- An export is of one saved font. It has each character that's built in its face once, in order of code, and no others but the blank space. Unless it's a draft, it's refused if any character is unbuilt in that face. It's also refused if the cell has no baseline. That these come before `ERR busy` is only tested.
-- A character's hex rows have exactly the dots that it's built with, each a square at the scale, with none cut off. In bold they have those regular dots and the file's dot to the right of each, and no others, again with none cut off. That `show` prints the regular dots is only tested.
-- A character that follows its parts is built in bold just when it's built in the regular face, has no ink in the last column, and has no accent that would touch what it may not at that scale. The same goes for a detached one, so long as the pieces kept with it make up its pixels, and detaching keeps just such pieces. Accents in a character that was detached before this program had bold are only tested.
-- There's a comment for each unbuilt character, and no other is called left out. Of any two identical characters in the file, one's comment names the other, or both name the same lowest one. There are no false pairs. Identical means having the same dots in that file, after scaling and thickening.
-- The file has all of those characters and comments. The wording of the comments, the header, the sizes before each character's rows and the counts in the last line are only tested, and so is that both faces have the same sizes and baseline. So is the shell command.
+- An export is of one saved font. It has characters once each, in order of code. A regular export has every built character, and no others but the blank space.
+- It's refused if the cell has no baseline. Unless it's a draft, it's also refused if any character is unbuilt. That these come before `ERR busy` is only tested.
+- A character's hex rows have exactly the dots that it's built with, each a square at the scale. In bold they also have the file's dot to the right of each, and no others. No dot is cut off in either face.
+- The rule for bold calls a character built just when it's built in the regular face, has no ink in the last column, and has no accent that would touch what it may not at that scale. That a bold export goes by this rule, at the scale that you asked for, is only tested. So are the accents of a character that was detached before this program had bold.
+- There's a comment for each character that's left out as unbuilt, and no other is called left out.
+- Of any two characters with the same dots in the file, one's comment names the other, or both name the same lowest one. There are no false pairs.
+- The rest of the file's text is only tested: how each comment is written, including its codes, the header, the sizes before each character's rows, and the counts in the last line. So is that both faces have the same sizes and baseline, and so is the shell command.
 
 The proofs are about requests that finish, and take the store's word that it keeps a change that it accepts, and none of one that fails. That this holds through a crash or a full disk is tested by simulation.
 
-Every save checks, at run time, that each character's parts exist. The rest is only tested, including parsing, pictures, the ranking and clients that edit at once. The ranking is compared with a plain model. So are sessions of two designers, with every kind of edit and accents above and below, where the model reads each reply's pictures and warnings, and writes each export in full, in both faces. slow/largest.py times a font at its quotas, and test/small_machine.py edits and exports one in 64 MB of memory.
+Every save checks, at run time, that each character's parts exist. The rest is only tested, including what `show` prints, other pictures, the ranking and clients that edit at once. The ranking is compared with a plain model. So are sessions of two designers, with every kind of edit and accents above and below, where the model reads each reply's pictures and warnings, and writes each export in full, in both faces. slow/largest.py times a font at its quotas, and test/small_machine.py edits and exports one in 64 MB of memory.
