@@ -69,3 +69,54 @@ In a scratch copy, `stet prove` passed with all five of these slips made togethe
 - Every export that should succeed gets `ERR busy`.
 - A preview pictures only its first character.
 - A comment on identical pixels names the wrong character.
+
+## 2027-01-09, a second review, of bfbc74d
+The code is the same as above, so that review's bugs and questions are still open. There are two more bugs, and both need a very large font. Nothing gave a wrong glyph or lost a saved edit.
+
+### Bugs, worst first
+**1. Pasting a large font takes minutes.** This Python prints a font of 131 KB, with 4,096 characters. Each is a letter and two accents, and each part has one shorter alternate. Paste it into a server with no data, as README.md does the demo.
+
+    def dots(n, w): return f"{n:0{w}b}".replace("0", ".").replace("1", "#")
+    for i in range(256):
+        for shape, y in ((f"L{i}", 2), (f"L{i}/short", 4)):
+            print(f"draw {shape}\n########\n{dots(i, 8)}\nat 0 {y}\nanchor top 0 -2\nsave")
+    for i in range(4):
+        for shape, h in ((f"a{i}", 2), (f"a{i}/flat", 1)):
+            print(f"draw {shape}\n" + f"{dots(i + 1, 3)}\n" * h + f"hook top 0 {h - 1}\nanchor top 0 -2\nsave")
+    for i in range(4096):
+        print(f"define U+{0xE000 + i:X} L{i % 256} a{i // 256 % 4} a{i // 1024}")
+
+- Right answer: 4,616 times `OK saved`, within seconds. The font is within README.md's limits, it has no warnings, and no edit changes an existing character. `check` builds all of it in 0.05 s.
+- What it did: the right replies, in 112 s. With just the first 1,024 characters it took 7 s. Another font, of 1,000 characters with three alternates for each part, took 38 s.
+
+**2. In 64 MB of memory, `list` can reset the connection and drop a waiting preview.** It takes far more anchors than a designer is likely to have. Start the server with `STET_MEMORY=64M`, as test/small_machine.py does, and paste what this prints. Every edit gets `OK saved`.
+
+    anchors = "".join(f"anchor {j:064} 0 0\n" for j in range(16))
+    for i in range(3000):
+        for alternate in ("", "/a", "/b", "/c"):
+            print(f"draw p{i}{alternate}\n#\n{anchors}save")
+    print("define a p0")
+
+Then send `mark p0 at 1 0`, which gives a preview, and `list`.
+- Right answer: the list, which is only 107 KB, or at worst `ERR busy`, with the edit still waiting. README.md says that the server ends a connection only on `quit`, or when reading or writing fails, and that `list` can be used while a preview waits.
+- What it did: it reset the connection with no reply, so the edit was gone. The log has `task stopped: Memory`. `list` does the same after a restart, though `check` works. It was fine with 2,500 such parts, with anchor names of 12 bytes, or in 96 MB.
+
+### For the owner to decide
+I saw each of these with the demo. They follow README.md and NOTES.md, or those leave them open, but they could hurt.
+1. **Should `quit` say that it drops waiting edits?** Change a row of `b` in demo/pampa.txt, add a new letter, and load the file again with README.md's command. The later drawings join the preview, every `define` gets `ERR waiting`, and the last line is `OK bye`. Neither change is saved.
+2. **Should `define` say when it attaches a detached character?** Send `detach ñ`, and load the unchanged demo again. Every reply is `OK saved`, but ñ now follows its parts, and the next edit to n takes it along.
+3. **Should `show` mark every collision?** Send `mark c anchor top 2 -1` and `define ḉ c cedilla acute`. Both accents touch the c, but only the cedilla has an `X`, so the acute looks fine. README.md says that `X` "marks the dots at fault".
+4. **Should a proof be able to name a character by its code?** README.md suggests U+E000 for g̃. But `proof U+E000` prints those six characters, and `list` gives only the code, so there's nothing to copy into a sample text.
+5. **Should a proof join what it can of a letter with two marks?** ñ and then U+0331 is proofed with ñ. The same text as n, U+0303 and U+0331 has a bare n, and says that U+0303 is undefined.
+6. **Should a mistyped `draw` be able to drop a preview?** While one waits, send `Draw z`, `#` and `cancel`. The first two get `ERR unknown`, and `cancel` drops all the waiting edits with `OK nothing saved`, just what it says for a canceled drawing.
+7. **Should a file that begins with a byte order mark load?** Some editors add one. The demo then gets one `ERR unknown`, for its opening comment, and the connection is closed.
+
+### What else was tried, and was right
+- The pictures and the ranking, against a model written for this review, in 180 random fonts with cells up to 32 by 64: 2,160 proofs and 1,316 previews' pictures line by line, and 30,240 replies to `show`. They had wide characters, decomposed text and resizes.
+- 480 exports, in both faces at every scale, loaded into FreeType. The dots, advance, baseline, family and style were right, for codes from U+0000 to U+10FFFF and names such as `123` and `ENDFONT`.
+- Storage: 40 kills while four clients made 3.6 million saves to 3,000 large parts, each part checked after each restart. Writes that fail at a limit on file size, and then work again. A data path that's a file, or that holds someone else's state.0.
+- Data from the first version (105f3cb) and from before exports (ac5a8be), with detached characters, opens unchanged. Those versions then refuse today's data, and leave it whole.
+- In 64 MB: previews, proofs and exports of 4,095 characters in 18 sizes of cell were answered or got `ERR busy`. Only three clients fit, and a fourth doesn't evict one who's partway through a line or a drawing.
+- Clients that send a byte at a time, close their sending side before a long reply, or never read. Also 100 clients saving at once to a full font, and SIGTERM in the middle of a drawing.
+
+I didn't check what README.md calls proved, which the review above did.
