@@ -1190,3 +1190,55 @@ test "a detached character's accent is told from its letter, after redrawing and
     expect rows_in(send("later", "export bold draft"), "U+00FC") == "F0 00 F0 F0"
   })
 }
+
+const unthickened_underscore = "U+005F is not thickened"
+
+test "a full-width underscore has its regular dots in bold, and the file says so" {
+  with_server(() => {
+    load_demo()
+    expect send("ana", "draw under\n######\nat 0 10\nsave\ndefine _ under") == "OK saved\nOK saved"
+    bold = send("ana", "export bold")
+    expect status(bold) == "OK exported 35, left out 0, identical 0, not thickened 1"
+    expect values_in(bold, "COMMENT") == [unthickened_underscore]
+    expect rows_in(bold, "U+005F") == "{"00 ".repeat(10)}FC"
+    expect send("ana", "export bold draft") == bold
+
+    doubled = send("ana", "export bold 2x")
+    expect status(doubled) == status(bold)
+    expect values_in(doubled, "COMMENT") == [unthickened_underscore]
+    expect rows_in(doubled, "U+005F") == "{"0000 ".repeat(20)}FFF0 FFF0"
+
+    regular = send("ana", "export")
+    expect status(regular) == "OK exported 35, left out 0, identical 0"
+    expect values_in(regular, "COMMENT").is_empty()
+
+    // Thickening makes a shorter dash just as long, unless there's a scale.
+    expect send("ana", "draw dash\n#####\nat 0 10\nsave\ndefine - dash") == "OK saved\nOK saved"
+    twins = send("ana", "export bold")
+    expect values_in(twins, "COMMENT") == [unthickened_underscore, "U+005F is identical to U+002D"]
+    expect status(twins) == "OK exported 36, left out 0, identical 1, not thickened 1"
+    expect status(send("ana", "export bold 2x"))
+      == "OK exported 36, left out 0, identical 0, not thickened 1"
+
+    expect send("ana", "cell 7 11") == "OK saved"
+    wider = send("ana", "export bold")
+    expect values_in(wider, "COMMENT").is_empty() and rows_in(wider, "U+005F").ends_with(" FE")
+    expect status(wider) == "OK exported 36, left out 0, identical 0"
+  })
+}
+
+test "a close accent in the last column stays apart, since its character isn't thickened" {
+  with_server(() => {
+    _ = send("ana", "cell 6 4\nbaseline 3\ndraw l\n#\n#\n#\nat 3 0\nanchor r 2 0\nsave")
+    _ = send("ana", "draw caron\n#\nhook r 0 0\nsave\ndefine ľ l caron")
+    bold = send("ana", "export bold")
+    expect status(bold) == "OK exported 2, left out 0, identical 0, not thickened 1"
+    expect rows_in(bold, "U+013E") == "14 10 10 00"
+
+    expect send("ana", "detach ľ") == "OK saved"
+    expect send("ana", "export bold") == bold
+
+    expect send("ana", "cell 7 4") == "OK saved"
+    expect send("ana", "export bold") == caron_touches
+  })
+}

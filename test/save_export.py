@@ -88,6 +88,13 @@ def check(port):
     assert SAVED.read_bytes() == earlier.replace(b"Pampa", b"Other")
     assert BOLD.read_bytes() == earlier_bold.replace(b"Pampa", b"Other")
 
+    # A character that isn't thickened makes the bold face's last line longer.
+    send(port, b"draw under\n######\nat 0 10\nsave\ndefine _ under\n")
+    counts = "OK exported 35, left out 0, identical 0"
+    assert save_export(port) == (f"{counts}\n{counts}, not thickened 1\n", True)
+    assert b"STARTCHAR U+005F\n" in SAVED.read_bytes()
+    assert b"COMMENT U+005F is not thickened\n" in BOLD.read_bytes()
+
 
 def main():
     command = [os.environ["PROGRAM"], "--port", "0", "--data", "data"]
