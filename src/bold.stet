@@ -35,6 +35,11 @@ fn look_of(font: Font, character: Character, scale: Scale) -> Look {
     survey.look_of(font, character).ink() == ink and has_room(ink, font.cell)
   }
 
+  // Bold loses no character of the regular face, unless it's thickened without a scale.
+  claim if survey.look_of(font, character).ink() is some(ink) {
+    result.ink() == ink or (scale == 1 and has_room(ink, font.cell))
+  }
+
   // One that follows its parts is built just when it has room, and no accent touches what it may
   // not.
   claim if character.detached is none

@@ -521,15 +521,20 @@ fn thickened(dots: Dots, scale: Int) -> Dots {
   found
 }
 
-// A character's rows in the file. In bold it has to fit by the same rules, once it's thickened.
+fn Model.is_full_width(self, id: CharId) -> Bool {
+  (@pixels(id) else []).any(((x, _)) => x == @width - 1)
+}
+
+// A character's rows in the file. If it's thickened, it still has to fit by the same rules.
 fn Model.exported(self, id: CharId, scale: Int, is_bold: Bool) -> List<Text>? {
-  if is_bold {
+  is_thickened = is_bold and not @is_full_width(id)
+  if is_thickened {
     layers = (try @layers(id)).map(layer => Layer { ..layer, dots: thickened(layer.dots, scale) })
     scaled = Model { width: @width * scale, height: @height * scale }
     if not scaled.fits(layers, @characters[id].touches) { return none }
   }
 
-  @hex_rows(try @pixels(id), scale, is_bold)
+  @hex_rows(try @pixels(id), scale, is_thickened)
 }
 
 fn Model.hex_rows(self, dots: Dots, scale: Int, is_bold: Bool) -> List<Text> {
@@ -542,7 +547,7 @@ fn Model.export(self, scale: Int, is_draft: Bool, is_bold: Bool) -> Answer {
   if not @holds([(0, baseline)]) { return refused }
 
   var entries = @entry("U+0020", 32, @hex_rows([], scale, is_bold), scale)
-  var comments = List<Text>(), left_out = 0, count = 1
+  var comments = List<Text>(), left_out = 0, unthickened = 0, twins = 0, count = 1
   for id in CharId.all.filter(id => @characters.has(id)) {
     rows = @exported(id, scale, is_bold) else {
       if not is_draft { return refused }
@@ -551,9 +556,15 @@ fn Model.export(self, scale: Int, is_draft: Bool, is_bold: Bool) -> Answer {
       continue
     }
 
+    if is_bold and @is_full_width(id) {
+      comments.push("COMMENT {code_of(id)} is not thickened")
+      unthickened += 1
+    }
+
     first = CharId.all.first_where(other => @exported(other, scale, is_bold) == rows)
     if first is some(lowest) and lowest != id {
       comments.push("COMMENT {code_of(id)} is identical to {code_of(lowest)}")
+      twins += 1
     }
 
     entries.append(@entry(code_of(id), Int(char_of(id)), rows, scale))
@@ -584,7 +595,8 @@ fn Model.export(self, scale: Int, is_draft: Bool, is_bold: Bool) -> Answer {
     header.insert(5, "WEIGHT_NAME \"Bold\"")
   }
 
-  status = "OK exported {count}, left out {left_out}, identical {comments.size - left_out}"
+  var status = "OK exported {count}, left out {left_out}, identical {twins}"
+  if unthickened > 0 { status.add(", not thickened {unthickened}") }
   ["STARTFONT 2.1"] + comments + header + entries + ["ENDFONT", status]
 }
 
@@ -738,16 +750,14 @@ test "in any cell, a bold export thickens the rows that show prints, unless they
       if is_detached { apply(edit font, ["detach x", "draw p; #"]) }
 
       shown = answer_in(queries.answer(font, :show('x')))[2..][..size.height].map(row => copy row)
-      query: protocol.Query = :export(export.Options { scale, is_bold: true })
-      if shown.any(row => row.ends_with("#")) {
-        expect queries.answer(font, query) fails Refusal { kind: :unbuilt, .. }
-        continue
-      }
+      is_full_width = shown.any(row => row.ends_with("#"))
+      file = answer_in(queries.answer(font, :export(export.Options { scale, is_bold: true })))
+      expect file.has("COMMENT U+0078 is not thickened") == is_full_width
+      expect file[file.size - 1].ends_with(", not thickened 1") == is_full_width
 
-      file = answer_in(queries.answer(font, query))
       start = file.find("STARTCHAR U+0078") else panic("x is in the file")
       expect file[start + 6..file.size - 3]
-        == shown.flat_map(row => List.filled(scale, in_hex(row, scale, is_bold: true)))
+        == shown.flat_map(row => List.filled(scale, in_hex(row, scale, is_bold: not is_full_width)))
     }
   }
 }
