@@ -1,8 +1,7 @@
 # Notes
 
 ## Open questions
-- Should bold make an exception for a character that has ink in the cell's last column, such as a line that's meant to meet its neighbor? Its added dots would be cut off, and the cell can't grow. For now rule 1 wins, and it's unbuilt in bold.
-- May thickening make an accent touch its letter? For now rule 2 wins, and unless the accent has `:touch`, the character is unbuilt in bold. This only happens without a scale.
+None.
 
 ## Rules that must always hold
 1. None of my ink is ever cut off. A character has every dot of its parts inside the cell, or I'm told that it doesn't fit. That includes the dots that bold adds.
@@ -16,7 +15,7 @@
 9. Edits that wait together are saved all or none, even through a crash.
 10. A detached character's kept pixels are never lost unless I've confirmed a preview that shows them, or its parts give those very pixels at that moment.
 11. In a drawing that's accepted, the dots stand to one another in each row and column as I typed them, leaving out skipped lines.
-12. Each of my characters in an export has exactly the dots that `show` prints, in the same places, at the scale that I asked for. In bold it also has the file's dot just to the right of each, and no others.
+12. Each of my characters in an export has exactly the dots that `show` prints, in the same places, at the scale that I asked for. In bold it also has the file's dot just to the right of each, and no others. But one with ink in the cell's last column isn't thickened at all, and the file names every such character.
 13. An export has each of my characters once, except that a draft leaves out those that are unbuilt in its face and names them all.
 14. Every identical pair in an export can be found from its comments, even if only thickening made it identical.
 15. At any scale, the two faces have the same cell and baseline.
@@ -41,9 +40,9 @@
 - The connection is closed if its first line isn't a command, or if the client sends or reads nothing for 8 hours. A later typo only gets an error. While the server is short of memory, a client gets only seconds to go on reading a large reply.
 - A preview, a proof or an export that doesn't fit in the server's memory gets `ERR busy`, after up to a minute. Edits that were waiting go on waiting.
 - The name and the baseline can be changed, but not unset. A name's 40 characters are counted once its words are joined. While my preview waits, a malformed `name` or `baseline` gets `ERR invalid`, and any other gets `ERR waiting`, even for a row that isn't in the cell.
-- An export's characters, and its comments, go in order of code. A comment on identical pixels names the lowest character in the file that has them. The blank U+0020 that an export adds counts like any other, so it can be identical to a lower code.
+- An export's characters, and its comments, go in order of code. A character's comment that it isn't thickened comes before its comment on identical pixels. A comment on identical pixels names the lowest character in the file that has them. The blank U+0020 that an export adds counts like any other, so it can be identical to a lower code.
 - In an export, the ascent is the baseline plus 1, and the descent is the rest of the height. `SWIDTH` is 1000 times the width over the height, rounded down.
 - A bold export's `FONT` line has `Bold` in place of `Medium`, and `WEIGHT_NAME "Bold"` follows its `FAMILY_NAME`, which is the same as the regular one.
-- A character is unbuilt in bold if it's unbuilt in the regular face, if it has ink in the cell's last column, or if thickening makes an accent touch what it may not, whether that's its letter or another accent. No other alternate is tried. `ERR unbuilt` counts them all, and says why if the first is unbuilt only in bold. A draft's comment is the same for them all.
+- A character is unbuilt in bold if it's unbuilt in the regular face, or if thickening makes an accent touch what it may not, whether that's its letter or another accent. No other alternate is tried. `ERR unbuilt` counts them all, and says why if the first is unbuilt only in bold. A draft's comment is the same for them all.
 - A detached character's accents mustn't touch in bold either, going by where they were when it was detached.
 - An earlier version didn't record where a detached character's accents were. If it was detached then, and its parts no longer give its pixels, it's unbuilt in bold without a scale whenever an accent might touch. That's when it has an accent without `:touch` and thickening joins any separate patches of its ink, or it has two accents with `:touch`.

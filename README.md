@@ -104,7 +104,7 @@ Set the `baseline`, and then run this in a shell. It saves the regular face as p
           { last = $0; exit }
           END {
             print (last ~ /^(OK|ERR) / ? last : "the reply was cut short")
-            exit (last !~ /^OK exported .* identical [0-9]+$/)
+            exit (last !~ /^OK exported .* identical [0-9]+(, not thickened [0-9]+)?$/)
           }' &&
         mv "$2.part" "$2"
     }
@@ -116,13 +116,12 @@ For another size, give both the same scale, as in `"export 2x"` and `"export bol
 `export` prints the saved font as it stood at one moment, and changes nothing. The reply's indented lines are the file, in ASCII.
 - Each character has its whole cell. If you haven't defined U+0020, the file gets a blank one. An unnamed font is called Untitled.
 - `export 2x`, `3x` or `4x` makes each dot a square of that side, for dense screens.
-- `export bold` inks the dot to the right of each dot too, after any scaling. It has the same family name, cell and baseline as the regular face.
+- `export bold` inks the dot to the right of each dot too, after any scaling. It has the same family name, cell and baseline as the regular face. A character with ink in the cell's last column, such as an underscore, isn't thickened at all, and has just its regular dots at any scale.
 - `export draft` leaves out the unbuilt characters. It combines with `bold` and a scale, in any order.
-- Comments at the top name each character that's left out, and each that has the same pixels as a lower one.
-- The last line, such as `OK exported 4, left out 2, identical 1`, counts the characters in the file and each kind of comment.
+- Comments at the top name each character that's left out, each that isn't thickened, and each that has the same pixels as a lower one.
+- The last line, such as `OK exported 4, left out 2, identical 1`, counts the characters in the file and each kind of comment. If any character isn't thickened, it ends with their count, as in `, not thickened 1`.
 
-Thickening never cuts off a dot, or makes an accent touch where you didn't allow it. Such a character is unbuilt in bold, though `show`, `proof` and `check` go on describing the regular face:
-- If it has ink in the cell's last column, move it left or widen the cell.
+Thickening never cuts off a dot, or makes an accent touch where you didn't allow it. A character whose accent would touch is unbuilt in bold, though `show`, `proof` and `check` go on describing the regular face:
 - If an accent is only one column from its letter or another accent, move it, or use a scale. `:touch` lets it meet what it hangs from.
 - If it was detached before this program had bold, and its parts have changed since, nothing says which dots are its accent. Then it's unbuilt if an accent might touch. Use a scale, or attach it.
 
@@ -165,9 +164,9 @@ Previews and saving:
 Exporting:
 - An export is of one saved font. It has characters once each, in order of code. A regular export has every built character, and no others but the blank space.
 - It's refused if the cell has no baseline. Unless it's a draft, it's also refused if any character is unbuilt. That these come before `ERR busy` is only tested.
-- A character's hex rows have exactly the dots that it's built with, each a square at the scale. In bold they also have the file's dot to the right of each, and no others. No dot is cut off in either face.
-- The rule for bold calls a character built just when it's built in the regular face, has no ink in the last column, and has no accent that would touch what it may not at that scale. That a bold export goes by this rule, at the scale that you asked for, is only tested. So are the accents of a character that was detached before this program had bold.
-- There's a comment for each character that's left out as unbuilt, and no other is called left out.
+- A character's hex rows have exactly the dots that it's built with, each a square at the scale. In bold they also have the file's dot to the right of each, unless the character has ink in the last column, and they have no others. No dot is cut off in either face.
+- The rule for bold calls a character built just when it's built in the regular face, and either has ink in the last column or has no accent that would touch what it may not at that scale. That a bold export goes by this rule, at the scale that you asked for, is only tested. So are the accents of a character that was detached before this program had bold.
+- There's a comment for each character that's left out as unbuilt, and for each that a bold file doesn't thicken. No other character gets either.
 - Of any two characters with the same dots in the file, one's comment names the other, or both name the same lowest one. There are no false pairs.
 - The rest of the file's text is only tested: how each comment is written, including its codes, the header, the sizes before each character's rows, and the counts in the last line. So is that both faces have the same sizes and baseline, and so is the shell command.
 

@@ -1,29 +1,21 @@
 // Prints an export as a file in the Glyph Bitmap Distribution Format, version 2.1.
 import ./characters { code }
-import ./export { Bitmap, Comment, Contents, is_in_file }
+import ./export { Bitmap, Comment, Contents, Face, is_in_file }
 import ./ink { Ink, Scale }
 import ./reply { Reply, indented }
 
 // The sizes that the file gives, which have been scaled. They're the same for both faces.
-data Metrics { scale: Scale, is_bold: Bool, width: Size, height: Size, ascent: Int, descent: Int }
+data Metrics { face: Face, width: Size, height: Size, ascent: Int, descent: Int }
 
 fn metrics_of(contents: Contents) -> Metrics {
-  claim result.scale == contents.scale
-    and result.is_bold == contents.is_bold
-    and result.width == contents.scale * contents.cell.width
-    and result.height == contents.scale * contents.cell.height
+  claim result.face == contents.face
+    and result.width == contents.face.scale * contents.face.cell.width
+    and result.height == contents.face.scale * contents.face.cell.height
 
-  scale = contents.scale
-  height = scale * contents.cell.height
-  ascent = scale * (contents.baseline + 1)
-  Metrics {
-    scale,
-    is_bold: contents.is_bold,
-    width: scale * contents.cell.width,
-    height,
-    ascent,
-    descent: height - ascent,
-  }
+  face = contents.face
+  height = face.scale * face.cell.height
+  ascent = face.scale * (contents.baseline + 1)
+  Metrics { face, width: face.scale * face.cell.width, height, ascent, descent: height - ascent }
 }
 
 fn Metrics.box(self) -> Text { "{@width} {@height} 0 {-@descent}" }
@@ -83,12 +75,15 @@ fn add_characters(edit reply: Reply, bitmaps: [Bitmap], metrics: Metrics) {
 fn status(contents: Contents) -> Text {
   left_out = contents.comments.count(comment => comment is :left_out(_))
   twins = contents.comments.count(comment => comment is :twin(_, _))
-  "OK exported {contents.bitmaps.size}, left out {left_out}, identical {twins}"
+  unthickened = contents.comments.count(comment => comment is :not_thickened(_))
+  counts = "OK exported {contents.bitmaps.size}, left out {left_out}, identical {twins}"
+  if unthickened == 0 { counts } else { "{counts}, not thickened {unthickened}" }
 }
 
 fn comment_line(comment: Comment) -> Text {
   match comment {
     :left_out(c) => "COMMENT {code(c)} is unbuilt and left out"
+    :not_thickened(c) => "COMMENT {code(c)} is not thickened"
     :twin(c, lowest) => "COMMENT {code(c)} is identical to {code(lowest)}"
   }
 }
@@ -96,9 +91,9 @@ fn comment_line(comment: Comment) -> Text {
 fn header(contents: Contents, metrics: Metrics) -> List<Text> {
   Metrics { width, height, ascent, descent, .. } = metrics
   sizes = "{height}-{10 * height}-72-72-C-{10 * width}"
-  weight = if contents.is_bold { "Bold" } else { "Medium" }
+  weight = if contents.face.is_bold { "Bold" } else { "Medium" }
   var properties: List<Text> = ["FAMILY_NAME \"{contents.name}\""]
-  if contents.is_bold { properties.push("WEIGHT_NAME \"{weight}\"") }
+  if contents.face.is_bold { properties.push("WEIGHT_NAME \"{weight}\"") }
   properties.extend([
     "PIXEL_SIZE {height}",
     "SPACING \"C\"",
@@ -122,7 +117,9 @@ fn character_lines(bitmap: Bitmap, metrics: Metrics) -> List<Text> {
   claim result.size == metrics.height + 7
     and result[1] == "ENCODING {Int(bitmap.character)}"
     and result[5] == "BITMAP"
-  claim every y in 0..metrics.height { is_printed(result[6 + y], bitmap.ink, y, metrics) }
+  claim every y in 0..metrics.height {
+    is_printed(result[6 + y], drawing_of(bitmap.ink, metrics.face), y, metrics)
+  }
 
   var lines: List<Text> = [
     "STARTCHAR {code(bitmap.character)}",
@@ -132,21 +129,33 @@ fn character_lines(bitmap: Bitmap, metrics: Metrics) -> List<Text> {
     "BBX {metrics.box()}",
     "BITMAP",
   ]
-  for y in 0..metrics.height { lines.push(hex_row(bitmap.ink, y, metrics)) }
+  drawing = drawing_of(bitmap.ink, metrics.face)
+  for y in 0..metrics.height { lines.push(hex_row(drawing, y, metrics)) }
   lines.push("ENDCHAR")
   lines
 }
 
-// A row is the fewest whole bytes that hold the width.
-spec fn is_printed(row: Str, ink: Ink, y: Int, metrics: Metrics) -> Bool {
-  row.size % 2 == 0
-    and metrics.width <= 4 * row.size < metrics.width + 8
-    and every i in 0..row.size { is_digit_of(row[i], ink, 4 * i, y, metrics) }
+// A character's ink, and how the file enlarges it.
+data Drawing { ink: Ink, scale: Scale, is_thickened: Bool }
+
+fn drawing_of(ink: Ink, face: Face) -> Drawing {
+  claim result.ink == ink
+    and result.scale == face.scale
+    and result.is_thickened == face.thickens(ink)
+
+  Drawing { ink, scale: face.scale, is_thickened: face.thickens(ink) }
 }
 
-spec fn is_digit_of(digit: u8, ink: Ink, x: Int, y: Int, metrics: Metrics) -> Bool {
+// A row is the fewest whole bytes that hold the width.
+spec fn is_printed(row: Str, drawing: Drawing, y: Int, metrics: Metrics) -> Bool {
+  row.size % 2 == 0
+    and metrics.width <= 4 * row.size < metrics.width + 8
+    and every i in 0..row.size { is_digit_of(row[i], drawing, 4 * i, y) }
+}
+
+spec fn is_digit_of(digit: u8, drawing: Drawing, x: Int, y: Int) -> Bool {
   digit is '0'..='9' | 'A'..='F' and every i in 0..4 {
-    has_dot(digit, i) == is_in_file(ink, metrics.scale, metrics.is_bold, x + i, y)
+    has_dot(digit, i) == is_in_file(drawing.ink, drawing.scale, drawing.is_thickened, x + i, y)
   }
 }
 
@@ -160,32 +169,32 @@ spec fn has_dot(digit: u8, x: Int) -> Bool {
   }
 }
 
-fn hex_row(ink: Ink, y: Size, metrics: Metrics) -> Text {
-  claim is_printed(result, ink, y, metrics)
+fn hex_row(drawing: Drawing, y: Size, metrics: Metrics) -> Text {
+  claim is_printed(result, drawing, y, metrics)
 
   var row = ""
-  for index in 0..metrics.digits_per_row() { row.push(hex_digit(ink, 4 * index, y, metrics)) }
+  for index in 0..metrics.digits_per_row() { row.push(hex_digit(drawing, 4 * index, y)) }
 
   row
 }
 
 // A digit holds the four dots from x on, with the leftmost in its highest bit.
-fn hex_digit(ink: Ink, x: Size, y: Size, metrics: Metrics) -> Ascii {
-  claim is_digit_of(result, ink, x, y, metrics)
+fn hex_digit(drawing: Drawing, x: Size, y: Size) -> Ascii {
+  claim is_digit_of(result, drawing, x, y)
 
   var value: u8 = 0
   for i in 0..4 {
-    if is_inked(ink, x + i, y, metrics) { value |= u8(8) >> i }
+    if is_inked(drawing, x + i, y) { value |= u8(8) >> i }
   }
 
   if value < 10 { '0' + value } else { 'A' + value - 10 }
 }
 
 // Bold thickens by one dot of the file, whatever the scale.
-fn is_inked(ink: Ink, x: Size, y: Size, metrics: Metrics) -> Bool {
-  claim result == is_in_file(ink, metrics.scale, metrics.is_bold, x, y)
+fn is_inked(drawing: Drawing, x: Size, y: Size) -> Bool {
+  claim result == is_in_file(drawing.ink, drawing.scale, drawing.is_thickened, x, y)
 
-  scale = metrics.scale
+  Drawing { ink, scale, is_thickened } = drawing
   ink.is_inked(x / scale, y / scale)
-    or (metrics.is_bold and x > 0 and ink.is_inked((x - 1) / scale, y / scale))
+    or (is_thickened and x > 0 and ink.is_inked((x - 1) / scale, y / scale))
 }

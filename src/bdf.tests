@@ -10,12 +10,10 @@ test "the room that's set aside holds the longest codes, name and comments" (
   for size in [cell, Cell { width: 32, height: 64 }] {
     contents = Contents {
       name: "n".repeat(40),
-      cell: size,
+      face: Face { cell: size, scale, is_bold },
       baseline: 0,
-      scale,
-      is_bold,
       bitmaps: List.filled(count % 8, Bitmap { character: c, ink: Ink {} }),
-      comments: List.filled(count, Comment.twin(c, c)),
+      comments: List.filled(count, Comment.twin(c, c)) + [Comment.not_thickened(c)],
     }
 
     expect print(contents).size <= max_reply_size(contents)

@@ -6,7 +6,14 @@ import ./glyph { Piece }
 import ./ink { Cell, Dot, Ink, Scale }
 import ./survey { Look, Survey }
 
-// Each character's regular look, except that one that can't be thickened is unbuilt.
+// A character with ink in the last column has no room to grow, so bold leaves it as it is.
+pub fn can_thicken(ink: Ink, cell: Cell) -> Bool {
+  claim result == has_room(ink, cell)
+
+  ink.fits(Dot { x: 0, y: 0 }, cell) and ink.fits(Dot { x: 1, y: 0 }, cell)
+}
+
+// Each character's regular look, except that it's unbuilt if thickening makes an accent touch.
 pub fn looks(font: Font, scale: Scale) -> Survey {
   claim every c: Char { result.has(c) == (font.characters.row(c) is not none) }
   claim every c, look in result {
@@ -15,7 +22,7 @@ pub fn looks(font: Font, scale: Scale) -> Survey {
 
   claim every c, look in result {
     if look.ink() is some(ink) {
-      has_room(ink, font.cell)
+      ink.is_inside(font.cell)
         and font.characters.row(c) is some(character)
         and survey.look_of(font, character).ink() == ink
     }
@@ -30,9 +37,9 @@ pub fn looks(font: Font, scale: Scale) -> Survey {
 }
 
 fn look_of(font: Font, character: Character, scale: Scale) -> Look {
-  // It has its regular ink or none, and no dot that bold adds is outside the cell.
+  // It has its regular ink or none.
   claim if result.ink() is some(ink) {
-    survey.look_of(font, character).ink() == ink and has_room(ink, font.cell)
+    survey.look_of(font, character).ink() == ink and ink.is_inside(font.cell)
   }
 
   // Bold loses no character of the regular face, unless it's thickened without a scale.
@@ -40,12 +47,12 @@ fn look_of(font: Font, character: Character, scale: Scale) -> Look {
     result.ink() == ink or (scale == 1 and has_room(ink, font.cell))
   }
 
-  // One that follows its parts is built just when it has room, and no accent touches what it may
-  // not.
+  // One that follows its parts is built just when it isn't thickened, or no accent then touches
+  // what it may not.
   claim if character.detached is none
       and builder.build(font.cell, font.components(character)).outcome is :built(built) {
     (result.ink() is not none)
-      == (has_room(built.ink, font.cell) and stay_apart(built.pieces, scale))
+      == (not has_room(built.ink, font.cell) or stay_apart(built.pieces, scale))
   }
 
   // So is one that's detached, going by the pieces that were kept with its pixels.
@@ -53,12 +60,12 @@ fn look_of(font: Font, character: Character, scale: Scale) -> Look {
       and not character.kept_pieces.is_empty()
       and is_made_of(kept, character.kept_pieces, font.cell) {
     (result.ink() is not none)
-      == (has_room(kept, font.cell) and stay_apart(character.kept_pieces, scale))
+      == (not has_room(kept, font.cell) or stay_apart(character.kept_pieces, scale))
   }
 
   regular = survey.look_of(font, character)
   ink = regular.ink() else return regular
-  if not ink.fits(Dot { x: 1, y: 0 }, font.cell) { return :unbuilt("it leaves the cell", none) }
+  if not can_thicken(ink, font.cell) { return regular }
 
   // Scaling widens every gap to two dots or more, and thickening fills only one.
   if scale > 1 { return regular }

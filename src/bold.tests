@@ -7,22 +7,28 @@ fn objection(commands: [Text], scale: Scale = 1) -> Text {
   if looks(font, scale)['x'] is :unbuilt(reason, _) { reason } else { "" }
 }
 
-test "bold needs the cell's last column, however wide the cell is" {
+// Whether x is built in bold, and has room to be thickened.
+fn is_thickened(commands: [Text]) -> Bool {
+  var font = Font()
+  apply(edit font, commands.map(command => command[..]))
+  can_thicken(looks(font, 1)['x'].ink() else panic("x is built in bold"), font.cell)
+}
+
+test "thickening needs the cell's last column, however wide the cell is" {
   width = each(2, 5, 8, 32)
   commands = ["cell {width} 1", "draw dot; #..; at {width - 2} 0", "define x dot"]
-  expect objection(commands) == ""
+  expect is_thickened(commands)
 
   moved = commands[..] + ["mark dot at {width - 1} 0", each("attach x", "detach x")]
-  expect objection(moved) == "it leaves the cell"
+  expect not is_thickened(moved)
 }
 
 test "a narrower alternate isn't tried, since bold has only the regular dots to go on" {
-  expect objection(["cell 2 1", "draw bar; ##", "draw bar/narrow; #", "define x bar"])
-    == "it leaves the cell"
+  expect not is_thickened(["cell 2 1", "draw bar; ##", "draw bar/narrow; #", "define x bar"])
 }
 
 test "a blank character fits even the smallest cell" {
-  expect objection(["cell 1 1", "draw blank; .", "define x blank"]) == ""
+  expect is_thickened(["cell 1 1", "draw blank; .", "define x blank"])
 }
 
 // A stem in column 2, from row 1 to row 3, and a dot that hangs from it at this place in the cell.

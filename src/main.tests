@@ -1103,28 +1103,33 @@ test "the whole demo has a bold face" {
   })
 }
 
-test "a character with no room to thicken is unbuilt in bold, at any scale, and never cut off" {
+test "a character with no room to thicken has its regular dots in bold, at any scale" {
   scale = each("", "2x", "3x", "4x")
   with_server(() => {
     draw_wide_enye()
-    _ = send("ana", "baseline 4\ndraw bar\n######\nsave\ndefine _ bar")
-    expect send("ana", "export bold {scale}")
-      == "ERR unbuilt: 1 character is unbuilt, starting with _; in bold, it leaves the cell; try export bold draft"
-
-    draft = send("ana", "export bold draft {scale}")
-    expect values_in(draft, "COMMENT") == ["U+005F is unbuilt and left out"]
-    expect values_in(draft, "ENCODING") == ["32", "241"]
-    expect status(draft) == "OK exported 2, left out 1, identical 0"
-    expect status(send("ana", "export {scale}")) == "OK exported 3, left out 0, identical 0"
+    _ = send("ana", "baseline 4\ndraw bar\n######\n#.....\nsave\ndefine _ bar")
+    regular = send("ana", "export {scale}")
+    expect status(regular) == "OK exported 3, left out 0, identical 0"
+    expect rows_in(send("ana", "export bold {scale}"), "U+005F") == rows_in(regular, "U+005F")
     expect send("ana", "check") == "OK 0 warnings"
 
-    // It's counted along with one that's unbuilt in both faces.
-    _ = send("ana", "define A n n")
+    // It isn't counted as unbuilt, and its comment goes among the others in order of code.
+    _ = send("ana", "define A n n\ndefine z n n\ndefine | bar")
     expect send("ana", "export bold {scale}")
       == "ERR unbuilt: 2 characters are unbuilt, starting with A; try check or export draft"
+    draft = send("ana", "export bold draft {scale}")
+    expect values_in(draft, "COMMENT") == [
+      "U+0041 is unbuilt and left out",
+      "U+005F is not thickened",
+      "U+007A is unbuilt and left out",
+      "U+007C is not thickened",
+      "U+007C is identical to U+005F",
+    ]
+    expect values_in(draft, "ENCODING") == ["32", "95", "124", "241"]
+    expect status(draft) == "OK exported 4, left out 2, identical 1, not thickened 2"
 
-    expect status(send("ana", "undefine A\ncell 7 7")) == "OK saved"
-    expect rows_in(send("ana", "export bold"), "U+005F") == "FE 00 00 00 00 00 00"
+    expect status(send("ana", "undefine A\nundefine z\ncell 7 7")) == "OK saved"
+    expect rows_in(send("ana", "export bold"), "U+005F") == "FE C0 00 00 00 00 00"
   })
 }
 
@@ -1173,6 +1178,11 @@ test "thickening makes an accent touch its letter only if she allows it" {
 
     expect send("ana", "define ľ l caron:touch") == "OK saved"
     expect rows_in(send("ana", "export bold"), "U+013E") == "F0 C0 C0 C0"
+
+    // One that's unbuilt only in bold is counted along with one that's unbuilt in both faces.
+    _ = send("ana", "define ľ l caron\ndefine A l l")
+    expect send("ana", "export bold")
+      == "ERR unbuilt: 2 characters are unbuilt, starting with A; try check or export draft"
   })
 }
 

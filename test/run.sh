@@ -53,7 +53,7 @@ expect_line "draw block\n$(for _ in $(seq 64); do echo "$row"; done)\nsave" 'OK 
 expect_line 'define █ block' 'OK saved'
 expect_line 'show █' "  $row"
 expect_line 'baseline 50' 'OK saved'
-expect_line 'export bold draft 4x' '  COMMENT U+2588 is unbuilt and left out'
+expect_line 'export bold 4x' '  COMMENT U+2588 is not thickened'
 expect_line "draw wide\n$(for _ in $(seq 64); do echo "${row:1}"; done)\nsave" 'OK saved'
 expect_line 'define ▉ wide' 'OK saved'
 expect_line 'export bold draft 4x' '  FFFFFFFFFFFFFFFFFFFFFFFFFFFFFFF8'
