@@ -4,27 +4,11 @@
 Only a reply that's too large may be refused, and that leaves the edits waiting.
 The test runner sets PROGRAM.
 """
-import os
-import socket
-import subprocess
 from concurrent.futures import ThreadPoolExecutor
 
+from workshop import Client, serving
+
 QUOTA = 4096
-
-
-class Client:
-    def __init__(self, port):
-        self.stream = socket.create_connection(("127.0.0.1", port), timeout=120).makefile("rwb")
-
-    def send(self, request, expected="OK"):
-        self.stream.write(request.encode() + b"\n")
-        self.stream.flush()
-        lines = []
-        while (line := self.stream.readline().decode()).startswith("  "):
-            lines.append(line)
-        assert line.startswith(expected), (request[:40], line)
-        return lines
-
 
 # Requests that picture no more than a few characters, and how each one's status begins.
 SMALL_REQUESTS = [
@@ -90,16 +74,5 @@ def check(port):
     client.send("quit")
 
 
-def main():
-    command = [os.environ["PROGRAM"], "--port", "0", "--data", "data"]
-    settings = {**os.environ, "STET_MEMORY": "64M"}
-    server = subprocess.Popen(command, env=settings, stdout=subprocess.PIPE, text=True)
-    try:
-        port = int(server.stdout.readline().rpartition(":")[2])
-        check(port)
-    finally:
-        server.terminate()
-        server.wait()
-
-
-main()
+with serving(STET_MEMORY="64M") as port:
+    check(port)
