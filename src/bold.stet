@@ -79,6 +79,14 @@ fn look_of(font: Font, character: Character, scale: Scale) -> Look {
   :unbuilt("{character.recipe[accent].part} touches {character.recipe[other].part}", none)
 }
 
+// Whatever becomes of the parts, bold does the same with a detached character, for the same reason.
+pub proof fn detached_ignores_parts(before: Font, after: Font, character: Character, scale: Scale) {
+  require before.cell == after.cell, character.detached is not none
+  claim if look_of(before, character, scale) returns first {
+    if look_of(after, character, scale) returns second { first == second }
+  }
+}
+
 // Which of a built character's dots came from each part. That's unknown only if it was detached
 // before its pieces were kept, and its parts no longer give its pixels.
 fn pieces_of(font: Font, character: Character) -> List<Piece>? {

@@ -121,3 +121,38 @@ test "without kept pieces, a chain of :touch doesn't hide an accent that would m
   expect objection(chain) == "link touches base"
   expect objection_to_old(chain, ["draw base; #"]) == unsure
 }
+
+type Offset = Int where -2 <= it <= 2
+
+// A dot that's this far from the letter, or from the accent before it.
+data Accent { x: Offset, y: Offset, is_stacked: Bool, may_touch: Bool }
+
+test "without kept pieces, no accent comes to touch in bold, however the parts are redrawn" (
+  accents: [Accent; 3],
+) {
+  for count in 1..=3 {
+    var commands: List<Text> = [
+      "cell 16 16",
+      "draw p0; #; at 6 6; anchor letter 0 0; anchor last 0 0",
+    ]
+    var recipe = "define x p0", blanks = List<Text>()
+    for i, accent in accents[..count] {
+      anchor = if accent.is_stacked { "last" } else { "letter" }
+      marks = "hook {anchor} {-accent.x} {-accent.y}; anchor last 0 0"
+      commands.push("draw p{i + 1}; #; {marks}")
+      blanks.push("draw p{i + 1}; .; {marks}")
+      recipe.add(" p{i + 1}{if accent.may_touch { ":touch" } else { "" }}")
+    }
+
+    commands.push(recipe)
+    var font = Font()
+    apply(edit font, commands.map(command => command[..]))
+    ink = survey.of(font)['x'].ink() else continue
+
+    // The letter takes every dot, so that the parts give the same pixels with no accent in sight.
+    whole = "draw p0; {ink.to_rows(16, 16).join("; ")}; anchor letter 0 0; anchor last 0 0"
+    verdict = objection_to_old(commands, [])
+    expect objection_to_old(commands, blanks + [whole]) == verdict
+    if objection(commands) != "" { expect verdict != "" }
+  }
+}
