@@ -20,6 +20,7 @@ None.
 14. Every identical pair in an export can be found from its comments, even if only thickening made it identical.
 15. At any scale, the two faces have the same cell and baseline.
 16. Bold isn't saved in my font. It has no effect on an export without `bold`, or on `show`, `proof` and `check`.
+17. Editing parts never changes what an export does with a detached character.
 
 ## Other rules
 - `:touch` is for one accent of one character. That accent may touch the piece that it hangs from, and overlap it by any amount, as in ø and ł.
@@ -45,4 +46,4 @@ None.
 - A bold export's `FONT` line has `Bold` in place of `Medium`, and `WEIGHT_NAME "Bold"` follows its `FAMILY_NAME`, which is the same as the regular one.
 - A character is unbuilt in bold if it's unbuilt in the regular face, or if thickening makes an accent touch what it may not, whether that's its letter or another accent. No other alternate is tried. `ERR unbuilt` counts them all, and says why if the first is unbuilt only in bold. A draft's comment is the same for them all.
 - A detached character's accents mustn't touch in bold either, going by where they were when it was detached.
-- An earlier version didn't record where a detached character's accents were. If it was detached then, and its parts no longer give its pixels, it's unbuilt in bold without a scale whenever an accent might touch. That's when it has an accent without `:touch` and thickening joins any separate patches of its ink, or it has two accents with `:touch`.
+- An earlier version didn't record where a detached character's accents were. One that it detached is judged by its kept pixels and its definition alone. If it's thickened without a scale, it's unbuilt whenever an accent might touch. That's when it has an accent without `:touch` and thickening joins any separate patches of its ink, or it has two accents with `:touch`.

@@ -123,7 +123,7 @@ For another size, give both the same scale, as in `"export 2x"` and `"export bol
 
 Thickening never cuts off a dot, or makes an accent touch where you didn't allow it. A character whose accent would touch is unbuilt in bold, though `show`, `proof` and `check` go on describing the regular face:
 - If an accent is only one column from its letter or another accent, move it, or use a scale. `:touch` lets it meet what it hangs from.
-- If it was detached before this program had bold, and its parts have changed since, nothing says which dots are its accent. Then it's unbuilt if an accent might touch. Use a scale, or attach it.
+- If it was detached before this program had bold, nothing says which dots are its accent, so it's unbuilt if an accent might touch. Use a scale, or `attach` it and `detach` it again.
 
 Thickening can also make two characters identical, such as `#.#` and `###`. The bold file's comments name those too.
 
@@ -166,6 +166,7 @@ Exporting:
 - It's refused if the cell has no baseline. Unless it's a draft, it's also refused if any character is unbuilt. That these come before `ERR busy` is only tested.
 - A character's hex rows have exactly the dots that it's built with, each a square at the scale. In bold they also have the file's dot to the right of each, unless the character has ink in the last column, and they have no others. No dot is cut off in either face.
 - The rule for bold calls a character built just when it's built in the regular face, and either has ink in the last column or has no accent that would touch what it may not at that scale. That a bold export goes by this rule, at the scale that you asked for, is only tested. So are the accents of a character that was detached before this program had bold.
+- That rule gives the same answer for a detached character whatever becomes of its parts, whenever it was detached.
 - There's a comment for each character that's left out as unbuilt, and for each that a bold file doesn't thicken. No other character gets either.
 - Of any two characters with the same dots in the file, one's comment names the other, or both name the same lowest one. There are no false pairs.
 - The rest of the file's text is only tested: how each comment is written, including its codes, the header, the sizes before each character's rows, and the counts in the last line. So is that both faces have the same sizes and baseline, and so is the shell command.

@@ -72,7 +72,7 @@ fn look_of(font: Font, character: Character, scale: Scale) -> Look {
 
   pieces = pieces_of(font, character) else {
     if not might_touch(character.recipe, ink) { return regular }
-    return :unbuilt("an accent might touch, and its parts no longer show where that is", none)
+    return :unbuilt("an accent might touch (use a scale, or attach it and detach it again)", none)
   }
 
   (accent, other) = find_contact(pieces) else return regular
@@ -87,16 +87,16 @@ pub proof fn detached_ignores_parts(before: Font, after: Font, character: Charac
   }
 }
 
-// Which of a built character's dots came from each part. That's unknown only if it was detached
-// before its pieces were kept, and its parts no longer give its pixels.
+// Which of a built character's dots came from each part. That's unknown if it was detached before
+// its pieces were kept. Parts that give the same pixels now may divide them differently.
 fn pieces_of(font: Font, character: Character) -> List<Piece>? {
-  if character.detached is not none and not character.kept_pieces.is_empty() {
-    return character.kept_pieces
+  if character.detached is not none {
+    return if character.kept_pieces.is_empty() { none } else { character.kept_pieces }
   }
 
-  components = font.components(Character { recipe: character.recipe })
-  :built(glyph) = builder.build(font.cell, components).outcome else return none
-  if character.detached is none or character.detached == glyph.ink { glyph.pieces } else { none }
+  :built(glyph) = builder.build(font.cell, font.components(character)).outcome
+    else panic("the character is built")
+  glyph.pieces
 }
 
 // The indexes of an accent, and of an earlier piece that it mustn't touch but would in bold.

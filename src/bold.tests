@@ -93,17 +93,21 @@ fn objection_to_old(before: [Text], after: [Text], scale: Scale = 1) -> Text {
   if look_of(font, character, scale) is :unbuilt(reason, _) { reason } else { "" }
 }
 
-const unsure = "an accent might touch, and its parts no longer show where that is"
+const unsure = "an accent might touch (use a scale, or attach it and detach it again)"
 
-test "without kept pieces, its parts show where its accent is, so long as they give its pixels" {
-  expect objection_to_old(stem_and_dot(4, 2), []) == "dot touches stem"
+test "without kept pieces, its parts aren't trusted, even while they give its pixels" {
+  expect objection_to_old(stem_and_dot(4, 2), []) == unsure
 
   dieresis = stem_and_dot(2, 5) + ["draw dot; #.#; hook side 0 0"]
-  expect objection_to_old(dieresis, []) == ""
+  expect objection_to_old(dieresis, []) == unsure
   expect objection_to_old(dieresis, ["mark stem at 3 1"]) == unsure
 }
 
-test "without kept pieces or its parts, any separate patch might be an accent" {
+test "without kept pieces, a character that isn't thickened is built all the same" {
+  expect objection_to_old(["cell 5 4"] + stem_and_dot(4, 2), []) == ""
+}
+
+test "without kept pieces, any separate patch might be an accent" {
   redrawn: List<Text> = [each("mark stem anchor side 3 3", "draw stem; #")]
   expect objection_to_old(stem_and_dot(4, 2), redrawn) == unsure
   expect objection_to_old(stem_and_dot(4, 2), redrawn, 2) == ""
