@@ -274,6 +274,26 @@ test "a Latin-1 ñ is refused, and doesn't become some other character" {
   })
 }
 
+const not_utf8 = "ERR invalid: that isn't UTF-8; check your terminal"
+
+// Sends a request with these bytes in place of each "?".
+fn send_with(request: Str, word: [u8]) -> Text {
+  typed = "{request}\n".bytes.replace("?", word)
+  write_bytes("ana", typed, 5s).bytes().utf8_lossy().trim_end()
+}
+
+test "the replacement character can be typed, but broken bytes aren't taken for it" {
+  with_server(() => {
+    load_demo()
+    expect send("ana", "define \u{fffd} a") == "  identical: a \u{fffd} (U+FFFD)\nOK saved"
+    expect send("ana", "show \u{fffd}") == send("ana", "show U+FFFD")
+    for request in ["define ? a", "show ?"] {
+      expect send_with(request, [0xf1]) == not_utf8
+      expect send_with(request, [0xef, 0xbf]) == not_utf8
+    }
+  })
+}
+
 test "a character is one code, so a g with a tilde needs a private one" {
   with_server(() => {
     set_up()
