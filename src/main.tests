@@ -294,6 +294,46 @@ test "the replacement character can be typed, but broken bytes aren't taken for 
   })
 }
 
+// Where UTF-8 changes its length or has a gap, and what decoders treat specially.
+const edges = ['\u{80}', '\u{800}', '\u{d7ff}', '\u{feff}', '\u{fffd}', '\u{ffff}', '\u{10ffff}']
+
+// Words with the character, whole, cut short at either end, and beside a stray byte.
+fn words_with(c: Char, stray: u8) -> List<List<u8>> {
+  whole = copy "{c}".bytes
+  [copy whole, copy whole[1..], copy whole[..whole.size - 1], whole + [stray], [stray] + whole]
+}
+
+type NotAscii = Char where Int(it) >= 128
+
+test "a CHAR or a name is refused for its encoding just when its bytes aren't UTF-8" (
+  other: NotAscii,
+  stray: u8,
+) {
+  requests = [
+    "define ? n",
+    "show ?",
+    "detach ?",
+    "attach ?",
+    "undefine ?",
+    "define x n ?:touch",
+    "draw ?\n#\nsave",
+    "draw n/?\n#\nsave",
+    "draw o\n#\nanchor ? 0 0\nsave",
+    "mark n hook ? 0 0",
+    "mark ? at 0 0",
+    "part ?",
+    "erase ?",
+  ]
+  words = (edges[..] + [other]).flat_map(c => words_with(c, stray | 0x80))
+  with_server(() => {
+    set_up()
+    for index, word in words {
+      reply = send_with(requests[(index + stray) % requests.size], word)
+      expect (reply == not_utf8) == (word.utf8() is none)
+    }
+  })
+}
+
 test "a character is one code, so a g with a tilde needs a private one" {
   with_server(() => {
     set_up()
