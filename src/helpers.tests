@@ -4,8 +4,9 @@ import ./protocol
 
 // The lines of a drawing are separated by ";".
 pub fn edit_of(command: Str) -> Edit {
-  lines = command.split(';').map(line => "{line.trim()}")
-  :change(request) = protocol.parse(lines[0], lines[1..] + ["save"]) else panic("it isn't an edit")
+  lines = command.split(';').map(line => copy line.trim().bytes)
+  :change(request) =
+    protocol.parse(lines[0], lines[1..] + [copy "save".bytes]) else panic("it isn't an edit")
   request
 }
 

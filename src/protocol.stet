@@ -1,5 +1,6 @@
 // Parses what the designer types. A request is one line, apart from a drawing, which runs from
-// `draw` to `save`.
+// `draw` to `save`. Lines stay as bytes until a word is decoded, since no character is spare to
+// stand for those that aren't UTF-8.
 import unicode
 import ./characters { Ingredient, Recipe, is_visible, max_accents }
 import ./export
@@ -42,13 +43,16 @@ pub table Command | usage: Str                         | purpose: Str {
   quit            | "quit"                             | "close the connection"
 }
 
-pub fn is_ignored(line: Str) -> Bool { line.is_blank() or line.trim().starts_with("//") }
-pub fn is_command(line: Str) -> Bool { Command.all.any(it => line.words().first() == it.name) }
-pub fn opens_drawing(line: Str) -> Bool { line.words().first() == "draw" }
-pub fn closes_drawing(line: Str) -> Bool { line.trim() is "save" | "cancel" }
+pub fn is_ignored(line: [u8]) -> Bool {
+  line.utf8_lossy().is_blank() or line.trim().starts_with("//")
+}
+
+pub fn is_command(line: [u8]) -> Bool { Command.all.any(it => line.words().first() == it.name) }
+pub fn opens_drawing(line: [u8]) -> Bool { line.words().first() == "draw" }
+pub fn closes_drawing(line: [u8]) -> Bool { line.trim() is "save" | "cancel" }
 
 // `drawing` is the lines that followed a `draw`, up to and including the one that closed it.
-pub fn parse(line: Str, drawing: [Text] = []) -> Request fails Refusal {
+pub fn parse(line: [u8], drawing: [List<u8>] = []) -> Request fails Refusal {
   // Only those very words confirm or cancel a preview. A drawing that ends with `cancel` doesn't.
   claim (succeeds and result is :confirm) == (line.word_list() == ["confirm"])
   claim (succeeds and result is :cancel) == (line.word_list() == ["cancel"])
@@ -73,24 +77,24 @@ pub fn parse(line: Str, drawing: [Text] = []) -> Request fails Refusal {
     ["cancel"] => :cancel
     ["list"] => :ask(:list)
     ["check"] => :ask(:check)
-    ["proof", ..] => :ask(:proof(line.trim().trim_prefix("proof").trim()))
+    ["proof", ..] => :ask(:proof(line.trim()["proof".size..].trim().utf8_lossy()))
     ["export", ..] => :ask(:export(parse_export(words[1..])))
     ["help"] => :ask(:help)
     ["quit"] => :quit
-    [word, ..] if Command.from_name(word) is some(command) =>
+    [word, ..] if Command.from_name(word.utf8_lossy()) is some(command) =>
       fail refusal.invalid("write {command.usage}")
     else => fail Refusal { kind: :unknown, message: "that isn't a command; try help" }
   }
 }
 
 // One bad line refuses the whole drawing, so that a shape is never saved with a row missing.
-fn parse_shape(name: ShapeName, lines: [Text]) -> Shape {
-  var rows = List<Str>(), indents = List<Str>(), marks = List<Mark>()
+fn parse_shape(name: ShapeName, lines: [List<u8>]) -> Shape {
+  var rows = List<Str>(), indents = List<[u8]>(), marks = List<Mark>()
   for index, line in lines {
     words = line.words().list()
     match words[..] {
-      [row] if row.bytes.all(dot => dot is '#' | '.') => {
-        rows.push(row)
+      [row] if row.all(dot => dot is '#' | '.') => {
+        rows.push(decode(row))
         indents.push(indent_of(line))
       }
       ["at" | "anchor" | "hook", ..] => marks.push(parse_mark(words))
@@ -118,9 +122,9 @@ fn parse_shape(name: ShapeName, lines: [Text]) -> Shape {
   shape
 }
 
-fn indent_of(line: Str) -> Str { line[..line.size - line.trim_start().size] }
+fn indent_of(line: [u8]) -> [u8] { line[..line.size - line.trim_start().size] }
 
-fn parse_mark(words: [Str]) -> Mark {
+fn parse_mark(words: [[u8]]) -> Mark {
   match words {
     ["at", x, y] => :at(parse_point(x, y))
     ["anchor", name, x, y] => :anchor(parse_name(name), parse_point(x, y))
@@ -129,33 +133,35 @@ fn parse_mark(words: [Str]) -> Mark {
   }
 }
 
-fn parse_point(x: Str, y: Str) -> Point { Point { x: parse_coordinate(x), y: parse_coordinate(y) } }
+fn parse_point(x: [u8], y: [u8]) -> Point {
+  Point { x: parse_coordinate(x), y: parse_coordinate(y) }
+}
 
-fn parse_coordinate(word: Str) -> i8 {
+fn parse_coordinate(word: [u8]) -> i8 {
   if word.to_int() is some(number) and i8.of(number) is some(coordinate) { return coordinate }
   fail refusal.invalid("a coordinate is a whole number from -128 to 127")
 }
 
-fn parse_cell(width: Str, height: Str) -> Cell {
+fn parse_cell(width: [u8], height: [u8]) -> Cell {
   read_cell(width, height)
     else fail refusal.invalid("a cell is from 1 by 1 to {max_width} by {max_height}")
 }
 
-fn read_cell(width: Str, height: Str) -> Cell? {
+fn read_cell(width: [u8], height: [u8]) -> Cell? {
   Cell { width: try Width.of(try width.to_int()), height: try Height.of(try height.to_int()) }
 }
 
-fn parse_row(word: Str) -> Int {
+fn parse_row(word: [u8]) -> Int {
   word.to_int() else fail refusal.invalid("a baseline is a row of the cell, counted from 0")
 }
 
-fn parse_font_name(words: [Str]) -> FontName {
-  FontName.of(words.join(" ")) else fail refusal.invalid(
+fn parse_font_name(words: [[u8]]) -> FontName {
+  FontName.of(words.map(word => word.utf8_lossy()).join(" ")) else fail refusal.invalid(
     "a font's name has 1 to {max_font_name_size} ASCII letters, digits and spaces"
   )
 }
 
-fn parse_export(words: [Str]) -> export.Options {
+fn parse_export(words: [[u8]]) -> export.Options {
   var options = export.Options {}
   for word in words {
     match word {
@@ -169,7 +175,7 @@ fn parse_export(words: [Str]) -> export.Options {
   options
 }
 
-fn parse_scale(word: Str) -> Scale {
+fn parse_scale(word: [u8]) -> Scale {
   match word {
     "2x" => 2
     "3x" => 3
@@ -180,14 +186,14 @@ fn parse_scale(word: Str) -> Scale {
 
 fn bad_export() -> Refusal { refusal.invalid("write {Command.export.usage}") }
 
-fn parse_shape_name(word: Str) -> ShapeName {
+fn parse_shape_name(word: [u8]) -> ShapeName {
   (part, alternate) = word.cut('/')
   ShapeName { part: parse_name(part), alternate: alternate.map(name => parse_name(name)) }
 }
 
 // A name is normalized, so that "diéresis" is the same name however a keyboard sends its é.
-fn parse_name(word: Str) -> Name {
-  check_encoding(word)
+fn parse_name(typed: [u8]) -> Name {
+  word = decode(typed)
   if not word.chars.all(c => is_visible(c) and c is not '/' | ':') {
     fail refusal.invalid("a name can't have a /, a : or an invisible character")
   }
@@ -195,15 +201,13 @@ fn parse_name(word: Str) -> Name {
   Name.of(unicode.nfc(word)) else fail refusal.invalid("a name has 1 to {max_name_size} bytes")
 }
 
-// Bytes that aren't UTF-8 arrive as U+FFFD, so a Latin-1 terminal's ñ and ü would be one character.
-fn check_encoding(word: Str) {
-  if word.contains("\u{fffd}") {
-    fail refusal.invalid("that isn't UTF-8; check your terminal")
-  }
+// If broken bytes were replaced, a Latin-1 terminal's ñ and ü would be one character.
+fn decode(word: [u8]) -> Str {
+  word.utf8() else fail refusal.invalid("that isn't UTF-8; check your terminal")
 }
 
-fn parse_character(word: Str) -> Char {
-  check_encoding(word)
+fn parse_character(typed: [u8]) -> Char {
+  word = decode(typed)
   c = if word.strip_prefix("U+") is some(digits) {
     from_code(digits)
   } else {
@@ -215,9 +219,9 @@ fn parse_character(word: Str) -> Char {
 
 fn from_code(digits: Str) -> Char? { Char.of(try u32.of(try digits.parse_digits(16))) }
 
-fn parse_recipe(words: [Str]) -> Recipe {
+fn parse_recipe(words: [[u8]]) -> Recipe {
   ingredients = words.map(word => Ingredient {
-    part: parse_name(word.trim_suffix(":touch")),
+    part: parse_name(word.strip_suffix(":touch") else word),
     may_touch: word.ends_with(":touch"),
   })
 

@@ -1,6 +1,6 @@
 // Returns the reason why a request is refused, or "" if it isn't.
 fn objection(request: Str) -> Text {
-  lines = request.lines().map(line => "{line}")
+  lines = request.lines().map(line => copy line.bytes)
   _ = parse(lines[0], lines[1..]) catch reason { return reason.message }
   ""
 }
@@ -82,8 +82,25 @@ test "names" {
   expect objection("part a\u{1b}b") == "a name can't have a /, a : or an invisible character"
   expect objection("draw n/\n#\nsave") == "a name has 1 to 64 bytes"
   expect objection("part") == "write part PART"
+  expect parse("part \u{fffd}") == :ask(:part("\u{fffd}"))
+  expect objection("draw \u{fffd}/\u{fffd}\n#\nanchor a\u{fffd} 0 0\nsave") == ""
 }
 
-test "no line makes the parser panic" (command: Command, rest: Text, drawing: List<Text>) {
-  _ = parse("{command.name} {rest}", drawing + ["save"]) catch _ { return }
+test "broken bytes may be in a comment or a sample text, and any kind of space is blank" {
+  latin_1: [u8; 1] = [0xf1]
+  expect is_ignored(concat(["// ", latin_1])) and not is_ignored(latin_1)
+  expect parse(concat(["proof a", latin_1])) == :ask(:proof("a\u{fffd}"))
+  expect is_ignored(" \u{a0}\u{feff}")
+}
+
+test "no line makes the parser panic" (
+  command: Command,
+  rest: Text,
+  drawing: List<Text>,
+  bytes: List<u8>,
+) {
+  lines = (drawing + ["save"]).map(line => copy line.bytes)
+  for line in [concat([command.name, " ", rest]), concat([command.name, " ", rest, bytes])] {
+    _ = parse(line, lines) catch _ { continue }
+  }
 }

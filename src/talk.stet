@@ -53,7 +53,7 @@ pub fn handle_connection(edit connection: listener.Connection) {
 
       // A client that doesn't begin with a command may be speaking another protocol, so its later
       // lines mustn't run. After that, it's a person who has mistyped.
-      if is_first and not protocol.is_command(line.text) { return }
+      if is_first and not protocol.is_command(line.bytes) { return }
       is_first = false
       continue
     }
@@ -77,8 +77,8 @@ fn reserve(edit connection: listener.Connection, bytes: Int) -> Bool {
   true
 }
 
-// Of a line that's too long, `text` is just the start.
-data Line { text: Text, is_whole: Bool }
+// Of a line that's too long, `bytes` is just the start.
+data Line { bytes: List<u8>, is_whole: Bool }
 
 // A request that's too long is still read to its end, so that none of it is taken for the next one.
 fn read_request(edit connection: listener.Connection, first: Line) -> Request {
@@ -87,18 +87,18 @@ fn read_request(edit connection: listener.Connection, first: Line) -> Request {
     first.is_whole and every read_line returned line { line.is_whole }
   }
 
-  drawing = if protocol.opens_drawing(first.text) { read_drawing(edit connection) } else { [] }
+  drawing = if protocol.opens_drawing(first.bytes) { read_drawing(edit connection) } else { [] }
   if not first.is_whole { fail too_long() }
-  protocol.parse(first.text, drawing)
+  protocol.parse(first.bytes, drawing)
 }
 
-fn read_drawing(edit connection: listener.Connection) -> List<Text> {
-  var lines = List<Text>(), is_whole = true
+fn read_drawing(edit connection: listener.Connection) -> List<List<u8>> {
+  var lines = List<List<u8>>(), is_whole = true
   loop {
     line = read_line(edit connection)
     is_whole = is_whole and line.is_whole and lines.size < max_drawing_lines
-    if is_whole { lines.push(line.text) }
-    if protocol.closes_drawing(line.text) { break }
+    if is_whole { lines.push(line.bytes) }
+    if protocol.closes_drawing(line.bytes) { break }
   }
 
   if not is_whole { fail too_long() }
@@ -110,13 +110,12 @@ fn read_line(edit connection: listener.Connection) -> Line {
   loop {
     connection.mark_idle()  // A shutdown doesn't wait for someone to type.
     bytes = connection.read_line(max_line_size) catch :too_long {
-      start = connection.buffered().first_items(max_line_size).utf8_lossy()
+      start = copy connection.buffered().first_items(max_line_size)
       connection.skip_line()
-      return Line { text: start, is_whole: false }
+      return Line { bytes: start, is_whole: false }
     }
 
-    text = bytes.utf8_lossy()
-    if not protocol.is_ignored(text) { return Line { text: text.trim_end(), is_whole: true } }
+    if not protocol.is_ignored(bytes) { return Line { bytes: bytes.trim_end(), is_whole: true } }
   }
 }
 
