@@ -7,6 +7,7 @@ import system
 import tasks
 import server/listener
 import server/saved_state
+import server/store
 import ./font { database }
 import ./review
 import ./session
@@ -21,6 +22,12 @@ data Options is cli.Cli {
 claim never uses saved_state.Database.change except [session.save]
 claim never uses font.Font.apply except [review.apply]
 claim never uses session.save except [session.Session.respond]
+
+// A table can fill most of the memory, so a request that copied one would be stopped, and take its
+// connection's waiting edits with it. Rows are read one at a time.
+claim never uses store.Iter.values
+claim never uses store.Iter.to_list
+claim never uses store.Iter.to_map
 
 fn main() {
   system.private_file_modes()
