@@ -29,9 +29,7 @@ pub fn looks(font: Font, scale: Scale) -> Survey {
   }
 
   var found = Survey()
-  for (c, character) in font.characters.all().to_list() {
-    found[c] = look_of(font, character, scale)
-  }
+  for row in font.characters.all() { found[row.key()] = look_of(font, row.value(), scale) }
 
   found
 }

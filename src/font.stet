@@ -98,8 +98,8 @@ pub proof fn detached_pixels_are_kept(font: Font, character: Character, kept: In
 }
 
 // The characters whose recipes name this part, whether or not they're detached.
-fn Font.users_of(self, name: Name) -> List<(Char, Character)> {
-  @characters.all().to_list().filter(((_, character)) => character.has_part(name))
+fn Font.users_of(self, name: Name) -> List<Char> {
+  @characters.all().filter_map(row => if row.value().has_part(name) { row.key() } else { none })
 }
 
 // ## Edits
@@ -249,7 +249,7 @@ fn Font.erase(edit self, shape: ShapeName) {
     return
   }
 
-  users = @users_of(shape.part).map(((c, _)) => c)
+  users = @users_of(shape.part)
   if not users.is_empty() {
     fail Refusal { kind: :in_use, message: "{shape.part} is part of {labels(users)}" }
   }

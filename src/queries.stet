@@ -86,13 +86,11 @@ fn list(font: Font) -> Text {
   reply.add("cell {font.cell.width} {font.cell.height}")
   if font.name is some(name) { reply.add("name {name}") }
   if font.baseline is some(row) { reply.add("baseline {row}") }
-  for part in font.parts.all().values() {
-    reply.add("part {part.shapes.map(shape => shape.name.text()).join(" ")}")
+  for row in font.parts.all() {
+    reply.add("part {row.value().shapes.map(shape => shape.name.text()).join(" ")}")
   }
 
-  for (c, character) in font.characters.all().to_list() {
-    reply.add("{label(c)} = {character.describe()}")
-  }
+  for row in font.characters.all() { reply.add("{label(row.key())} = {row.value().describe()}") }
 
   reply.finish("OK")
 }

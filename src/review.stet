@@ -122,9 +122,10 @@ spec fn is_left_by_edits(font: Font, start: Font) -> Bool {
 
 fn detached_users(font: Font, edits: [Edit]) -> List<Char> {
   edited = Set.of(edits.filter_map(request => request.part()))
-  font.characters.all().to_list().filter_map(((c, character)) => {
+  font.characters.all().filter_map(row => {
+    character = row.value()
     is_user = character.recipe.any(ingredient => edited.has(ingredient.part))
-    if is_user and character.detached is not none { c } else { none }
+    if is_user and character.detached is not none { row.key() } else { none }
   })
 }
 

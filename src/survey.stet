@@ -68,7 +68,7 @@ pub fn of(font: Font) -> Survey {
   }
 
   var survey = Survey()
-  for (c, character) in font.characters.all().to_list() { survey[c] = look_of(font, character) }
+  for row in font.characters.all() { survey[row.key()] = look_of(font, row.value()) }
   survey
 }
 
