@@ -1,0 +1,61 @@
+#!/usr/bin/env python3
+"""Checks that a font of 4,096 accented characters can be pasted in a few seconds."""
+import time
+from concurrent.futures import ThreadPoolExecutor
+
+from workshop import Client, serving
+
+MAX_SECONDS = 10
+TWINS = ["  identical: a U+E000\n"]
+
+
+def dots(n, width):
+    return f"{n:0{width}b}".replace("0", ".").replace("1", "#")
+
+
+def letter(name, i):
+    return [
+        f"draw {shape}\n########\n{dots(i, 8)}\nat 0 {y}\nanchor top 0 -2\nsave"
+        for shape, y in [(name, 2), (f"{name}/short", 4)]
+    ]
+
+
+def accent(i):
+    row = dots(i + 1, 3) + "\n"
+    return [
+        f"draw {shape}\n{row * height}hook top 0 {height - 1}\nanchor top 0 -2\nsave"
+        for shape, height in [(f"a{i}", 2), (f"a{i}/flat", 1)]
+    ]
+
+
+def definition(i, name):
+    return f"define U+{0xE000 + i:X} {name} a{i // 256 % 4} a{i // 1024}"
+
+
+LETTERS = [request for i in range(256) for request in letter(f"L{i}", i)]
+ACCENTS = [request for i in range(4) for request in accent(i)]
+DEFINITIONS = [definition(i, f"L{i % 256}") for i in range(4096)]
+
+
+def paste(client, requests, warnings=()):
+    """Sends the requests without waiting for replies. Each has to be saved, and in good time."""
+    deadline = time.monotonic() + MAX_SECONDS
+    with ThreadPoolExecutor() as pool:
+        pool.submit(client.write, "\n".join(requests))
+        for done, request in enumerate(requests):
+            assert client.read_reply() == (list(warnings), "OK saved\n"), request
+            assert time.monotonic() < deadline, f"only {done} of {len(requests)} edits were saved in time"
+
+
+def check_new_font(port):
+    first, second = Client(port), Client(port)
+    paste(first, LETTERS + ACCENTS + DEFINITIONS)
+
+    second.send("undefine U+EFFF", "PREVIEW 1 ")
+    second.send("confirm", "OK saved")
+    assert second.send("define a L0 a0 a0", "OK saved") == TWINS
+    assert first.send("name Big", "OK saved") == TWINS
+
+
+with serving() as port:
+    check_new_font(port)
