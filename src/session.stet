@@ -185,6 +185,9 @@ type Outcome = saved(Survey) | previewed(Preview)
 // Saves the edits, or else previews them. They and their review are one change to the store, so a
 // crash keeps all or none, and no other edit can come between review and save.
 fn save(edits: [Edit], approved: [Change]) -> Outcome {
+  // An edit's work mustn't include building the whole font, or pasting one takes minutes.
+  claim never uses survey.of
+
   // They count as saved only once the store has taken a change with all of these edits.
   claim if succeeds and result is :saved(kept) {
     saved_state.Database.change returned _ and any review.apply(_, applied) returned surveyed {

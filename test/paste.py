@@ -57,5 +57,28 @@ def check_new_font(port):
     assert first.send("name Big", "OK saved") == TWINS
 
 
+def check_other_edits(client):
+    """No kind of edit is slow just because the font is large, or has a warning."""
+    paste(client, LETTERS + ACCENTS + DEFINITIONS[:-1], TWINS)
+    for command in ["detach", "attach"]:
+        paste(client, [f"{command} U+{0xE000 + i:X}" for i in range(4095)], TWINS)
+    others = ["draw spare\n#\nsave", "mark spare at 1 1", "erase spare", "name Big", "baseline 9"]
+    paste(client, others * 800, TWINS)
+
+
+def check_two_clients(port):
+    """Each draws a letter just before its character, while the other does the same."""
+    first, second = Client(port), Client(port)
+    paste(first, ACCENTS)
+    groups = [letter(f"L{i}", i % 256) + [definition(i, f"L{i}")] for i in range(4092)]
+    halves = [[request for group in groups[start::2] for request in group] for start in [0, 1]]
+    with ThreadPoolExecutor() as pool:
+        list(pool.map(paste, [first, second], halves))
+
+
 with serving() as port:
     check_new_font(port)
+with serving() as port:
+    check_other_edits(Client(port))
+with serving("other") as port:
+    check_two_clients(port)
