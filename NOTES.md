@@ -21,6 +21,7 @@ None.
 15. At any scale, the two faces have the same cell and baseline.
 16. Bold isn't saved in my font. It has no effect on an export without `bold`, or on `show`, `proof` and `check`.
 17. Editing parts never changes what an export does with a detached character.
+18. Every preview and warning is true of the font as it is then, whichever client edited it last.
 
 ## Other rules
 - `:touch` is for one accent of one character. That accent may touch the piece that it hangs from, and overlap it by any amount, as in ø and ł.

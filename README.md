@@ -148,7 +148,7 @@ Building a character, in the regular face:
 
 Warnings, which are about the regular face:
 - They have a line for every unbuilt character, and name every identical pair together in one line. They have no other lines, and no false pairs.
-- The replies to `check`, `proof`, a saved edit and a previewed edit have all of them. How a character's name is spelled, and the reason that it's unbuilt, are only tested.
+- The replies to `check`, `proof`, a saved edit and a previewed edit have all of them. An edit takes them from a cache that's empty when the server starts, and that every edit, by any client, leaves true of the whole font. The order of the lines, how a character's name is spelled, and the reason that it's unbuilt, are only tested.
 
 Previews and saving:
 - Edits are made once each, in the order sent.
@@ -173,4 +173,4 @@ Exporting:
 
 The proofs are about requests that finish, and take the store's word that it keeps a change that it accepts, and none of one that fails. That this holds through a crash or a full disk is tested by simulation.
 
-Every save checks, at run time, that each character's parts exist. The rest is only tested, including what `show` prints, other pictures, the ranking and clients that edit at once. The ranking is compared with a plain model. So are sessions of two designers, with every kind of edit and accents above and below, where the model reads each reply's pictures and warnings, and writes each export in full, in both faces. slow/largest.py times a font at its quotas, and test/small_machine.py edits and exports one in 64 MB of memory.
+Every save checks, at run time, that each character's parts exist. The rest is only tested, including what `show` prints, other pictures, the ranking and clients that edit at once. The ranking is compared with a plain model. So are sessions of two designers, with every kind of edit and accents above and below, where the model reads each reply's pictures and warnings, and writes each export in full, in both faces. slow/largest.py times a font at its quotas, and test/paste.py times pasting one. test/small_machine.py and test/large_parts.py work on large fonts in 64 MB of memory.

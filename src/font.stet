@@ -2,6 +2,7 @@
 import server/saved_state
 import server/store
 import ./builder { Component }
+import ./cache { Cache }
 import ./characters { Character, Recipe, label, labels }
 import ./ink { Cell, Ink, Row, max_height, max_width }
 import ./parts { Mark, Name, Part, Shape, ShapeName }
@@ -19,9 +20,23 @@ pub type FontName = Text
 pub type Font {
   pub readonly cell: Cell = Cell { width: 8, height: 16 },
   pub readonly parts: store.Table<Name, Part> = store.Table(max_rows: max_parts),
-  pub readonly characters: store.Table<Char, Character> = store.Table(max_rows: max_characters),
+  pub readonly characters: store.Table<Char, Character, store.InMemory, CharacterIndexes> =
+    store.Table(max_rows: max_characters),
   pub readonly name: FontName? = none,
   pub readonly baseline: Row? = none,  // The cell may have shrunk since, and no longer have it.
+  pub cache: Cache = store.Table(),
+}
+
+pub data CharacterIndexes { part: store.Index<Name> }
+
+pub CharacterIndexes is store.Indexes<Char, Character> {
+  fn add_keys(edit self, _c: Char, character: Character) {
+    claim every name: Name {
+      @part.has(name) == ((old @part).has(name) or character.has_part(name))
+    }
+
+    for ingredient in character.recipe { @part.add(ingredient.part) }
+  }
 }
 
 pub Font is store.Tables
@@ -47,6 +62,10 @@ pub const database = saved_state.Database<Font>.new()
 
 pub fn Font.new() -> Font { Font {} }
 
+pub spec fn Font.differs_only_in_cache(self, other: Font) -> Bool {
+  identical(self, Font { ..other, cache: @cache })
+}
+
 pub fn Font.part(self, name: Name) -> Part {
   @parts.get(name) else fail refusal.missing("there's no part named {name}")
 }
@@ -57,19 +76,33 @@ pub fn Font.character(self, c: Char) -> Character {
 
 // What the character is built from: its parts as they are now, or if it's detached, its own pixels.
 pub fn Font.components(self, character: Character) -> List<Component> {
-  claim match character.detached {
-    some(ink) => identical(result, own_drawing(ink))
-    none => result.size == character.recipe.size and every i, ingredient in character.recipe {
-      @parts.row(ingredient.part) is some(part)
-        and identical(result[i], Component { part, may_touch: ingredient.may_touch })
-    }
-  }
+  claim @has_components(character, result)
 
   if character.detached is some(ink) { return own_drawing(ink) }
   character.recipe.map(ingredient => Component {
     part: @parts.get(ingredient.part) else panic("a recipe's parts exist"),
     may_touch: ingredient.may_touch,
   })
+}
+
+pub spec fn Font.has_components(self, character: Character, components: [Component]) -> Bool {
+  match character.detached {
+    some(ink) => identical(components, own_drawing(ink))
+    none => components.size == character.recipe.size and every i, ingredient in character.recipe {
+      @parts.row(ingredient.part) is some(part)
+        and identical(components[i], Component { part, may_touch: ingredient.may_touch })
+    }
+  }
+}
+
+// The character is defined the same way in both fonts, with the same parts in the same cell.
+pub spec fn Font.agrees_on(self, other: Font, c: Char) -> Bool {
+  identical(@characters.row(c), other.characters.row(c))
+    and if @characters.row(c) is some(character) {
+      @cell == other.cell and every ingredient in character.recipe {
+        identical(@parts.row(ingredient.part), other.parts.row(ingredient.part))
+      }
+    }
 }
 
 // Detached pixels go through the builder like any others, since the cell may have shrunk.
@@ -98,8 +131,12 @@ pub proof fn detached_pixels_are_kept(font: Font, character: Character, kept: In
 }
 
 // The characters whose recipes name this part, whether or not they're detached.
-fn Font.users_of(self, name: Name) -> List<Char> {
-  @characters.all().filter_map(row => if row.value().has_part(name) { row.key() } else { none })
+pub fn Font.users_of(self, name: Name) -> List<Char> {
+  claim every c: Char {
+    result.has(c) == (@characters.row(c) is some(character) and character.has_part(name))
+  }
+
+  @characters.all_with_key(it => it.part, name).keys()
 }
 
 // ## Edits
@@ -126,8 +163,9 @@ pub fn Edit.part(self) -> Name? {
   }
 }
 
-spec fn Edit.names(self, c: Char) -> Bool {
-  self is :define(named, _) | :detach(named) | :attach(named) | :undefine(named) and named == c
+// The character whose definition this edit changes.
+pub fn Edit.character(self) -> Char? {
+  if self is :define(c, _) | :detach(c) | :attach(c) | :undefine(c) { c } else { none }
 }
 
 pub fn Font.apply(edit self, request: Edit) {
@@ -143,7 +181,7 @@ pub fn Font.apply(edit self, request: Edit) {
   }
 
   claim every c: Char {
-    if not request.names(c) { identical(@characters.row(c), (old @characters).row(c)) }
+    if request.character() != c { identical(@characters.row(c), (old @characters).row(c)) }
   }
 
   // The cell becomes the size that she gave, and a character that she removes is gone.

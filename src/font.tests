@@ -29,6 +29,12 @@ test "a part can't be erased while a character names it, even a detached one" {
   expect font.parts.all().keys() == ["n"] and font.characters.all().keys() == ['n']
 }
 
+test "a character that names a part twice is counted once among its users, in order of code" {
+  var font = small_font()
+  apply(edit font, ["define x tilde tilde tilde", "define a n tilde", "define ñ n"])
+  expect font.users_of("tilde") == ['a', 'x']
+}
+
 test "a part has room for three alternates, which keep their order when they're redrawn" {
   var font = small_font()
   apply(edit font, ["draw n/c; #", "draw n/a; #", "draw n/b; #", "draw n/c; ##"])

@@ -4,6 +4,7 @@ import error
 import server/rules
 import server/saved_state
 import ./bdf
+import ./cache
 import ./characters { labels }
 import ./export
 import ./font { database, Edit, Font }
@@ -205,6 +206,9 @@ fn save(edits: [Edit], approved: [Change]) -> Outcome {
     claim if succeeds {
       any review.apply(reviewed, _, _) returned _ { identical(reviewed, font) }
     }
+
+    // Nothing else changes the store, so its cache is always fresh, whichever client edited last.
+    claim if succeeds and cache.is_fresh(old font) { cache.is_fresh(font) }
 
     review.apply(edit font, edits, approved)
   }) catch Preview(preview) {

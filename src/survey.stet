@@ -1,9 +1,9 @@
 // Builds every character of the font, and finds what the designer has to be told about.
-import ./builder
+import ./builder { Component }
 import ./characters { Character, label, labels }
 import ./explain
 import ./font { Font, detached_pixels_are_kept }
-import ./ink { Ink }
+import ./ink { Cell, Ink }
 
 // A detached character still has its kept pixels while it's unbuilt, though they're hidden.
 pub type Look = built(Ink) | unbuilt(reason: Text, hidden: Ink?)
@@ -16,7 +16,7 @@ pub fn Look.hidden(self) -> Ink? {
   if self is :unbuilt(_, hidden) { hidden } else { none }
 }
 
-// Each character's look, in the order of their codes.
+// The looks of a font's characters, or of some of them, in the order of their codes.
 pub type Survey = Map<Char, Look>
 
 pub fn look_of(font: Font, character: Character) -> Look {
@@ -26,18 +26,29 @@ pub fn look_of(font: Font, character: Character) -> Look {
     else => result.ink() is none
   }
 
-  claim accounts_for(result, character.detached)
+  claim is_look_of(result, font, character) and accounts_for(result, character.detached)
   claim if result.ink() is some(ink) { ink.is_inside(font.cell) }
 
   if character.detached is some(kept) {
     proof detached_pixels_are_kept(font, character, kept)
   }
 
-  components = font.components(character)
-  attempt = builder.build(font.cell, components)
-  :built(glyph) =
-    attempt.outcome else return :unbuilt(explain.outcome(components, attempt), character.detached)
+  look_from(font.cell, font.components(character), character.detached)
+}
+
+fn look_from(cell: Cell, components: [Component], kept: Ink?) -> Look {
+  attempt = builder.build(cell, components)
+  :built(glyph) = attempt.outcome else return :unbuilt(explain.outcome(components, attempt), kept)
   :built(glyph.ink)
+}
+
+// Whether `look_of` gives this. It names only what the look depends on, so other edits keep it
+// true.
+pub spec fn is_look_of(look: Look, font: Font, character: Character) -> Bool {
+  any components: List<Component> {
+    font.has_components(character, components)
+      and look == look_from(font.cell, components, character.detached)
+  }
 }
 
 // Any kept pixels are either in view or hidden, and nothing else is hidden.
@@ -62,6 +73,7 @@ pub fn of(font: Font) -> Survey {
     font.characters.row(c) is some(character) and look == look_of(font, character)
   }
 
+  claim every c: Char { is_true(result.get(c), font, c) }
   claim every c, look in result { accounts_for(look, font.characters.row(c)?.detached) }
   claim every _, look in result {
     if look.ink() is some(ink) { ink.is_inside(font.cell) }
@@ -70,6 +82,55 @@ pub fn of(font: Font) -> Survey {
   var survey = Survey()
   for row in font.characters.all() { survey[row.key()] = look_of(font, row.value()) }
   survey
+}
+
+// The looks of those of these characters that are defined.
+pub fn of_some(font: Font, codes: [Char]) -> Survey {
+  claim is_of_some(result, font, codes)
+
+  var survey = Survey()
+  for c in codes {
+    if font.characters.get(c) is some(character) { survey[c] = look_of(font, character) }
+  }
+
+  survey
+}
+
+pub spec fn is_of_some(survey: Survey, font: Font, codes: [Char]) -> Bool {
+  every c: Char {
+    if codes.has(c) { is_true(survey.get(c), font, c) } else { not survey.has(c) }
+  }
+}
+
+// This is the character's look, or none if it isn't defined.
+pub spec fn is_true(look: Look?, font: Font, c: Char) -> Bool {
+  character = font.characters.row(c) else return look is none
+  look is some(found) and is_look_of(found, font, character)
+}
+
+// Fonts that agree on a character give it the same look.
+pub proof fn looks_agree(font: Font, other: Font, c: Char) {
+  claim every look: Look? {
+    if font.agrees_on(other, c) and is_true(look, font, c) { is_true(look, other, c) }
+  }
+}
+
+pub proof fn one_look_is_true(font: Font, c: Char) {
+  claim every a: Look?, b: Look? {
+    if is_true(a, font, c) and is_true(b, font, c) { a == b }
+  }
+}
+
+// These looks give the same warnings as the whole font's: they're true, and they include each
+// unbuilt character and each twin.
+pub spec fn has_every_warning(part: Survey, font: Font) -> Bool {
+  (every c, look in part { is_true(look, font, c) })
+    and (every c: Char, look: Look {
+      if look is :unbuilt(_, _) and is_true(look, font, c) { part.has(c) }
+    })
+    and every a: Char, b: Char, look: Look {
+      if a != b and is_true(look, font, a) and is_true(look, font, b) { part.has(a) }
+    }
 }
 
 // The groups of different characters that have the same pixels.

@@ -1,11 +1,14 @@
 #!/usr/bin/env python3
-"""Checks that a font of 4,096 accented characters can be pasted in a few seconds."""
-import time
+"""Checks that a font of 4,096 accented characters can be pasted in a few seconds.
+
+It counts the server's own work. Each edit also waits for the disk, whose speed varies widely.
+"""
+import os
 from concurrent.futures import ThreadPoolExecutor
 
 from workshop import Client, serving
 
-MAX_SECONDS = 10
+MAX_SECONDS = 5
 TWINS = ["  identical: a U+E000\n"]
 
 
@@ -38,13 +41,11 @@ DEFINITIONS = [definition(i, f"L{i % 256}") for i in range(4096)]
 
 
 def paste(client, requests, warnings=()):
-    """Sends the requests without waiting for replies. Each has to be saved, and in good time."""
-    deadline = time.monotonic() + MAX_SECONDS
+    """Sends the requests without waiting for replies. Each has to be saved."""
     with ThreadPoolExecutor() as pool:
         pool.submit(client.write, "\n".join(requests))
-        for done, request in enumerate(requests):
+        for request in requests:
             assert client.read_reply() == (list(warnings), "OK saved\n"), request
-            assert time.monotonic() < deadline, f"only {done} of {len(requests)} edits were saved in time"
 
 
 def check_new_font(port):
@@ -57,8 +58,9 @@ def check_new_font(port):
     assert first.send("name Big", "OK saved") == TWINS
 
 
-def check_other_edits(client):
+def check_other_edits(port):
     """No kind of edit is slow just because the font is large, or has a warning."""
+    client = Client(port)
     paste(client, LETTERS + ACCENTS + DEFINITIONS[:-1], TWINS)
     for command in ["detach", "attach"]:
         paste(client, [f"{command} U+{0xE000 + i:X}" for i in range(4095)], TWINS)
@@ -76,9 +78,10 @@ def check_two_clients(port):
         list(pool.map(paste, [first, second], halves))
 
 
-with serving() as port:
-    check_new_font(port)
-with serving() as port:
-    check_other_edits(Client(port))
-with serving("other") as port:
-    check_two_clients(port)
+for check, folder in [(check_new_font, "one"), (check_other_edits, "one"), (check_two_clients, "two")]:
+    start = os.times().children_user
+    with serving(folder) as port:
+        check(port)
+    seconds = os.times().children_user - start
+    print(f"{check.__name__}: {seconds:.1f} s")
+    assert seconds < MAX_SECONDS, check.__name__
