@@ -40,7 +40,7 @@ None.
 - Part names are case-sensitive, normalized to NFC, and up to 64 bytes. A name or a CHAR that isn't UTF-8 is refused. Coordinates run from -128 to 127.
 - A line over 4,096 bytes, or a drawing over 256 lines, is read to its end and refused.
 - The connection is closed if its first line isn't a command, or if the client sends or reads nothing for 8 hours. A later typo only gets an error. While the server is short of memory, a client gets only seconds to go on reading a large reply.
-- A preview, a proof or an export that doesn't fit in the server's memory gets `ERR busy`, after up to a minute. Edits that were waiting go on waiting.
+- A request that doesn't fit in the server's memory gets `ERR busy`, which for a preview, a proof or an export can take up to a minute. An edit that runs out while it's being saved gets `ERR storage`. Edits that were waiting go on waiting.
 - The name and the baseline can be changed, but not unset. A name's 40 characters are counted once its words are joined. While my preview waits, a malformed `name` or `baseline` gets `ERR invalid`, and any other gets `ERR waiting`, even for a row that isn't in the cell.
 - An export's characters, and its comments, go in order of code. A character's comment that it isn't thickened comes before its comment on identical pixels. A comment on identical pixels names the lowest character in the file that has them. The blank U+0020 that an export adds counts like any other, so it can be identical to a lower code.
 - In an export, the ascent is the baseline plus 1, and the descent is the rest of the height. `SWIDTH` is 1000 times the width over the height, rounded down.

@@ -19,7 +19,8 @@ data Options is cli.Cli {
 }
 
 // The saved font changes only by edits that a session has put through review.
-claim never uses saved_state.Database.change except [session.save]
+claim never uses saved_state.Database.change except [session.change_font]
+claim never uses session.change_font except [session.save]
 claim never uses font.Font.apply except [review.apply]
 claim never uses session.save except [session.Session.respond]
 

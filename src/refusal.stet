@@ -10,6 +10,7 @@ pub type Kind =
   | baseline  // It's an export, and the font has no baseline in its cell.
   | unbuilt   // It's an export that would lack some characters.
   | busy      // There isn't enough memory for its reply.
+  | storage   // The edit couldn't be saved, or may not have been.
 
 pub data Refusal { kind: Kind, message: Text }
 

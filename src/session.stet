@@ -1,6 +1,7 @@
 // Carries out one client's requests. An edit gets its reply only once it's on disk.
 import cores
 import error
+import tasks
 import server/rules
 import server/saved_state
 import ./bdf
@@ -79,7 +80,7 @@ pub fn Session.respond(edit self, request: Request, reserve: fn(Int) -> Bool) ->
   }
 
   // No request is split over two changes to the store, so a crash can't come between its edits.
-  claim saved_state.Database.change.calls.size <= 1
+  claim save.calls.size <= 1
 
   match request {
     :ask(query) => ask(query, reserve)
@@ -122,18 +123,29 @@ fn ask(query: Query, reserve: fn(Int) -> Bool) -> Text {
 
   // This refuses an export for any other reason first. It keeps nothing while it waits for memory.
   if query is :export(options) {
-    bytes =
-      cores.compute(() => bdf.memory_for(export.contents(font, options))) else return reply.busy
+    bytes = compute(() => bdf.memory_for(export.contents(font, options))) else return reply.busy
     make_room(bytes, reserve)
   }
 
-  cores.compute(() => queries.answer(font, query)) else reply.busy
+  compute(() => queries.answer(font, query)) else reply.busy
+}
+
+// Running out of memory stops just this work, and not the connection with its waiting edits.
+fn compute<R: Copy + Owned>(work: pure fn() -> R fails Refusal allowing tasks.Pauses) -> R? {
+  tasks.isolated(() => cores.compute(work)) catch tasks.StopReport(stop) { fail refusal_for(stop) }
+}
+
+fn refusal_for(stop: tasks.StopReport) -> Refusal {
+  if stop.reason is not :memory { panic("a request was stopped: {stop}") }
+  if stop.had_side_effect { save_failure(had_no_effect: false) } else { no_memory() }
+}
+
+fn no_memory() -> Refusal {
+  Refusal { kind: :busy, message: "the server hasn't enough memory for the reply" }
 }
 
 fn make_room(bytes: Int, reserve: fn(Int) -> Bool) {
-  if not reserve(bytes) {
-    fail Refusal { kind: :busy, message: "the server hasn't enough memory for the reply" }
-  }
+  if not reserve(bytes) { fail no_memory() }
 }
 
 fn Session.propose(edit self, request: Edit, reserve: fn(Int) -> Bool) -> Text {
@@ -183,9 +195,24 @@ fn Session.submit(
 
 type Outcome = saved(Survey) | previewed(Preview)
 
+// Running out of memory stops just the change, and not the connection with its waiting edits.
+fn save(edits: [Edit], approved: [Change]) -> Outcome {
+  claim change_font.calls.size <= 1
+  claim before change_font(tried, seen) { identical(tried, edits) and seen == approved }
+  claim if succeeds {
+    any change_font returned outcome { identical(outcome, result) }
+  }
+
+  tasks.isolated(() => change_font(edits, approved)) catch tasks.StopReport(stop) {
+    fail refusal_for(stop)
+  }
+}
+
 // Saves the edits, or else previews them. They and their review are one change to the store, so a
 // crash keeps all or none, and no other edit can come between review and save.
-fn save(edits: [Edit], approved: [Change]) -> Outcome {
+fn change_font(edits: [Edit], approved: [Change]) -> Outcome {
+  claim saved_state.Database.change.calls.size <= 1
+
   // An edit's work mustn't include building the whole font, or pasting one takes minutes.
   claim never uses survey.of
 
@@ -250,6 +277,10 @@ fn nothing_pending() -> Refusal { refusal.missing("there's no preview waiting") 
 
 fn describe_save_failure(failure: error.Error) -> Text {
   Log.line("can't save an edit: {failure}")
-  outcome = if failure.had_no_effect() { "wasn't saved" } else { "may not have been saved" }
-  "ERR storage: the edit {outcome}\n"
+  reply.refused(save_failure(failure.had_no_effect()))
+}
+
+fn save_failure(had_no_effect: Bool) -> Refusal {
+  outcome = if had_no_effect { "wasn't saved" } else { "may not have been saved" }
+  Refusal { kind: :storage, message: "the edit {outcome}" }
 }
