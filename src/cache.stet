@@ -41,12 +41,9 @@ pub fn refresh(edit font: Font, codes: [Char], looks: Survey) -> Survey {
   }
 
   spec was_fresh = is_fresh_except(font, codes)
-  spec start = font
   update(edit font.cache, codes, looks)
   prove every c: Char {
     if was_fresh { is_fresh_at(font, c) }
-  } by {
-    survey.looks_agree(start, font, c)
   }
 
   prove every c: Char, look: Look? {
