@@ -117,10 +117,12 @@ pub fn apply(edit font: Font, edits: [Edit], approved: [Change]) -> Survey {
     font.apply(request)
   }
 
+  prove is_left_by_edits(font, start)
   proof cache.stays_fresh(start, font, codes)
   new_looks = survey.of_some(font, codes)
   found = changes(old_looks, new_looks)
   after = cache.refresh(edit font, codes, new_looks)
+  prove is_left_by_edits(font, start)  // Without these two steps, that claim takes a long search.
   proof others_are_unchanged(start, font, codes, old_looks, new_looks, found)
   if not found.is_empty() and found != approved {
     left_alone = detached_users(font, edits)
