@@ -6,7 +6,7 @@ Build it with `stet build`, and then:
 
     tmp/main --port 7070 --data data
 
-It listens on 127.0.0.1 and has no sign-in. Connect from a UTF-8 terminal with `nc 127.0.0.1 7070`.
+It listens on 127.0.0.1 and has no sign-in, so anyone on your machine may edit. Connect from a UTF-8 terminal with `nc 127.0.0.1 7070`.
 
 ## A first character
 Paste this. The tilde has no room above this n, so the flat one is previewed, and then saved.
