@@ -15,11 +15,11 @@
 
 ## Other rules
 Drawing and building:
-- `draw` replaces a shape whole, with its marks. One bad line, or rows of different lengths, refuses the whole drawing. So does a second hook, but of two `at` lines, or two anchors with one name, the later one counts.
+- One bad line, or rows of different lengths, refuses the whole drawing. So does a second hook, but of two `at` lines, or two anchors with one name, the later one counts.
 - Part names are case-sensitive, normalized to NFC, and up to 64 bytes. A name or a CHAR that isn't UTF-8 is refused. Coordinates run from -128 to 127.
 - `:touch` is for one accent of one character. That accent may overlap the piece that it hangs from by any amount, as in ø and ł.
 - If a main shape lacks a hook or an anchor, the character is unbuilt, and no alternate is tried. An alternate that lacks one is passed over. An alternate needn't be shorter than its main shape.
-- Defining a detached character again attaches it. A detached character still keeps its parts from being erased. An unbuilt character can't be detached.
+- A detached character still keeps its parts from being erased. An unbuilt character can't be detached.
 - The font's name and its baseline can be changed, but not unset.
 
 Previews:
@@ -41,5 +41,5 @@ Exports:
 
 Connections:
 - A line over 4,096 bytes, or a drawing over 256 lines, is read to its end and refused.
-- The connection is closed if its first line isn't a command, or if the client sends or reads nothing for 8 hours. A later typo only gets an error. While the server is short of memory, a client gets only seconds to go on reading a large reply.
+- A typo after the first line only gets an error. The connection is closed if the client sends or reads nothing for 8 hours. While the server is short of memory, a client gets only seconds to go on reading a large reply.
 - A request that doesn't fit in the server's memory gets `ERR busy`, which for a preview, a proof or an export can take up to a minute. An edit that runs out while it's being saved gets `ERR storage`. Edits that were waiting go on waiting.

@@ -133,6 +133,13 @@ A refused export prints none of the file. It gets the first of these that applie
 3. `ERR unbuilt`, if a character is unbuilt in that face and you didn't say `draft`.
 4. `ERR busy`, if memory is short.
 
+## Limits to know about
+- Loading an edited font file again stops saving at its first preview, and `quit` drops the waiting edits with just `OK bye`. Loading an unchanged file attaches the detached characters that it defines, as any `define` does.
+- `show` marks only the first two pieces that touch.
+- Redrawing or erasing an unused part has no preview. A drawing replaces all of its shape's marks, even one that another client has just set.
+- A first line that isn't a command closes the connection, as `HELP` or a byte order mark does. A last line with no line end isn't run.
+- If bold is refused, the shell command has already replaced the regular file, and the old bold file stays.
+
 ## What's proved
 These rules say what happens when a request is carried out. That a good request isn't refused, and that what you type is understood correctly, are only tested.
 
