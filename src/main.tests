@@ -2,17 +2,49 @@
 import tasks
 import server/scenarios {
   becomes_true, close, kill, power_loss, set_disk_fault, start, wait, write_bytes,
-  write_bytes_until,
 }
 import ./protocol { Command }
+import ./scenes/fonts {
+  bolder_n, define_n_and_enye, draw_enye_that_fills_its_cell, draw_enye_with_room_for_bold,
+  is_bolder, load_demo, preview_two_edits, two_edits_saved,
+}
 
 with scenarios
 
-fn with_server(scenario: fn()) { scenarios.run(main, settings: ["--port", "8090"], scenario) }
+pub fn with_server(scenario: fn()) { scenarios.run(main, settings: ["--port", "8090"], scenario) }
 
 // Sends lines on the named connection, which stays open, and returns what comes back.
-fn send(connection: Str, lines: Str) -> Text {
+pub fn send(connection: Str, lines: Str) -> Text {
   write_bytes(connection, "{lines}\n", 5s).bytes().utf8_lossy().trim_end()
+}
+
+pub fn status(reply: Str) -> Text { reply.lines().last() else "" }
+
+pub const one_change = "PREVIEW 1 character would change; confirm or cancel"
+pub const two_changes = "PREVIEW 2 characters would change; confirm or cancel"
+pub const nothing_waiting = "ERR missing: there's no preview waiting"
+
+pub const confirm_first =
+  "ERR waiting: only draw or mark can join a preview; confirm or cancel first"
+
+pub const too_long = "ERR invalid: that line or drawing is too long"
+
+// The characters that a preview pictures, as in "n ñ". Its status has to count just those.
+pub fn pictured(reply: Str) -> Text {
+  lines = reply.lines()
+  headings =
+    lines.filter(line => line.starts_with("  ") and not line.bytes.any(b => b is '.' | ':'))
+  names = headings.flat_map(line => line.words().filter(word => word.char_count() == 1))
+  count = names.size.with_noun("character", "characters")
+  expect status(reply) == "PREVIEW {count} would change; confirm or cancel"
+  names.join(" ")
+}
+
+pub fn is_at(part: Str, at: Str) -> Bool { send("reader", "part {part}").contains("\n  at {at}\n") }
+
+// Sends edits that need no preview and leave no warning.
+pub fn save_all(requests: [Str]) {
+  expect send("setup", requests.join("\n")).lines() == List.filled(requests.size, "OK saved")
 }
 
 test "a drawing survives a power failure, and prints as it would be typed" {
@@ -152,40 +184,9 @@ test "when several clients define twins at once, each is warned of all that came
   })
 }
 
-fn status(reply: Str) -> Text { reply.lines().last() else "" }
-
-// Defines n and ñ.
-fn set_up() {
-  replies = send(
-    "setup",
-    """
-      draw n
-      ##.
-      #.#
-      at 0 3
-      anchor top 1 -2
-      save
-      draw tilde
-      .##
-      #..
-      hook top 1 1
-      save
-      define n n
-      define ñ n tilde
-      """,
-  )
-  expect replies == "OK saved\nOK saved\nOK saved\nOK saved"
-}
-
-const bolder_n = "draw n\n###\n#.#\nat 0 3\nanchor top 1 -2\nsave"
-const nothing_waiting = "ERR missing: there's no preview waiting"
-const two_changes = "PREVIEW 2 characters would change; confirm or cancel"
-
-fn is_bolder(c: Str) -> Bool { send("reader", "show {c}").contains("###.....\n  #.#.....") }
-
 test "saving a letter previews its characters, and changes them only when confirmed" {
   with_server(() => {
-    set_up()
+    define_n_and_enye()
     preview = send("ana", bolder_n)
     expect preview.lines()[..6] == [
       "  n                      ñ (U+00F1)",
@@ -206,7 +207,7 @@ test "saving a letter previews its characters, and changes them only when confir
 
 test "a preview ends with cancel" {
   with_server(() => {
-    set_up()
+    define_n_and_enye()
     _ = send("ana", bolder_n)
     expect send("ana", "cancel") == "OK nothing saved"
     expect send("ana", "confirm") == nothing_waiting
@@ -216,7 +217,7 @@ test "a preview ends with cancel" {
 
 test "a preview warns of what the edit would break" {
   with_server(() => {
-    set_up()
+    define_n_and_enye()
     preview = send("ana", "mark n at 0 2")
     expect preview.contains("unbuilt: ñ (U+00F1): tilde leaves the cell")
     expect preview.contains(".##.....   ░░░░░░░░")
@@ -227,7 +228,7 @@ test "a preview warns of what the edit would break" {
 
 test "a character that's added after a preview is shown before it's changed" {
   with_server(() => {
-    set_up()
+    define_n_and_enye()
     expect status(send("ana", bolder_n)) == two_changes
     _ = send("other", "define m n")
     expect status(send("ana", "confirm")) == "PREVIEW 3 characters would change; confirm or cancel"
@@ -241,7 +242,7 @@ test "a character that's added after a preview is shown before it's changed" {
 
 test "when two designers confirm at once, the second sees a new preview" {
   with_server(() => {
-    set_up()
+    define_n_and_enye()
     expect status(send("client-0", bolder_n)) == two_changes
     expect status(send("client-1", "mark n at 1 3")) == two_changes
     replies =
@@ -252,7 +253,7 @@ test "when two designers confirm at once, the second sees a new preview" {
 
 test "whatever fails, an edit reaches all of its characters or none, and a saved one is kept" {
   with_server(() => {
-    set_up()
+    define_n_and_enye()
     reply = simulate(() => send("ana", "{bolder_n}\nconfirm"))
     expect is_bolder("n") == is_bolder("ñ")
     if status(reply) == "OK saved" { expect is_bolder("n") }
@@ -261,7 +262,7 @@ test "whatever fails, an edit reaches all of its characters or none, and a saved
 
 test "a detached character keeps its pixels, through a restart, until it's attached" {
   with_server(() => {
-    set_up()
+    define_n_and_enye()
     expect send("ana", "detach ñ") == "OK saved"
     expect send("ana", bolder_n)
       .contains("  detached, so left alone: ñ (U+00F1)\nPREVIEW 1 character ")
@@ -277,13 +278,6 @@ test "a detached character keeps its pixels, through a restart, until it's attac
   })
 }
 
-const demo: Str = embed "../demo/pampa.txt"
-
-fn load_demo() {
-  replies = write_bytes_until("setup", "{demo}quit\n", 1m, reply => reply.is_closed())
-  expect replies.bytes() == "{"OK saved\n".repeat(66)}OK bye\n"
-}
-
 test "the demo font loads with no warnings, and its capitals use their alternates" {
   with_server(() => {
     load_demo()
@@ -296,7 +290,7 @@ test "the demo font loads with no warnings, and its capitals use their alternate
 
 test "a Latin-1 ñ is refused, and doesn't become some other character" {
   with_server(() => {
-    set_up()
+    define_n_and_enye()
     latin_1: [u8; 1] = [0xf1]
     request = concat([each("define ", "define n "), latin_1, " n\n"])
     expect write_bytes("ana", request, 1s).bytes()
@@ -357,7 +351,7 @@ test "a CHAR or a name is refused for its encoding just when its bytes aren't UT
   ]
   words = (edges[..] + [other]).flat_map(c => words_with(c, stray | 0x80))
   with_server(() => {
-    set_up()
+    define_n_and_enye()
     for index, word in words {
       reply = send_with(requests[(index + stray) % requests.size], word)
       expect (reply == not_utf8) == (word.utf8() is none)
@@ -367,7 +361,7 @@ test "a CHAR or a name is refused for its encoding just when its bytes aren't UT
 
 test "a character is one code, so a g with a tilde needs a private one" {
   with_server(() => {
-    set_up()
+    define_n_and_enye()
     expect send("ana", "draw g\n###\n..#\nat 0 3\nanchor top 1 -2\nsave") == "OK saved"
     expect send("ana", "define g\u{303} g tilde")
       == "ERR invalid: write one character, or its code, as in ñ or U+00F1"
@@ -421,21 +415,6 @@ fn with_first_row(shape: Str, row: Str) -> Text {
   lines[1] = "  {row}"
   lines.join("\n")
 }
-
-// The characters that a preview pictures, as in "n ñ". Its status has to count just those.
-fn pictured(reply: Str) -> Text {
-  lines = reply.lines()
-  headings =
-    lines.filter(line => line.starts_with("  ") and not line.bytes.any(b => b is '.' | ':'))
-  names = headings.flat_map(line => line.words().filter(word => word.char_count() == 1))
-  count = names.size.with_noun("character", "characters")
-  expect status(reply) == "PREVIEW {count} would change; confirm or cancel"
-  names.join(" ")
-}
-
-const confirm_first = "ERR waiting: only draw or mark can join a preview; confirm or cancel first"
-
-fn is_at(part: Str, at: Str) -> Bool { send("reader", "part {part}").contains("\n  at {at}\n") }
 
 test "a part that's pasted back keeps its edit, and waiting edits are saved or dropped together" {
   with_server(() => {
@@ -507,20 +486,9 @@ test "two redrawn letters that are pasted together are both saved" {
   })
 }
 
-// Leaves two edits waiting, to different parts.
-fn preview_two_edits(connection: Str) {
-  expect pictured(send(connection, "mark n at 1 3")) == "n ñ"
-  expect pictured(send(connection, "mark tilde hook top 0 1")) == "n ñ"
-}
-
-// Whether each of those is in the saved font.
-fn two_edits_saved() -> (Bool, Bool) {
-  (is_at("n", "1 3"), send("reader", "part tilde").contains("hook top 0 1"))
-}
-
 test "a refused edit or a canceled drawing leaves the preview as it was" {
   with_server(() => {
-    set_up()
+    define_n_and_enye()
     preview_two_edits("ana")
     requests = ["define m n", "detach ñ", "attach ñ", "undefine n", "erase n", "cell 9 16"]
     for request in requests[..] + ["name Other", "baseline 3"] {
@@ -539,7 +507,7 @@ test "a refused edit or a canceled drawing leaves the preview as it was" {
 
 test "queries answer from the saved font, and closing the connection drops what's waiting" {
   with_server(() => {
-    set_up()
+    define_n_and_enye()
     queries = "show ñ\npart n\nlist\ncheck\nproof"
     answers = send("ana", queries)
     expect pictured(send("ana", "define ñ n")) == "ñ"
@@ -555,7 +523,7 @@ test "queries answer from the saved font, and closing the connection drops what'
 
 test "a preview has the final result's warnings, and what any of its edits leaves alone" {
   with_server(() => {
-    set_up()
+    define_n_and_enye()
     _ = send("ana", "define m n\ndefine ~ tilde\ndetach m\ndetach ñ\ndetach ~")
     expect send("ana", "mark n at 0 2").contains("  detached, so left alone: m ñ (U+00F1)\nPREVIEW")
     expect send("ana", "mark n at 7 2").contains("  unbuilt: n: n leaves the cell\n")
@@ -567,7 +535,7 @@ test "a preview has the final result's warnings, and what any of its edits leave
 
 test "edits that the disk has no room for go on waiting" {
   with_server(() => {
-    set_up()
+    define_n_and_enye()
     preview_two_edits("ana")
     set_disk_fault(:full)
     expect send("ana", "confirm").starts_with("ERR storage: ")
@@ -581,7 +549,7 @@ test "edits that the disk has no room for go on waiting" {
 
 test "whatever fails, edits that wait together are saved all or none" {
   with_server(() => {
-    set_up()
+    define_n_and_enye()
     preview_two_edits("ana")
     reply = simulate(() => send("ana", "confirm"))
     (first, second) = two_edits_saved()
@@ -592,7 +560,7 @@ test "whatever fails, edits that wait together are saved all or none" {
 
 test "when two designers confirm several edits at once, the second's all go on waiting" {
   with_server(() => {
-    set_up()
+    define_n_and_enye()
     preview_two_edits("client-0")
     expect pictured(send("client-1", "mark n anchor top 2 -2")) == "ñ"
     expect pictured(send("client-1", "draw o\n#\nsave")) == "ñ"
@@ -609,8 +577,6 @@ test "when two designers confirm several edits at once, the second's all go on w
 }
 
 // ## Kept pixels that the cell doesn't hold
-
-const one_change = "PREVIEW 1 character would change; confirm or cancel"
 
 // Sends an edit that has to get a preview, and confirms it.
 fn confirmed(connection: Str, request: Str) {
@@ -724,12 +690,10 @@ test "when I confirm as another client detaches new pixels, I drop only those th
 
 // ## What doesn't end the connection
 
-const too_long = "ERR invalid: that line or drawing is too long"
-
 // Runs the steps on Ana's connection while two of her edits wait, and then confirms those.
 fn with_edits_waiting(steps: fn()) {
   with_server(() => {
-    set_up()
+    define_n_and_enye()
     preview_two_edits("ana")
     steps()
     expect two_edits_saved() == (false, false)
@@ -880,16 +844,6 @@ fn file_in(reply: Str) -> List<Text> {
   reply.lines().filter_map(line => line.strip_prefix("  ").map(rest => "{rest}"))
 }
 
-fn draw_small_enye() {
-  requests = [
-    "cell 3 7",
-    "draw n\n##.\n#.#\n#.#\nat 0 2\nanchor top 0 -2\nsave",
-    "draw tilde\n###\nhook top 0 0\nsave",
-    "define ñ n tilde",
-  ]
-  for request in requests { expect send("ana", request) == "OK saved" }
-}
-
 const small_file = """
   STARTFONT 2.1
   FONT -misc-Pampa Mono-Medium-R-Normal--7-70-72-72-C-30-ISO10646-1
@@ -939,7 +893,7 @@ const small_file = """
 
 test "an export needs a baseline, and is a BDF file with a space that the font doesn't get" {
   with_server(() => {
-    draw_small_enye()
+    draw_enye_that_fills_its_cell()
     expect send("ana", "export")
       == "ERR baseline: the font has no baseline; set one with baseline ROW"
     for row in [7, -1] {
@@ -973,7 +927,7 @@ fn rows_in(reply: Str, code: Str) -> Text { entry_in(reply, code)[5..].join(" ")
 
 test "a scale grows every dot and size" {
   with_server(() => {
-    draw_small_enye()
+    draw_enye_that_fills_its_cell()
     expect send("ana", "export 5x").starts_with("ERR invalid: ")
     _ = send("ana", "baseline 4\nname Pampa Mono")
     tripled = send("ana", "export 3x")
@@ -1005,7 +959,7 @@ test "a scale grows every dot and size" {
 
 test "an export names its twins, ignores what's waiting, and as a draft names what it leaves out" {
   with_server(() => {
-    draw_small_enye()
+    draw_enye_that_fills_its_cell()
     _ = send("ana", "baseline 4\nname Pampa Mono")
     _ = send("ana", "define n n\ndefine U+F0000 n\ndefine h n")
     _ = send("ana", "draw blank\n.\nsave\ndefine U+00A0 blank")
@@ -1075,7 +1029,7 @@ test "an export names its twins, ignores what's waiting, and as a draft names wh
 
 test "an export is of one moment, while another client edits" {
   with_server(() => {
-    set_up()
+    define_n_and_enye()
     _ = send("ana", "baseline 4")
     preview_two_edits("client-0")
     before = send("reader", "export")
@@ -1091,22 +1045,11 @@ test "an export is of one moment, while another client edits" {
 
 // ## The bold face
 
-fn draw_wide_enye() {
-  requests = [
-    "cell 6 7",
-    "name Pampa Mono",
-    "draw n\n###.\n#..#\n#..#\nat 0 2\nanchor top 0 -2\nsave",
-    "draw tilde\n####\nhook top 0 0\nsave",
-    "define ñ n tilde",
-  ]
-  for request in requests { expect send("ana", request) == "OK saved" }
-}
-
 const bold_enye = "F8 00 F0 D8 D8 00 00"
 
 test "a bold export has each dot again to its right, and leaves the regular face alone" {
   with_server(() => {
-    draw_wide_enye()
+    draw_enye_with_room_for_bold()
     expect send("ana", "export bold").starts_with("ERR baseline: ")
     expect send("ana", "baseline 4") == "OK saved"
     regular_queries = "export\nshow ñ\nproof\ncheck\nlist"
@@ -1136,7 +1079,7 @@ test "a bold export has each dot again to its right, and leaves the regular face
 
 test "bold thickens by one dot of the file, after scaling" {
   with_server(() => {
-    draw_wide_enye()
+    draw_enye_with_room_for_bold()
     _ = send("ana", "baseline 4")
     doubled = send("ana", "export bold 2x")
     expect doubled == send("ana", "export 2x bold")
@@ -1159,7 +1102,7 @@ test "help offers bold, which is refused if it's misspelled or repeated" {
 
 test "a bold export names its twins, ignores what's waiting, and can be a draft" {
   with_server(() => {
-    draw_wide_enye()
+    draw_enye_with_room_for_bold()
     _ = send("ana", "baseline 4\ndefine n n\ndefine h n")
     whole = send("ana", "export bold")
     expect rows_in(whole, "U+006E") == "00 00 F0 D8 D8 00 00"
@@ -1197,7 +1140,7 @@ test "the whole demo has a bold face" {
 test "a character with no room to thicken has its regular dots in bold, at any scale" {
   scale = each("", "2x", "3x", "4x")
   with_server(() => {
-    draw_wide_enye()
+    draw_enye_with_room_for_bold()
     _ = send("ana", "baseline 4\ndraw bar\n######\n#.....\nsave\ndefine _ bar")
     regular = send("ana", "export {scale}")
     expect status(regular) == "OK exported 3, left out 0, identical 0"
@@ -1243,7 +1186,7 @@ test "characters that only thickening makes identical are named, at the scale wh
 
 // The caron is one column from the stem, and the dots of the dieresis are one column apart.
 fn draw_close_accents() {
-  requests = [
+  save_all([
     "cell 4 4",
     "baseline 3",
     "draw l\n#\n#\n#\n#\nanchor side 2 0\nsave",
@@ -1252,8 +1195,7 @@ fn draw_close_accents() {
     "draw u\n#.#\n###\nat 0 2\nanchor top 0 -2\nsave",
     "draw dieresis\n#.#\nhook top 0 0\nsave",
     "define ü u dieresis",
-  ]
-  for request in requests { expect send("ana", request) == "OK saved" }
+  ])
 }
 
 const caron_touches = "ERR unbuilt: 1 character is unbuilt, starting with ľ (U+013E); in bold, caron touches l; try export bold draft"
