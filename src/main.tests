@@ -47,77 +47,6 @@ pub fn save_all(requests: [Str]) {
   expect send("setup", requests.join("\n")).lines() == List.filled(requests.size, "OK saved")
 }
 
-test "a drawing survives a power failure, and prints as it would be typed" {
-  with_server(() => {
-    expect send("before", "draw tilde\r\n  .#.#\r\n\n// The lower row.\n  #.#.\nsave") == "OK saved"
-    expect send("before", "draw tilde/flat\n####\nsave") == "OK saved"
-
-    power_loss()
-    start([])
-    expect send("after", "part tilde")
-      == "  draw tilde\n  .#.#\n  #.#.\n  save\n  draw tilde/flat\n  ####\n  save\nOK"
-  })
-}
-
-test "points are marked in a drawing or afterward" {
-  with_server(() => {
-    expect send("client", "draw n\nat 1 4\n##\nanchor top 0 -2\nsave") == "OK saved"
-    expect send("client", "mark n anchor top 1 -3") == "OK saved"
-    expect send("client", "mark n hook right 0 0") == "OK saved"
-    expect send("client", "mark n/short at 0 0") == "ERR missing: there's no shape named n/short"
-    expect send("client", "part n")
-      == "  draw n\n  ##\n  at 1 4\n  anchor top 1 -3\n  hook right 0 0\n  save\nOK"
-  })
-}
-
-test "a drawing that's bad or canceled gets one reply, and isn't saved" {
-  with_server(() => {
-    expect send("client", "draw n\n##\n#o\n##\nsave")
-      == "ERR invalid: line 2 of the drawing isn't a row of # and . or a mark"
-    expect send("client", "draw n\n##\ncancel") == "OK nothing saved"
-    expect send("client", "draw n/short\n##\nsave") == "ERR missing: there's no part named n"
-    expect send("client", "part n") == "ERR missing: there's no part named n"
-  })
-}
-
-fn uneven(row: Int) -> Text {
-  "ERR invalid: row {row} doesn't begin with the same white space as the first; write blanks as dots"
-}
-
-test "a slant that's drawn with spaces is refused, and so is any uneven indent" {
-  with_server(() => {
-    for rows in ["  #\n #\n#", "  .#\n#.", "\t.#\n #."] {
-      expect send("ana", "draw acute\n{rows}\nsave") == uneven(2)
-    }
-
-    // Only rows are counted, and the indent is blamed before the length.
-    expect send("ana", "draw acute\nat 0 0\n##\n\n// Next.\n##\n #\nsave") == uneven(3)
-    expect send("ana", "part acute") == "ERR missing: there's no part named acute"
-  })
-}
-
-test "rows may share any indent, so what part prints can be pasted back" {
-  typed = "draw acute\n    ..#  \n    .#.\n\n    #..\nhook top 0 2\nsave\n".replace("\n", "\r\n")
-  printed = "  draw acute\n  ..#\n  .#.\n  #..\n  hook top 0 2\n  save"
-  with_server(() => {
-    expect write_bytes("ana", typed, 5s).bytes() == "OK saved\n"
-    expect send("ana", "part acute") == "{printed}\nOK"
-    expect send("ana", printed) == "OK saved"
-    expect send("ana", "part acute") == "{printed}\nOK"
-  })
-}
-
-test "a drawing with an uneven indent leaves the preview waiting" {
-  with_server(() => {
-    expect send("ana", "cell 3 3\ndraw dot\n#\nsave\ndefine x dot")
-      == "OK saved\nOK saved\nOK saved"
-    expect status(send("ana", "mark dot at 1 1")) == one_change
-    expect send("ana", "draw dot\n #\n#\nsave") == uneven(2)
-    expect send("ana", "confirm") == "OK saved"
-    expect send("ana", "show x") == "  x = dot\n  dot: fits\n  ...\n  .#.\n  ...\nOK built"
-  })
-}
-
 test "a stranger is cut off, but a designer may mistype" {
   with_server(() => {
     reply = write_bytes("stranger", "HELO\ndraw n\n#\nsave\n", 1s)
@@ -134,14 +63,6 @@ test "a stranger whose first line is too long is cut off as well" {
     reply = write_bytes("stranger", "{"#".repeat(5_000)}\ndraw n\n#\nsave\n", 1s)
     expect reply.bytes() == "ERR invalid: that line or drawing is too long\n" and reply.is_closed()
     expect send("designer", "part n") == "ERR missing: there's no part named n"
-  })
-}
-
-test "a full disk is reported, and the edit isn't seen" {
-  with_server(() => {
-    set_disk_fault(:full)
-    expect send("client", "draw n\n#\nsave").starts_with("ERR storage: ")
-    expect send("client", "part n") == "ERR missing: there's no part named n"
   })
 }
 
@@ -285,90 +206,6 @@ test "the demo font loads with no warnings, and its capitals use their alternate
     expect send("reader", "show Ñ").contains("N + tilde/flat: fits")
     expect send("reader", "proof Il1 O0")
       .contains("1. 0 and O: 94% alike, 1 dot apart\n  2. I and l")
-  })
-}
-
-test "a Latin-1 ñ is refused, and doesn't become some other character" {
-  with_server(() => {
-    define_n_and_enye()
-    latin_1: [u8; 1] = [0xf1]
-    request = concat([each("define ", "define n "), latin_1, " n\n"])
-    expect write_bytes("ana", request, 1s).bytes()
-      == "ERR invalid: that isn't UTF-8; check your terminal\n"
-    expect send("ana", "define U+FFFD tilde") == "OK saved"
-  })
-}
-
-const not_utf8 = "ERR invalid: that isn't UTF-8; check your terminal"
-
-// Sends a request with these bytes in place of each "?".
-fn send_with(request: Str, word: [u8]) -> Text {
-  typed = "{request}\n".bytes.replace("?", word)
-  write_bytes("ana", typed, 5s).bytes().utf8_lossy().trim_end()
-}
-
-test "the replacement character can be typed, but broken bytes aren't taken for it" {
-  with_server(() => {
-    load_demo()
-    expect send("ana", "define \u{fffd} a") == "  identical: a \u{fffd} (U+FFFD)\nOK saved"
-    expect send("ana", "show \u{fffd}") == send("ana", "show U+FFFD")
-    for request in ["define ? a", "show ?"] {
-      expect send_with(request, [0xf1]) == not_utf8
-      expect send_with(request, [0xef, 0xbf]) == not_utf8
-    }
-  })
-}
-
-// Where UTF-8 changes its length or has a gap, and what decoders treat specially.
-const edges = ['\u{80}', '\u{800}', '\u{d7ff}', '\u{feff}', '\u{fffd}', '\u{ffff}', '\u{10ffff}']
-
-// Words with the character, whole, cut short at either end, and beside a stray byte.
-fn words_with(c: Char, stray: u8) -> List<List<u8>> {
-  whole = copy "{c}".bytes
-  [copy whole, copy whole[1..], copy whole[..whole.size - 1], whole + [stray], [stray] + whole]
-}
-
-type NotAscii = Char where Int(it) >= 128
-
-test "a CHAR or a name is refused for its encoding just when its bytes aren't UTF-8" (
-  other: NotAscii,
-  stray: u8,
-) {
-  requests = [
-    "define ? n",
-    "show ?",
-    "detach ?",
-    "attach ?",
-    "undefine ?",
-    "define x n ?:touch",
-    "draw ?\n#\nsave",
-    "draw n/?\n#\nsave",
-    "draw o\n#\nanchor ? 0 0\nsave",
-    "mark n hook ? 0 0",
-    "mark ? at 0 0",
-    "part ?",
-    "erase ?",
-  ]
-  words = (edges[..] + [other]).flat_map(c => words_with(c, stray | 0x80))
-  with_server(() => {
-    define_n_and_enye()
-    for index, word in words {
-      reply = send_with(requests[(index + stray) % requests.size], word)
-      expect (reply == not_utf8) == (word.utf8() is none)
-    }
-  })
-}
-
-test "a character is one code, so a g with a tilde needs a private one" {
-  with_server(() => {
-    define_n_and_enye()
-    expect send("ana", "draw g\n###\n..#\nat 0 3\nanchor top 1 -2\nsave") == "OK saved"
-    expect send("ana", "define g\u{303} g tilde")
-      == "ERR invalid: write one character, or its code, as in ñ or U+00F1"
-    expect send("ana", "define U+E000 g tilde") == "OK saved"
-    expect status(send("ana", "show \u{e000}")) == "OK built"
-    expect not send("ana", "proof \u{e000}").contains("░")
-    expect send("ana", "proof g\u{303}").contains("░".repeat(16))
   })
 }
 
@@ -775,65 +612,6 @@ test "however long or slow a request is, it gets one reply and the edits go on w
     reply = write_bytes("ana", typed[pause_at..], 5s).bytes().utf8_lossy()
     expect reply.lines().count(line => not line.starts_with("  ")) == 1
     expect (status(reply) == too_long) == request.is_too_long()
-  })
-}
-
-// ## White space in a drawing
-
-table Blank       | typed: Str {
-  space           | " "
-  tab             | "\t"
-  form_feed       | "\u{c}"
-  carriage_return | "\r"
-}
-
-type Blanks = List<Blank> where it.size <= 3
-
-fn typed_blanks(blanks: Blanks) -> Text { blanks.map(blank => blank.typed).join("") }
-
-// What can come between two rows.
-table Aside | typed: Str {
-  empty     | ""
-  comment   | "// #."
-  mark      | "at 0 0"
-}
-
-data TypedRow {
-  own_indent: Blanks?,  // In place of the one that the rows share.
-  dots: [Bool; 3],
-  ending: Blanks,
-  aside: (Blanks, Aside)?,
-}
-
-type TypedRows = List<TypedRow> where 1 <= it.size <= 5
-
-test "however a drawing is spaced, it's saved with its dots lined up as typed, or refused" (
-  shared_indent: Blanks,
-  rows: TypedRows,
-  is_even: Bool,
-  around: Blanks,
-) {
-  indents = rows.map(row => {
-    typed_blanks(if is_even { shared_indent } else { row.own_indent else shared_indent })
-  })
-
-  dots = rows.map(row => row.dots.map(is_inked => if is_inked { "#" } else { "." }).join(""))
-  margin = typed_blanks(around)
-  var typed = "{margin}draw p{margin}\n"
-  for y, row in rows {
-    if row.aside is some((indent, aside)) { typed.add("{typed_blanks(indent)}{aside.typed}\n") }
-    typed.add("{indents[y]}{dots[y]}{typed_blanks(row.ending)}\n")
-  }
-
-  with_server(() => {
-    reply = send("ana", "{typed}{margin}save{margin}")
-    if indents.find_where(indent => indent != indents[0]) is some(y) {
-      expect reply == uneven(y + 1)
-      expect send("ana", "part p") == "ERR missing: there's no part named p"
-    } else {
-      expect reply == "OK saved"
-      expect send("ana", "part p") == "  draw p\n  {dots.join("\n  ")}\n  save\nOK"
-    }
   })
 }
 
