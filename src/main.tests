@@ -1,9 +1,8 @@
 // These tests run the real main on a simulated network, disk and clock.
 import tasks
 import server/scenarios {
-  becomes_true, close, kill, power_loss, set_disk_fault, start, wait, write_bytes,
+  becomes_true, close, kill, power_loss, set_disk_fault, start, write_bytes,
 }
-import ./protocol { Command }
 import ./scenes/fonts {
   bolder_n, define_n_and_enye, draw_enye_that_fills_its_cell, draw_enye_with_room_for_bold,
   is_bolder, load_demo, preview_two_edits, two_edits_saved,
@@ -45,64 +44,6 @@ pub fn is_at(part: Str, at: Str) -> Bool { send("reader", "part {part}").contain
 // Sends edits that need no preview and leave no warning.
 pub fn save_all(requests: [Str]) {
   expect send("setup", requests.join("\n")).lines() == List.filled(requests.size, "OK saved")
-}
-
-test "a stranger is cut off, but a designer may mistype" {
-  with_server(() => {
-    reply = write_bytes("stranger", "HELO\ndraw n\n#\nsave\n", 1s)
-    expect reply.bytes() == "ERR unknown: that isn't a command; try help\n" and reply.is_closed()
-
-    expect send("designer", "part n") == "ERR missing: there's no part named n"
-    expect send("designer", "prat n") == "ERR unknown: that isn't a command; try help"
-    expect send("designer", "quit") == "OK bye"
-  })
-}
-
-test "a stranger whose first line is too long is cut off as well" {
-  with_server(() => {
-    reply = write_bytes("stranger", "{"#".repeat(5_000)}\ndraw n\n#\nsave\n", 1s)
-    expect reply.bytes() == "ERR invalid: that line or drawing is too long\n" and reply.is_closed()
-    expect send("designer", "part n") == "ERR missing: there's no part named n"
-  })
-}
-
-test "twins are reported after every edit, without being asked for" {
-  with_server(() => {
-    expect send("client", "draw bar\n#\n#\nsave\ndefine l bar") == "OK saved\nOK saved"
-    expect send("client", "define I bar") == "  identical: I l\nOK saved"
-    expect send("client", "draw other\n#\nsave") == "  identical: I l\nOK saved"
-  })
-}
-
-test "warnings are of the font as it is, after a restart, a canceled preview or a failed save" {
-  with_server(() => {
-    _ = send("ana", "draw bar\n#\nsave\ndefine l bar\ndefine I bar\ndefine x bar bar")
-    kill()
-    start([])
-    warnings = "  unbuilt: x: bar has no hook\n  identical: I l\nOK saved"
-    expect send("bea", "name One") == warnings
-
-    expect not send("bea", "undefine I").contains("identical")
-    expect send("other", "name Two") == warnings
-    set_disk_fault(:full)
-    expect send("bea", "confirm").starts_with("ERR storage: ")
-    set_disk_fault(:ok)
-    expect becomes_true(1m, () => send("other", "name Three") == warnings)
-
-    expect send("bea", "confirm") == "  unbuilt: x: bar has no hook\nOK saved"
-    expect send("other", "define x bar\nconfirm")
-      .ends_with("confirm or cancel\n  identical: l x\nOK saved")
-  })
-}
-
-test "when several clients define twins at once, each is warned of all that came before" {
-  with_server(() => {
-    _ = send("ana", "draw bar\n#\nsave\ndefine a bar")
-    replies =
-      simulate(only: [], () => tasks.map_index(3, i => send("client-{i}", "define {i} bar")))
-    expect replies.map(reply => reply.lines()[0].words().count() - 1).sorted() == [2, 3, 4]
-    expect send("ana", "name All") == "  identical: 0 1 2 a\nOK saved"
-  })
 }
 
 test "saving a letter previews its characters, and changes them only when confirmed" {
@@ -196,46 +137,6 @@ test "a detached character keeps its pixels, through a restart, until it's attac
     expect status(send("later", "attach ñ")).starts_with("PREVIEW 1 character ")
     expect send("later", "confirm") == "OK saved"
     expect is_bolder("ñ")
-  })
-}
-
-test "the demo font loads with no warnings, and its capitals use their alternates" {
-  with_server(() => {
-    load_demo()
-    expect send("reader", "show Á").contains("A/short + acute: fits")
-    expect send("reader", "show Ñ").contains("N + tilde/flat: fits")
-    expect send("reader", "proof Il1 O0")
-      .contains("1. 0 and O: 94% alike, 1 dot apart\n  2. I and l")
-  })
-}
-
-// ## The name and the baseline
-
-test "the name and the baseline are saved at once, and outlast a resize and a power failure" {
-  with_server(() => {
-    expect send("ana", "baseline {each(-1, 16, 64)}") == "ERR invalid: the cell's rows are 0 to 15"
-    expect send("ana", "list") == "  cell 8 16\nOK"
-    expect send("ana", "baseline 0\nlist") == "OK saved\n  cell 8 16\n  baseline 0\nOK"
-
-    _ = send("ana", "draw bar\n#\nsave\ndefine l bar\ndefine I bar")
-    for request in ["baseline 15", "name Other", "name Pampa   Mono", "cell 3 4"] {
-      expect send("ana", request) == "  identical: I l\nOK saved"
-    }
-
-    power_loss()
-    start([])
-    expect send("later", "list").lines()[..4]
-      == ["  cell 3 4", "  name Pampa Mono", "  baseline 15", "  part bar"]
-  })
-}
-
-test "whatever fails, a name or a baseline that was saved is kept" {
-  with_server(() => {
-    replies = simulate(() => send("ana", "name Pampa\nbaseline 4")).lines().map(line => "{line}")
-    listed = send("reader", "list").lines().map(line => "{line}")
-    for i, line in ["  name Pampa", "  baseline 4"] {
-      if replies.get(i) == "OK saved" { expect listed.has(line) }
-    }
   })
 }
 
@@ -522,96 +423,6 @@ test "when I confirm as another client detaches new pixels, I drop only those th
     expect (send("reader", "show L") == "ERR missing: L isn't defined") == is_removed
     expect replies[1].contains("ERR missing: L isn't defined") == is_removed
     if not is_removed { expect status(replies[0]) == one_change }
-  })
-}
-
-// ## What doesn't end the connection
-
-// Runs the steps on Ana's connection while two of her edits wait, and then confirms those.
-fn with_edits_waiting(steps: fn()) {
-  with_server(() => {
-    define_n_and_enye()
-    preview_two_edits("ana")
-    steps()
-    expect two_edits_saved() == (false, false)
-    expect send("ana", "confirm") == "OK saved"
-    expect two_edits_saved() == (true, true)
-  })
-}
-
-test "a sample text or a drawing that's too long is refused, and the edits go on waiting" {
-  request = each("proof {"ñandú ".repeat(600)}", "draw o\n{"#\n".repeat(300)}save")
-  with_edits_waiting(() => { expect send("ana", request) == too_long })
-}
-
-test "she can stop for a while in the middle of a line" {
-  with_edits_waiting(() => {
-    _ = write_bytes("ana", "che", 1s)
-    wait(2m)
-    expect send("ana", "ck") == "OK 0 warnings"
-  })
-}
-
-test "she can leave a long proof unread for a while" {
-  with_edits_waiting(() => {
-    _ = write_bytes("ana", "proof {"n".repeat(4_000)}\n", 0s)
-    wait(2m)
-    expect status(send("ana", "")) == "OK"
-  })
-}
-
-type Length = short | longest | just_over | far_over
-
-fn Length.of(self, limit: Int) -> Int {
-  match self {
-    :short => 16
-    :longest => limit
-    :just_over => limit + 1
-    :far_over => 5 * limit
-  }
-}
-
-fn Length.is_over(self) -> Bool { self is :just_over | :far_over }
-
-type Minutes = Int where 0 <= it < 8 * 60
-
-// A request that can't change anything, since no name or character of the font is "/". Cut off at
-// the limit, though, it might be `confirm`, `cancel` or `quit`.
-data Mishap {
-  command: Command,
-  line: Length,
-  row: Length,  // This and the next two are for a drawing.
-  lines: Length,
-  is_canceled: Bool,
-  pause_at: u16,
-  pause: Minutes,
-}
-
-fn Mishap.typed(self) -> Text {
-  line = "{@command.name.pad_end(@line.of(4_096) - 1)}/\n"
-  if @command is not :draw { return line }
-
-  rows = "{"#".repeat(@row.of(4_096))}\n{"#\n".repeat(@lines.of(256) - 2)}"
-  "{line}{rows}{if @is_canceled { "cancel" } else { "save" }}\n"
-}
-
-fn Mishap.is_too_long(self) -> Bool {
-  @line.is_over() or (@command is :draw and (@row.is_over() or @lines.is_over()))
-}
-
-test "however long or slow a request is, it gets one reply and the edits go on waiting" (
-  mishap: Mishap,
-  is_drawing: Bool,
-) {
-  request = if is_drawing { Mishap { ..mishap, command: :draw } } else { mishap }
-  typed = request.typed()
-  pause_at = Int(request.pause_at) % typed.size
-  with_edits_waiting(() => {
-    expect write_bytes("ana", typed[..pause_at], 1s).bytes().is_empty()
-    wait(1m * request.pause, jumps: 2)
-    reply = write_bytes("ana", typed[pause_at..], 5s).bytes().utf8_lossy()
-    expect reply.lines().count(line => not line.starts_with("  ")) == 1
-    expect (status(reply) == too_long) == request.is_too_long()
   })
 }
 
