@@ -18,11 +18,9 @@ fn with_first_row(shape: Str, row: Str) -> Text {
   lines.join("\n")
 }
 
-test "a part that's pasted back keeps its edit, and waiting edits are saved or dropped together" {
+test "a part that's pasted back keeps its edit, since its untouched alternate joins the preview" {
   with_server(() => {
     load_demo()
-
-    // An untouched alternate joins the edit to its main shape.
     shapes = shapes_of("A")
     pointed = with_first_row(shapes[0], "..#..")
     expect pictured(send("ana", pointed)) == "A"
@@ -30,14 +28,23 @@ test "a part that's pasted back keeps its edit, and waiting edits are saved or d
     expect shapes_of("A") == shapes
     expect send("ana", "confirm") == "OK saved"
     expect shapes_of("A") == [pointed, shapes[1]]
+  })
+}
 
-    // Canceling drops both shapes.
+test "canceling drops every shape that's waiting" {
+  with_server(() => {
+    load_demo()
+    shapes = shapes_of("A")
     expect pictured(send("ana", with_first_row(shapes[0], "#####"))) == "A"
     expect pictured(send("ana", with_first_row(shapes[1], "#####"))) == "A Á"
     expect send("ana", "cancel") == "OK nothing saved"
-    expect shapes_of("A") == [pointed, shapes[1]]
+    expect shapes_of("A") == shapes
+  })
+}
 
-    // Refused edits leave the preview waiting.
+test "a letter that's moved is still saved after other edits are refused" {
+  with_server(() => {
+    load_demo()
     expect pictured(send("ana", "mark n at 1 4")) == "n ñ"
     expect send("ana", "detach ñ") == confirm_first
     expect send("ana", "draw m\n##\n#\nsave")
@@ -46,24 +53,41 @@ test "a part that's pasted back keeps its edit, and waiting edits are saved or d
     expect send("ana", "show n").contains("  .#.##.\n  .##..#\n")
     expect send("ana", "show ñ").starts_with("  ñ (U+00F1) = n tilde\n")
     expect send("ana", "show ñ").contains("  ..##.#\n  .#..#.\n  ......\n  .#.##.\n")
+  })
+}
 
-    // Edits that undo each other are saved at once.
-    expect pictured(send("ana", "mark n at 0 4")) == "n ñ"
-    expect send("ana", "mark n at 1 4") == "OK saved"
+test "edits that undo each other are saved at once" {
+  with_server(() => {
+    load_demo()
+    expect pictured(send("ana", "mark n at 1 4")) == "n ñ"
+    expect send("ana", "mark n at 0 4") == "OK saved"
     expect send("ana", "confirm") == nothing_waiting
+  })
+}
 
-    // Another client's new character is shown before it's changed.
-    expect pictured(send("ana", "mark n at 0 4")) == "n ñ"
+test "another client's new character is shown before the waiting edits change it" {
+  with_server(() => {
+    load_demo()
+    expect pictured(send("ana", "mark n at 1 4")) == "n ñ"
     expect pictured(send("ana", "mark m at 1 4")) == "m n ñ"
     expect status(send("other", "define h n")) == "OK saved"
     again = send("ana", "confirm")
     expect pictured(again) == "h m n ñ" and again.contains("  identical: h n\n")
     expect status(send("ana", "confirm")) == "OK saved"
+
     kill()
     start([])
-    expect is_at("n", "0 4") and is_at("m", "1 4")
+    expect is_at("n", "1 4") and is_at("m", "1 4")
+  })
+}
 
-    // If one edit can no longer be made, none is saved.
+test "if one waiting edit can no longer be made, none is saved" {
+  with_server(() => {
+    load_demo()
+
+    // After a restart, the first previews have no cache to go on.
+    kill()
+    start([])
     expect pictured(send("later", "undefine y")) == "y"
     expect pictured(send("later", "draw ring\n###\n#.#\n###\nsave")) == "y"
     expect pictured(send("later", "draw ring/flat\n###\nsave")) == "y"
