@@ -119,17 +119,45 @@ test "characters that only thickening makes identical are named, at the scale wh
 
 const unthickened_underscore = "U+005F is not thickened"
 
-test "a character with no room to thicken has its regular dots in bold, at any scale" {
+// Loads the demo, and adds an underscore whose last row fills the cell's.
+fn load_demo_with_underscore(upper_row: Str) {
+  load_demo()
+  save_all(["draw under\n{upper_row}\n######\nat 0 9\nsave", "define _ under"])
+}
+
+test "a full-width character has its regular dots in bold, at any scale, and the file says so" {
+  (scale, word, rows) = each(
+    (1, "", ["00", "80", "FC"]),
+    (2, "2x", ["0000", "C000", "FFF0"]),
+    (3, "3x", ["000000", "E00000", "FFFFC0"]),
+    (4, "4x", ["000000", "F00000", "FFFFFF"]),
+  )
+  regular_rows = (List.filled(9, rows[0]) + rows[1..]).flat_map(row => List.filled(scale, row))
+  with_server(() => {
+    load_demo_with_underscore(upper_row: "#.....")
+    bold = send("ana", "export bold {word}")
+    expect status(bold) == "OK exported 35, left out 0, identical 0, not thickened 1"
+    expect values_in(bold, "COMMENT") == [unthickened_underscore]
+    expect rows_in(bold, "U+005F") == regular_rows.join(" ")
+    expect send("ana", "export bold draft {word}") == bold
+
+    regular = send("ana", "export {word}")
+    expect status(regular) == "OK exported 35, left out 0, identical 0"
+    expect values_in(regular, "COMMENT").is_empty()
+    expect rows_in(regular, "U+005F") == regular_rows.join(" ")
+    expect send("ana", "check") == "OK 0 warnings"
+
+    // A wider cell gives it room.
+    expect send("ana", "cell 7 11") == "OK saved"
+    expect rows_in(send("ana", "export bold"), "U+005F") == "{"00 ".repeat(9)}C0 FE"
+  })
+}
+
+test "a full-width character isn't counted as unbuilt, and its comment goes in order of code" {
   scale = each("", "2x", "3x", "4x")
   with_server(() => {
     draw_enye_with_room_for_bold()
-    _ = send("ana", "baseline 4\ndraw bar\n######\n#.....\nsave\ndefine _ bar")
-    regular = send("ana", "export {scale}")
-    expect status(regular) == "OK exported 3, left out 0, identical 0"
-    expect rows_in(send("ana", "export bold {scale}"), "U+005F") == rows_in(regular, "U+005F")
-    expect send("ana", "check") == "OK 0 warnings"
-
-    // It isn't counted as unbuilt, and its comment goes among the others in order of code.
+    save_all(["baseline 4", "draw bar\n######\nsave", "define _ bar"])
     _ = send("ana", "define A n n\ndefine z n n\ndefine | bar")
     expect send("ana", "export bold {scale}")
       == "ERR unbuilt: 2 characters are unbuilt, starting with A; try check or export draft"
@@ -143,33 +171,13 @@ test "a character with no room to thicken has its regular dots in bold, at any s
     ]
     expect values_in(draft, "ENCODING") == ["32", "95", "124", "241"]
     expect status(draft) == "OK exported 4, left out 2, identical 1, not thickened 2"
-
-    expect status(send("ana", "undefine A\nundefine z\ncell 7 7")) == "OK saved"
-    expect rows_in(send("ana", "export bold"), "U+005F") == "FE C0 00 00 00 00 00"
   })
 }
 
-test "a full-width underscore has its regular dots in bold, and the file says so" {
+test "thickening makes a shorter dash the underscore's twin, unless there's a scale or more room" {
   with_server(() => {
-    load_demo()
-    expect send("ana", "draw under\n######\nat 0 10\nsave\ndefine _ under") == "OK saved\nOK saved"
-    bold = send("ana", "export bold")
-    expect status(bold) == "OK exported 35, left out 0, identical 0, not thickened 1"
-    expect values_in(bold, "COMMENT") == [unthickened_underscore]
-    expect rows_in(bold, "U+005F") == "{"00 ".repeat(10)}FC"
-    expect send("ana", "export bold draft") == bold
-
-    doubled = send("ana", "export bold 2x")
-    expect status(doubled) == status(bold)
-    expect values_in(doubled, "COMMENT") == [unthickened_underscore]
-    expect rows_in(doubled, "U+005F") == "{"0000 ".repeat(20)}FFF0 FFF0"
-
-    regular = send("ana", "export")
-    expect status(regular) == "OK exported 35, left out 0, identical 0"
-    expect values_in(regular, "COMMENT").is_empty()
-
-    // Thickening makes a shorter dash just as long, unless there's a scale.
-    expect send("ana", "draw dash\n#####\nat 0 10\nsave\ndefine - dash") == "OK saved\nOK saved"
+    load_demo_with_underscore(upper_row: "......")
+    save_all(["draw dash\n#####\nat 0 10\nsave", "define - dash"])
     twins = send("ana", "export bold")
     expect values_in(twins, "COMMENT") == [unthickened_underscore, "U+005F is identical to U+002D"]
     expect status(twins) == "OK exported 36, left out 0, identical 1, not thickened 1"

@@ -5,34 +5,27 @@ import ./fonts { define_n_and_enye, load_demo }
 
 with scenarios
 
-const not_utf8 = "ERR invalid: that isn't UTF-8; check your terminal"
+const not_utf8 = "ERR invalid: that isn't UTF-8; check your terminal\n"
 
 // Sends a request with these bytes in place of each "?".
 fn send_with(request: Str, word: [u8]) -> Text {
   typed = "{request}\n".bytes.replace("?", word)
-  write_bytes("ana", typed, 5s).bytes().utf8_lossy().trim_end()
-}
-
-test "a Latin-1 ñ is refused, and doesn't become some other character" {
-  with_server(() => {
-    define_n_and_enye()
-    latin_1: [u8; 1] = [0xf1]
-    request = concat([each("define ", "define n "), latin_1, " n\n"])
-    expect write_bytes("ana", request, 1s).bytes()
-      == "ERR invalid: that isn't UTF-8; check your terminal\n"
-    expect send("ana", "define U+FFFD tilde") == "OK saved"
-  })
+  write_bytes("ana", typed, 5s).bytes().utf8_lossy()
 }
 
 test "the replacement character can be typed, but broken bytes aren't taken for it" {
+  request = each("define ? a", "define n ? a", "show ?")
+  latin_1_enye: List<u8> = [0xf1]
+  cut_short: List<u8> = [0xef, 0xbf]
   with_server(() => {
     load_demo()
-    expect send("ana", "define \u{fffd} a") == "  identical: a \u{fffd} (U+FFFD)\nOK saved"
+    for broken in [latin_1_enye, cut_short] { expect send_with(request, broken) == not_utf8 }
+    expect send("ana", "show U+FFFD") == "ERR missing: \u{fffd} (U+FFFD) isn't defined"
+
+    expect send("ana", "define {each("\u{fffd}", "U+FFFD")} a")
+      == "  identical: a \u{fffd} (U+FFFD)\nOK saved"
     expect send("ana", "show \u{fffd}") == send("ana", "show U+FFFD")
-    for request in ["define ? a", "show ?"] {
-      expect send_with(request, [0xf1]) == not_utf8
-      expect send_with(request, [0xef, 0xbf]) == not_utf8
-    }
+    for broken in [latin_1_enye, cut_short] { expect send_with(request, broken) == not_utf8 }
   })
 }
 
