@@ -27,6 +27,18 @@ test "points are marked in a drawing or afterward" {
   })
 }
 
+test "the later of two marks counts, and an unused part is redrawn or erased with no preview" {
+  marks = "at 1 1\nanchor t 0 0\nanchor u 1 1\nat 2 3\nanchor t 4 5"
+  with_server(() => {
+    expect send("ana", "draw p\n#\n{marks}\nsave") == "OK saved"
+    expect send("ana", "part p")
+      == "  draw p\n  #\n  at 2 3\n  anchor t 4 5\n  anchor u 1 1\n  save\nOK"
+    expect send("ana", "draw p\n##\nsave") == "OK saved"
+    expect send("ana", "part p") == "  draw p\n  ##\n  save\nOK"
+    expect send("ana", "erase p") == "OK saved"
+  })
+}
+
 test "a drawing that's bad or canceled gets one reply, and isn't saved" {
   with_server(() => {
     expect send("client", "draw n\n##\n#o\n##\nsave")

@@ -1,7 +1,7 @@
 // Previewing one edit, and confirming or canceling it.
 import tasks
 import server/scenarios
-import ../main { nothing_waiting, send, status, two_changes, with_server }
+import ../main { nothing_waiting, pictured, save_all, send, status, two_changes, with_server }
 import ./fonts { bolder_n, define_n_and_enye, is_bolder }
 
 with scenarios
@@ -79,5 +79,15 @@ test "whatever fails, an edit reaches all of its characters or none, and a saved
     reply = simulate(() => send("ana", "{bolder_n}\nconfirm"))
     expect is_bolder("n") == is_bolder("ñ")
     if status(reply) == "OK saved" { expect is_bolder("n") }
+  })
+}
+
+test "a drawing that's confirmed replaces even a mark that another client has just set" {
+  with_server(() => {
+    save_all(["draw n\n#\nsave", "define n n"])
+    expect pictured(send("ana", "draw n\n##\nsave")) == "n"
+    expect send("other", "mark n anchor bottom 0 2") == "OK saved"
+    expect send("ana", "confirm") == "OK saved"
+    expect send("ana", "part n") == "  draw n\n  ##\n  save\nOK"
   })
 }

@@ -1,7 +1,7 @@
 // The unbuilt and identical characters that each edit reports.
 import tasks
 import server/scenarios { becomes_true, kill, set_disk_fault, start }
-import ../main { send, with_server }
+import ../main { pictured, save_all, send, with_server }
 
 with scenarios
 
@@ -41,5 +41,22 @@ test "when several clients define twins at once, each is warned of all that came
       simulate(only: [], () => tasks.map_index(3, i => send("client-{i}", "define {i} bar")))
     expect replies.map(reply => reply.lines()[0].words().count() - 1).sorted() == [2, 3, 4]
     expect send("ana", "name All") == "  identical: 0 1 2 a\nOK saved"
+  })
+}
+
+test "the unbuilt come first, and then the twins in order of code, before and after a restart" {
+  unbuilt = "  unbuilt: z: dot has no hook\n"
+  with_server(() => {
+    save_all(["draw dot\n#\nsave", "draw blank\n.\nsave"])
+    _ = send("ana", "define c dot\ndefine b dot\ndefine a dot\ndefine y blank\ndefine z dot dot")
+    expect pictured(send("ana", "undefine c")) == "c"
+    expect send("ana", "confirm") == "{unbuilt}  identical: a b\nOK saved"
+
+    kill()
+    start([])
+    expect send("later", "define A blank")
+      == "{unbuilt}  identical: A y\n  identical: a b\nOK saved"
+    expect pictured(send("later", "undefine a")) == "a"
+    expect send("later", "confirm") == "{unbuilt}  identical: A y\nOK saved"
   })
 }
