@@ -1,21 +1,20 @@
 // Prints an export as a file in the Glyph Bitmap Distribution Format, version 2.1.
 import ./characters { code }
-import ./export { Bitmap, Comment, Contents, Face, is_in_file }
-import ./ink { Ink, Scale }
+import ./export { Bitmap, Comment, Contents, is_in_file }
+import ./ink { Scale }
 import ./reply { Reply, indented }
 
 // The sizes that the file gives, which have been scaled. They're the same for both faces.
-data Metrics { face: Face, width: Size, height: Size, ascent: Int, descent: Int }
+data Metrics { width: Size, height: Size, ascent: Int, descent: Int }
 
 fn metrics_of(contents: Contents) -> Metrics {
-  claim result.face == contents.face
-    and result.width == contents.face.scale * contents.face.cell.width
-    and result.height == contents.face.scale * contents.face.cell.height
+  claim result.width == contents.face.scale * contents.cell.width
+    and result.height == contents.face.scale * contents.cell.height
 
-  face = contents.face
-  height = face.scale * face.cell.height
-  ascent = face.scale * (contents.baseline + 1)
-  Metrics { face, width: face.scale * face.cell.width, height, ascent, descent: height - ascent }
+  scale = contents.face.scale
+  height = scale * contents.cell.height
+  ascent = scale * (contents.baseline + 1)
+  Metrics { width: scale * contents.cell.width, height, ascent, descent: height - ascent }
 }
 
 fn Metrics.box(self) -> Text { "{@width} {@height} 0 {-@descent}" }
@@ -51,7 +50,9 @@ pub fn print(contents: Contents) -> Text {
     == "  STARTFONT 2.1\n"
       + indented(contents.comments.map(comment => comment_line(comment)))
       + indented(header(contents, metrics_of(contents)))
-      + contents.bitmaps.flat_map(bitmap => indented(character_lines(bitmap, metrics_of(contents))))
+      + contents.bitmaps.flat_map(bitmap => {
+        indented(character_lines(bitmap, contents.face.scale, metrics_of(contents)))
+      })
       + "  ENDFONT\n{status(contents)}\n"
 
   var reply = Reply()
@@ -60,16 +61,16 @@ pub fn print(contents: Contents) -> Text {
   reply.add("STARTFONT 2.1")
   reply.add_all(contents.comments.map(comment => comment_line(comment)))
   reply.add_all(header(contents, metrics))
-  add_characters(edit reply, contents.bitmaps, metrics)
+  add_characters(edit reply, contents.bitmaps, contents.face.scale, metrics)
   reply.add("ENDFONT")
   reply.finish(status(contents))
 }
 
-fn add_characters(edit reply: Reply, bitmaps: [Bitmap], metrics: Metrics) {
+fn add_characters(edit reply: Reply, bitmaps: [Bitmap], scale: Scale, metrics: Metrics) {
   claim reply.body
-    == (old reply).body + bitmaps.flat_map(it => indented(character_lines(it, metrics)))
+    == (old reply).body + bitmaps.flat_map(it => indented(character_lines(it, scale, metrics)))
 
-  for bitmap in bitmaps { reply.add_all(character_lines(bitmap, metrics)) }
+  for bitmap in bitmaps { reply.add_all(character_lines(bitmap, scale, metrics)) }
 }
 
 fn status(contents: Contents) -> Text {
@@ -113,13 +114,11 @@ fn header(contents: Contents, metrics: Metrics) -> List<Text> {
   start + properties + ["ENDPROPERTIES", "CHARS {contents.bitmaps.size}"]
 }
 
-fn character_lines(bitmap: Bitmap, metrics: Metrics) -> List<Text> {
+fn character_lines(bitmap: Bitmap, scale: Scale, metrics: Metrics) -> List<Text> {
   claim result.size == metrics.height + 7
     and result[1] == "ENCODING {Int(bitmap.character)}"
     and result[5] == "BITMAP"
-  claim every y in 0..metrics.height {
-    is_printed(result[6 + y], drawing_of(bitmap.ink, metrics.face), y, metrics)
-  }
+  claim every y in 0..metrics.height { is_printed(result[6 + y], bitmap, scale, y, metrics) }
 
   var lines: List<Text> = [
     "STARTCHAR {code(bitmap.character)}",
@@ -129,34 +128,21 @@ fn character_lines(bitmap: Bitmap, metrics: Metrics) -> List<Text> {
     "BBX {metrics.box()}",
     "BITMAP",
   ]
-  drawing = drawing_of(bitmap.ink, metrics.face)
-  for y in 0..metrics.height { lines.push(hex_row(drawing, y, metrics)) }
+  for y in 0..metrics.height { lines.push(hex_row(bitmap, scale, y, metrics)) }
   lines.push("ENDCHAR")
   lines
 }
 
-// A character's ink, and how the file enlarges it.
-data Drawing { ink: Ink, scale: Scale, is_thickened: Bool }
-
-fn drawing_of(ink: Ink, face: Face) -> Drawing {
-  claim result.ink == ink
-    and result.scale == face.scale
-    and result.is_thickened == face.thickens(ink)
-
-  Drawing { ink, scale: face.scale, is_thickened: face.thickens(ink) }
-}
-
 // A row is the fewest whole bytes that hold the width.
-spec fn is_printed(row: Str, drawing: Drawing, y: Int, metrics: Metrics) -> Bool {
+spec fn is_printed(row: Str, bitmap: Bitmap, scale: Scale, y: Int, metrics: Metrics) -> Bool {
   row.size % 2 == 0
     and metrics.width <= 4 * row.size < metrics.width + 8
-    and every i in 0..row.size { is_digit_of(row[i], drawing, 4 * i, y) }
+    and every i in 0..row.size { is_digit_of(row[i], bitmap, scale, 4 * i, y) }
 }
 
-spec fn is_digit_of(digit: u8, drawing: Drawing, x: Int, y: Int) -> Bool {
-  digit is '0'..='9' | 'A'..='F' and every i in 0..4 {
-    has_dot(digit, i) == is_in_file(drawing.ink, drawing.scale, drawing.is_thickened, x + i, y)
-  }
+spec fn is_digit_of(digit: u8, bitmap: Bitmap, scale: Scale, x: Int, y: Int) -> Bool {
+  digit is '0'..='9' | 'A'..='F'
+    and every i in 0..4 { has_dot(digit, i) == is_in_file(bitmap, scale, x + i, y) }
 }
 
 // Whether a hex digit has the dot that's this far from its left.
@@ -169,32 +155,31 @@ spec fn has_dot(digit: u8, x: Int) -> Bool {
   }
 }
 
-fn hex_row(drawing: Drawing, y: Size, metrics: Metrics) -> Text {
-  claim is_printed(result, drawing, y, metrics)
+fn hex_row(bitmap: Bitmap, scale: Scale, y: Size, metrics: Metrics) -> Text {
+  claim is_printed(result, bitmap, scale, y, metrics)
 
   var row = ""
-  for index in 0..metrics.digits_per_row() { row.push(hex_digit(drawing, 4 * index, y)) }
+  for index in 0..metrics.digits_per_row() { row.push(hex_digit(bitmap, scale, 4 * index, y)) }
 
   row
 }
 
 // A digit holds the four dots from x on, with the leftmost in its highest bit.
-fn hex_digit(drawing: Drawing, x: Size, y: Size) -> Ascii {
-  claim is_digit_of(result, drawing, x, y)
+fn hex_digit(bitmap: Bitmap, scale: Scale, x: Size, y: Size) -> Ascii {
+  claim is_digit_of(result, bitmap, scale, x, y)
 
   var value: u8 = 0
   for i in 0..4 {
-    if is_inked(drawing, x + i, y) { value |= u8(8) >> i }
+    if is_inked(bitmap, scale, x + i, y) { value |= u8(8) >> i }
   }
 
   if value < 10 { '0' + value } else { 'A' + value - 10 }
 }
 
 // Bold thickens by one dot of the file, whatever the scale.
-fn is_inked(drawing: Drawing, x: Size, y: Size) -> Bool {
-  claim result == is_in_file(drawing.ink, drawing.scale, drawing.is_thickened, x, y)
+fn is_inked(bitmap: Bitmap, scale: Scale, x: Size, y: Size) -> Bool {
+  claim result == is_in_file(bitmap, scale, x, y)
 
-  Drawing { ink, scale, is_thickened } = drawing
-  ink.is_inked(x / scale, y / scale)
-    or (is_thickened and x > 0 and ink.is_inked((x - 1) / scale, y / scale))
+  bitmap.ink.is_inked(x / scale, y / scale)
+    or (bitmap.is_thickened and x > 0 and bitmap.ink.is_inked((x - 1) / scale, y / scale))
 }

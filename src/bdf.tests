@@ -1,4 +1,5 @@
-import ./ink { Cell }
+import ./export { Face }
+import ./ink { Cell, Ink }
 
 test "the room that's set aside holds the longest codes, name and comments" (
   cell: Cell,
@@ -10,7 +11,8 @@ test "the room that's set aside holds the longest codes, name and comments" (
   for size in [cell, Cell { width: 32, height: 64 }] {
     contents = Contents {
       name: "n".repeat(40),
-      face: Face { cell: size, scale, is_bold },
+      face: Face { scale, is_bold },
+      cell: size,
       baseline: 0,
       bitmaps: List.filled(count % 8, Bitmap { character: c, ink: Ink {} }),
       comments: List.filled(count, Comment.twin(c, c)) + [Comment.not_thickened(c)],

@@ -1,7 +1,7 @@
 // Checks whole sessions of edits against a slow model, which knows dots only as pairs of numbers.
 import system { FakeDisk, FakeEnv }
 import server/saved_state
-import ./export
+import ./export { Face }
 import ./font { database, Font }
 import ./helpers { apply, edit_of }
 import ./ink { Cell, Ink, Scale }
@@ -635,7 +635,8 @@ fn request_for(action: Action) -> Request {
     :confirm => :confirm
     :cancel => :cancel
     :cancel_drawing => :discard_drawing
-    :export(scale, is_draft, is_bold) => :ask(:export(export.Options { scale, is_draft, is_bold }))
+    :export(scale, is_draft, is_bold) =>
+      :ask(:export(export.Options { face: Face { scale, is_bold }, is_draft }))
   }
 }
 
@@ -724,7 +725,7 @@ test "in any cell, an export has the rows that show prints" (
     if is_detached { apply(edit font, ["detach x", "draw p; #"]) }
 
     shown = answer_in(queries.answer(font, :show('x')))[2..][..size.height].map(row => copy row)
-    file = answer_in(queries.answer(font, :export(export.Options { scale })))
+    file = answer_in(queries.answer(font, :export(export.Options { face: Face { scale } })))
     start = file.find("STARTCHAR U+0078") else panic("x is in the file")
     expect file[start + 6..file.size - 3]
       == shown.flat_map(row => List.filled(scale, in_hex(row, scale)))
@@ -751,7 +752,10 @@ test "in any cell, a bold export thickens the rows that show prints, unless they
 
       shown = answer_in(queries.answer(font, :show('x')))[2..][..size.height].map(row => copy row)
       is_full_width = shown.any(row => row.ends_with("#"))
-      file = answer_in(queries.answer(font, :export(export.Options { scale, is_bold: true })))
+      file = answer_in(queries.answer(font, :export(export.Options {
+        face: Face { scale, is_bold: true },
+      })))
+
       expect file.has("COMMENT U+0078 is not thickened") == is_full_width
       expect file[file.size - 1].ends_with(", not thickened 1") == is_full_width
 

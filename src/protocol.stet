@@ -165,9 +165,9 @@ fn parse_export(words: [[u8]]) -> export.Options {
   var options = export.Options {}
   for word in words {
     match word {
-      "bold" if not options.is_bold => options.is_bold = true
+      "bold" if not options.face.is_bold => options.face.is_bold = true
       "draft" if not options.is_draft => options.is_draft = true
-      _ if options.scale == 1 => options.scale = parse_scale(word)
+      _ if options.face.scale == 1 => options.face.scale = parse_scale(word)
       else => fail bad_export()
     }
   }

@@ -59,9 +59,10 @@ test "a baseline is one whole number" {
 
 test "an export takes one scale and draft, in either order" {
   scale = each(2..5)
-  expect parse("export {scale}x") == :ask(:export(export.Options { scale }))
+  face = export.Face { scale }
+  expect parse("export {scale}x") == :ask(:export(export.Options { face }))
   expect parse(each("export {scale}x draft", "export draft {scale}x"))
-    == :ask(:export(export.Options { scale, is_draft: true }))
+    == :ask(:export(export.Options { face, is_draft: true }))
 }
 
 test "an export takes no other word, and none twice" {
