@@ -4,7 +4,14 @@ import ./characters { Character, Recipe }
 import ./font { Font }
 import ./glyph { Piece }
 import ./ink { Cell, Dot, Ink, Scale }
-import ./survey { Look, Survey }
+import ./survey { Look }
+
+// A character keeps its regular look, built or not, unless thickening makes an accent touch.
+pub type Verdict = as_regular(Look) | unbuilt_in_bold(reason: Text)
+
+pub fn Verdict.ink(self) -> Ink? {
+  if self is :as_regular(look) { look.ink() } else { none }
+}
 
 // A character with ink in the last column has no room to grow, so bold leaves it as it is.
 pub fn can_thicken(ink: Ink, cell: Cell) -> Bool {
@@ -13,28 +20,7 @@ pub fn can_thicken(ink: Ink, cell: Cell) -> Bool {
   ink.fits(Dot { x: 0, y: 0 }, cell) and ink.fits(Dot { x: 1, y: 0 }, cell)
 }
 
-// Each character's regular look, except that it's unbuilt if thickening makes an accent touch.
-pub fn looks(font: Font, scale: Scale) -> Survey {
-  claim every c: Char { result.has(c) == (font.characters.row(c) is not none) }
-  claim every c, look in result {
-    font.characters.row(c) is some(character) and look == look_of(font, character, scale)
-  }
-
-  claim every c, look in result {
-    if look.ink() is some(ink) {
-      ink.is_inside(font.cell)
-        and font.characters.row(c) is some(character)
-        and survey.look_of(font, character).ink() == ink
-    }
-  }
-
-  var found = Survey()
-  for row in font.characters.all() { found[row.key()] = look_of(font, row.value(), scale) }
-
-  found
-}
-
-fn look_of(font: Font, character: Character, scale: Scale) -> Look {
+pub fn judge(font: Font, character: Character, scale: Scale) -> Verdict {
   // It has its regular ink or none.
   claim if result.ink() is some(ink) {
     survey.look_of(font, character).ink() == ink and ink.is_inside(font.cell)
@@ -61,7 +47,7 @@ fn look_of(font: Font, character: Character, scale: Scale) -> Look {
       == (not has_room(kept, font.cell) or stay_apart(character.kept_pieces, scale))
   }
 
-  regular = survey.look_of(font, character)
+  regular = Verdict.as_regular(survey.look_of(font, character))
   ink = regular.ink() else return regular
   if not can_thicken(ink, font.cell) { return regular }
 
@@ -70,18 +56,18 @@ fn look_of(font: Font, character: Character, scale: Scale) -> Look {
 
   pieces = pieces_of(font, character) else {
     if not might_touch(character.recipe, ink) { return regular }
-    return :unbuilt("an accent might touch (use a scale, or attach it and detach it again)", none)
+    return :unbuilt_in_bold("an accent might touch (use a scale, or attach it and detach it again)")
   }
 
   (accent, other) = find_contact(pieces) else return regular
-  :unbuilt("{character.recipe[accent].part} touches {character.recipe[other].part}", none)
+  :unbuilt_in_bold("{character.recipe[accent].part} touches {character.recipe[other].part}")
 }
 
 // Whatever becomes of the parts, bold does the same with a detached character, for the same reason.
 pub proof fn detached_ignores_parts(before: Font, after: Font, character: Character, scale: Scale) {
   require before.cell == after.cell, character.detached is not none
-  claim if look_of(before, character, scale) returns first {
-    if look_of(after, character, scale) returns second { first == second }
+  claim if judge(before, character, scale) returns first {
+    if judge(after, character, scale) returns second { first == second }
   }
 }
 

@@ -1,17 +1,24 @@
 import ./helpers { apply }
 
+fn reason_in(verdict: Verdict) -> Text {
+  match verdict {
+    :as_regular(:built(_)) => ""
+    :as_regular(:unbuilt(reason, _)) | :unbuilt_in_bold(reason) => reason
+  }
+}
+
 // Why x is unbuilt in bold, or "" if it's built.
 fn objection(commands: [Text], scale: Scale = 1) -> Text {
   var font = Font()
   apply(edit font, commands.map(command => command[..]))
-  if looks(font, scale)['x'] is :unbuilt(reason, _) { reason } else { "" }
+  reason_in(judge(font, font.character('x'), scale))
 }
 
 // Whether x is built in bold, and has room to be thickened.
 fn is_thickened(commands: [Text]) -> Bool {
   var font = Font()
   apply(edit font, commands.map(command => command[..]))
-  can_thicken(looks(font, 1)['x'].ink() else panic("x is built in bold"), font.cell)
+  can_thicken(judge(font, font.character('x'), 1).ink() else panic("x is built in bold"), font.cell)
 }
 
 test "thickening needs the cell's last column, however wide the cell is" {
@@ -90,7 +97,7 @@ fn objection_to_old(before: [Text], after: [Text], scale: Scale = 1) -> Text {
   apply(edit font, before.map(command => command[..]) + ["detach x"])
   character = Character { ..font.character('x'), kept_pieces: [] }
   apply(edit font, after.map(command => command[..]))
-  if look_of(font, character, scale) is :unbuilt(reason, _) { reason } else { "" }
+  reason_in(judge(font, character, scale))
 }
 
 const unsure = "an accent might touch (use a scale, or attach it and detach it again)"

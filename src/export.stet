@@ -1,10 +1,10 @@
 // Decides what goes into an export of the font, or refuses it.
-import ./bold
+import ./bold { Verdict }
 import ./characters { label }
 import ./font { Font, FontName }
 import ./ink { Cell, Ink, Row, Scale, max_height, max_width }
 import ./refusal { Refusal }
-import ./survey { Survey }
+import ./survey
 
 // The scale and the weight that she asked for.
 pub data Face { scale: Scale = 1, is_bold: Bool = false }
@@ -36,7 +36,7 @@ pub fn contents(font: Font, options: Options) -> Contents fails Refusal {
   // It's refused only for lack of a baseline, or else for an unbuilt character in a whole export.
   claim if not (font.baseline is some(row) and row < font.cell.height) {
     fails Refusal { kind: :baseline, .. }
-  } else if not options.is_draft and any c: Char { is_unbuilt(looks_of(font, options.face), c) } {
+  } else if not options.is_draft and any c: Char { is_unbuilt(judge_all(font, options.face), c) } {
     fails Refusal { kind: :unbuilt, .. }
   } else {
     succeeds
@@ -49,8 +49,8 @@ pub fn contents(font: Font, options: Options) -> Contents fails Refusal {
   // It has each built character once, with its own pixels, and nothing else but a blank space.
   claim if succeeds {
     every bitmap in result.bitmaps {
-      match looks_of(font, options.face).get(bitmap.character) {
-        some(look) => look.ink() == bitmap.ink
+      match judge_all(font, options.face).get(bitmap.character) {
+        some(verdict) => verdict.ink() == bitmap.ink
         none => bitmap.character == ' ' and bitmap.ink == Ink {}
       }
     }
@@ -58,13 +58,13 @@ pub fn contents(font: Font, options: Options) -> Contents fails Refusal {
 
   claim if succeeds {
     every c: Char {
-      if looks_of(font, options.face).get(c)?.ink() is some(ink) {
+      if judge_all(font, options.face).get(c)?.ink() is some(ink) {
         has_bitmap(result.bitmaps, c, ink)
       }
     }
   }
 
-  claim if succeeds and not looks_of(font, options.face).has(' ') {
+  claim if succeeds and not judge_all(font, options.face).has(' ') {
     has_bitmap(result.bitmaps, ' ', Ink {})
   }
 
@@ -90,7 +90,7 @@ pub fn contents(font: Font, options: Options) -> Contents fails Refusal {
   // The comments name just the unbuilt characters as left out.
   claim if succeeds {
     every c: Char {
-      result.comments.has(:left_out(c)) == is_unbuilt(looks_of(font, options.face), c)
+      result.comments.has(:left_out(c)) == is_unbuilt(judge_all(font, options.face), c)
     }
   }
 
@@ -108,24 +108,53 @@ pub fn contents(font: Font, options: Options) -> Contents fails Refusal {
 
   face = options.face
   baseline = baseline_of(font)
-  var looks = looks_of(font, face)
+  var verdicts = judge_all(font, face)
 
   // A terminal needs a space.
-  if not looks.has(' ') { looks[' '] = :built(Ink {}) }
-  codes = codes_of(looks)
-  unbuilt = codes.filter(c => looks[c].ink() is none)
-  if not options.is_draft { refuse_unbuilt(font, looks, unbuilt) }
+  if not verdicts.has(' ') { verdicts[' '] = :as_regular(:built(Ink {})) }
+  codes = codes_of(verdicts)
+  unbuilt = codes.filter(c => verdicts[c].ink() is none)
+  if not options.is_draft { refuse_unbuilt(unbuilt, verdicts) }
 
-  bitmaps = bitmaps_of(looks, codes, face, font.cell)
+  bitmaps = bitmaps_of(verdicts, codes, face, font.cell)
   comments = comments_on(bitmaps, left_out: unbuilt, face)
   Contents { name: font.name else "Untitled", face, cell: font.cell, baseline, bitmaps, comments }
 }
 
-fn looks_of(font: Font, face: Face) -> Survey {
-  // Bold has no say in which characters a regular export has.
-  claim if not face.is_bold { identical(result, survey.of(font)) }
+// What becomes of each character in one face.
+type Verdicts = Map<Char, Verdict>
 
-  if face.is_bold { bold.looks(font, face.scale) } else { survey.of(font) }
+fn judge_all(font: Font, face: Face) -> Verdicts {
+  claim every c: Char { result.has(c) == (font.characters.row(c) is not none) }
+
+  // Bold is judged at her scale, and has no say in which characters a regular export has.
+  claim every c, verdict in result {
+    font.characters.row(c) is some(character)
+      and if face.is_bold {
+        verdict == bold.judge(font, character, face.scale)
+      } else {
+        verdict == Verdict.as_regular(survey.look_of(font, character))
+      }
+  }
+
+  claim every c, verdict in result {
+    if verdict.ink() is some(ink) {
+      ink.is_inside(font.cell)
+        and font.characters.row(c) is some(character)
+        and survey.look_of(font, character).ink() == ink
+    }
+  }
+
+  var verdicts = Verdicts()
+  for row in font.characters.all() {
+    verdicts[row.key()] = if face.is_bold {
+      bold.judge(font, row.value(), face.scale)
+    } else {
+      :as_regular(survey.look_of(font, row.value()))
+    }
+  }
+
+  verdicts
 }
 
 // Two characters have the same dots in the file just when they have the same picture. Thickening
@@ -184,7 +213,9 @@ spec fn has_bitmap(bitmaps: [Bitmap], c: Char, ink: Ink) -> Bool {
   any bitmap in bitmaps { bitmap.character == c and bitmap.ink == ink }
 }
 
-spec fn is_unbuilt(looks: Survey, c: Char) -> Bool { looks.get(c) is some(:unbuilt(_, _)) }
+spec fn is_unbuilt(verdicts: Verdicts, c: Char) -> Bool {
+  verdicts.get(c) is some(verdict) and verdict.ink() is none
+}
 
 spec fn are_in_order(bitmaps: [Bitmap]) -> Bool {
   every j in 0..bitmaps.size, i in 0..j { bitmaps[i].character < bitmaps[j].character }
@@ -227,12 +258,12 @@ spec fn is_lowest(c: Char, picture: Ink, bitmaps: [Bitmap], face: Face) -> Bool 
     and every other in bitmaps { face.picture(other) != picture or c <= other.character }
 }
 
-spec fn are_built_ones(bitmaps: [Bitmap], looks: Survey, codes: [Char]) -> Bool {
+spec fn are_built_ones(bitmaps: [Bitmap], verdicts: Verdicts, codes: [Char]) -> Bool {
   (every bitmap in bitmaps {
-    codes.has(bitmap.character) and looks.get(bitmap.character)?.ink() == bitmap.ink
+    codes.has(bitmap.character) and verdicts.get(bitmap.character)?.ink() == bitmap.ink
   })
     and every c in codes {
-      if looks.get(c)?.ink() is some(ink) { has_bitmap(bitmaps, c, ink) }
+      if verdicts.get(c)?.ink() is some(ink) { has_bitmap(bitmaps, c, ink) }
     }
 }
 
@@ -249,16 +280,14 @@ fn no_baseline(reason: Str) -> Refusal {
   Refusal { kind: :baseline, message: "{reason}; set one with baseline ROW" }
 }
 
-fn refuse_unbuilt(font: Font, looks: Survey, unbuilt: [Char]) {
+fn refuse_unbuilt(unbuilt: [Char], verdicts: Verdicts) {
   lowest = unbuilt.first() else return
   count = unbuilt.size.with_noun("character is", "characters are")
 
   // `check` wouldn't explain a character that's unbuilt only in bold.
-  is_regular_built = survey.look_of(font, font.character(lowest)).ink() is not none
-  advice = if is_regular_built and looks[lowest] is :unbuilt(reason, _) {
-    "in bold, {reason}; try export bold draft"
-  } else {
-    "try check or export draft"
+  advice = match verdicts[lowest] {
+    :unbuilt_in_bold(reason) => "in bold, {reason}; try export bold draft"
+    :as_regular(_) => "try check or export draft"
   }
 
   fail Refusal {
@@ -267,23 +296,23 @@ fn refuse_unbuilt(font: Font, looks: Survey, unbuilt: [Char]) {
   }
 }
 
-fn codes_of(looks: Survey) -> List<Char> {
-  claim every c: Char { result.has(c) == looks.has(c) }
+fn codes_of(verdicts: Verdicts) -> List<Char> {
+  claim every c: Char { result.has(c) == verdicts.has(c) }
   claim every j in 0..result.size, i in 0..j { result[i] < result[j] }
 
-  looks.keys().sorted()
+  verdicts.keys().sorted()
 }
 
-fn bitmaps_of(looks: Survey, codes: [Char], face: Face, cell: Cell) -> List<Bitmap> {
+fn bitmaps_of(verdicts: Verdicts, codes: [Char], face: Face, cell: Cell) -> List<Bitmap> {
   proved require every j in 0..codes.size, i in 0..j { codes[i] < codes[j] }
-  claim are_in_order(result) and are_built_ones(result, looks, codes)
+  claim are_in_order(result) and are_built_ones(result, verdicts, codes)
   claim every bitmap in result { is_rightly_weighted(bitmap, face, cell) }
 
   var bitmaps = List<Bitmap>()
   for index, c in codes {
-    invariant are_in_order(bitmaps) and are_built_ones(bitmaps, looks, codes[..index])
+    invariant are_in_order(bitmaps) and are_built_ones(bitmaps, verdicts, codes[..index])
 
-    ink = looks[c].ink() else continue
+    ink = verdicts[c].ink() else continue
     is_thickened = face.is_bold and bold.can_thicken(ink, cell)
     bitmaps.push(Bitmap { character: c, ink, is_thickened })
   }
