@@ -25,5 +25,3 @@ pub fn Reply.finish(take self, status: Str) -> Text {
 }
 
 pub fn refused(refusal: Refusal) -> Text { "ERR {refusal.kind.name}: {refusal.message}\n" }
-
-pub const busy = "ERR busy: try again later\n"

@@ -1,14 +1,13 @@
 // Carries out one client's requests. An edit gets its reply only once it's on disk.
-import cores
 import error
 import tasks
 import server/rules
 import server/saved_state
-import ./bdf
+import ./budget
 import ./cache
 import ./characters { labels }
-import ./export
 import ./font { database, Edit, Font }
+import ./isolation
 import ./pictures
 import ./protocol { Query, Request }
 import ./queries
@@ -54,7 +53,7 @@ pub fn Session.respond(edit self, request: Request, reserve: fn(Int) -> Bool) ->
   claim every save(edits, _) returned outcome {
     match outcome {
       :saved(after) => @pending is none and result == describe_saved(after)
-      :previewed(_) if make_room failed _ =>
+      :previewed(_) if budget.make_room failed _ =>
         identical(@pending, old @pending) and result.starts_with("ERR ")
       :previewed(preview) => @pending is some(pending)
         and identical(pending.edits, edits)
@@ -113,39 +112,10 @@ spec fn may_try(request: Request, waiting: Pending?) -> Bool {
   request is :confirm or (request is :change(:draw(_) | :mark(_, _)) and pending.edits.size < 1_000)
 }
 
-// Ranking a large font takes seconds, and other clients shouldn't wait for it.
 fn ask(query: Query, reserve: fn(Int) -> Bool) -> Text {
   font = database.state()
-  if query is :proof(text) {
-    cells = if text.is_empty() { font.characters.size() } else { text.char_count() }
-    make_room(pictures.memory_for(cells, font.cell), reserve)
-  }
-
-  // This refuses an export for any other reason first. It keeps nothing while it waits for memory.
-  if query is :export(options) {
-    bytes = compute(() => bdf.memory_for(export.contents(font, options))) else return reply.busy
-    make_room(bytes, reserve)
-  }
-
-  compute(() => queries.answer(font, query)) else reply.busy
-}
-
-// Running out of memory stops just this work, and not the connection with its waiting edits.
-fn compute<R: Copy + Owned>(work: pure fn() -> R fails Refusal allowing tasks.Pauses) -> R? {
-  tasks.isolated(() => cores.compute(work)) catch tasks.StopReport(stop) { fail refusal_for(stop) }
-}
-
-fn refusal_for(stop: tasks.StopReport) -> Refusal {
-  if stop.reason is not :memory { panic("a request was stopped: {stop}") }
-  if stop.had_side_effect { save_failure(had_no_effect: false) } else { no_memory() }
-}
-
-fn no_memory() -> Refusal {
-  Refusal { kind: :busy, message: "the server hasn't enough memory for the reply" }
-}
-
-fn make_room(bytes: Int, reserve: fn(Int) -> Bool) {
-  if not reserve(bytes) { fail no_memory() }
+  if budget.for_query(font, query) is some(bytes) { budget.make_room(bytes, reserve) }
+  isolation.compute(() => queries.answer(font, query))
 }
 
 fn Session.propose(edit self, request: Edit, reserve: fn(Int) -> Bool) -> Text {
@@ -186,7 +156,7 @@ fn Session.submit(
       describe_saved(after)
     }
     :previewed(preview) => {
-      make_room(pictures.memory_for_preview(preview), reserve)
+      budget.make_room(pictures.memory_for_preview(preview), reserve)
       @pending = Pending { edits, changes: preview.changes }
       describe_preview(preview, is_repeated: is_confirming)
     }
@@ -204,7 +174,7 @@ fn save(edits: [Edit], approved: [Change]) -> Outcome {
   }
 
   tasks.isolated(() => change_font(edits, approved)) catch tasks.StopReport(stop) {
-    fail refusal_for(stop)
+    fail isolation.refusal_for(stop)
   }
 }
 
@@ -277,10 +247,5 @@ fn nothing_pending() -> Refusal { refusal.missing("there's no preview waiting") 
 
 fn describe_save_failure(failure: error.Error) -> Text {
   Log.line("can't save an edit: {failure}")
-  reply.refused(save_failure(failure.had_no_effect()))
-}
-
-fn save_failure(had_no_effect: Bool) -> Refusal {
-  outcome = if had_no_effect { "wasn't saved" } else { "may not have been saved" }
-  Refusal { kind: :storage, message: "the edit {outcome}" }
+  reply.refused(refusal.storage(failure.had_no_effect()))
 }

@@ -1,4 +1,5 @@
 import system { FakeDisk, FakeEnv }
+import ./export
 import ./helpers { edit_of }
 
 // Returns the reply's status line.

@@ -121,9 +121,12 @@ fn read_line(edit connection: listener.Connection) -> Line {
 
 fn too_long() -> Refusal { refusal.invalid("that line or drawing is too long") }
 
+// This is worded ahead of time, since the server may have no memory to spare when it's sent.
+const server_is_full = reply.refused(refusal.try_later())
+
 pub fn send_goodbye(socket: net.Conn, reason: listener.EndReason) {
   match reason {
-    :full => _ = Net.write(socket, reply.busy)
+    :full => _ = Net.write(socket, server_is_full)
     :too_long | :draining | :idle | :stopped(_) | :closed | :aborted => {}
   }
 }
