@@ -10,6 +10,7 @@ import server/saved_state
 import server/store
 import ./font { database }
 import ./review
+import ./saving
 import ./session
 import ./talk
 
@@ -19,10 +20,10 @@ data Options is cli.Cli {
 }
 
 // The saved font changes only by edits that a session has put through review.
-claim never uses saved_state.Database.change except [session.change_font]
-claim never uses session.change_font except [session.save]
+claim never uses saved_state.Database.change except [saving.commit_if_approved]
+claim never uses saving.commit_if_approved except [saving.commit_in_own_task]
 claim never uses font.Font.apply except [review.apply]
-claim never uses session.save except [session.Session.respond]
+claim never uses saving.commit_in_own_task except [session.Session.respond]
 
 // A table can fill most of the memory, so a request that copied one would be stopped, and take its
 // connection's waiting edits with it. Rows are read one at a time.

@@ -1,20 +1,16 @@
-// Carries out one client's requests. An edit gets its reply only once it's on disk.
-import error
-import tasks
-import server/rules
+// Carries out one client's requests, and keeps her waiting edits until they're saved or canceled.
 import server/saved_state
 import ./budget
-import ./cache
-import ./characters { labels }
 import ./font { database, Edit, Font }
 import ./isolation
 import ./pictures
 import ./protocol { Query, Request }
 import ./queries
 import ./refusal { Refusal }
-import ./reply { Reply, indented }
-import ./review { Change, Preview }
-import ./survey { Survey }
+import ./reply
+import ./report
+import ./review { Change }
+import ./saving { commit_in_own_task }
 
 pub const max_waiting_edits = 1_000
 
@@ -30,12 +26,12 @@ pub fn Session.respond(edit self, request: Request, reserve: fn(Int) -> Bool) ->
   // Unless she cancels, the edits that were waiting are still waiting, or have all been saved.
   claim if request is not :cancel and old @pending is some(previewed) {
     (@pending is some(pending) and begins_with(pending.edits, previewed.edits))
-      or any save(saved) returned :saved(_) { begins_with(saved, previewed.edits) }
+      or any commit_in_own_task(saved) returned :saved(_) { begins_with(saved, previewed.edits) }
   }
 
   // An edit is tried after those that were waiting, with nothing approved. Only `confirm` approves
   // anything, and that's the waiting edits' own preview.
-  claim before save(edits, approved) {
+  claim before commit_in_own_task(edits, approved) {
     match request {
       :change(change) => is_joined(edits, old @pending, change) and approved.is_empty()
       :confirm => old @pending is some(pending)
@@ -46,26 +42,28 @@ pub fn Session.respond(edit self, request: Request, reserve: fn(Int) -> Bool) ->
   }
 
   // Every edit and `confirm` that's allowed is tried.
-  claim if may_try(request, old @pending) { save called }
+  claim if may_try(request, old @pending) { commit_in_own_task called }
 
   // Edits that are previewed begin to wait, along with the very changes that the reply shows. If
   // there's no memory to show them, they're refused.
-  claim every save(edits, _) returned outcome {
+  claim every commit_in_own_task(edits, _) returned outcome {
     match outcome {
-      :saved(after) => @pending is none and result == describe_saved(after)
+      :saved(after) => @pending is none and result == report.saved(after)
       :previewed(_) if budget.make_room failed _ =>
         identical(@pending, old @pending) and result.starts_with("ERR ")
       :previewed(preview) => @pending is some(pending)
         and identical(pending.edits, edits)
         and pending.changes == preview.changes
-        and result == describe_preview(preview, is_repeated: request is :confirm)
+        and result == report.previewed(preview, is_repeated: request is :confirm)
     }
   }
 
   // Nothing else but `cancel` alters what's waiting, and no other reply to an edit says "saved".
   claim if request is :cancel { @pending is none }
-  claim request is :cancel or save returned _ or identical(@pending, old @pending)
-  claim if request is :change(_) | :confirm { save returned _ or result.starts_with("ERR ") }
+  claim request is :cancel or commit_in_own_task returned _ or identical(@pending, old @pending)
+  claim if request is :change(_) | :confirm {
+    commit_in_own_task returned _ or result.starts_with("ERR ")
+  }
 
   // A query gets its answer unaltered, unless it's refused or the server is busy.
   claim if request is :ask(query) {
@@ -79,7 +77,7 @@ pub fn Session.respond(edit self, request: Request, reserve: fn(Int) -> Bool) ->
   }
 
   // No request is split over two changes to the store, so a crash can't come between its edits.
-  claim save.calls.size <= 1
+  claim commit_in_own_task.calls.size <= 1
 
   match request {
     :ask(query) => ask(query, reserve)
@@ -87,15 +85,12 @@ pub fn Session.respond(edit self, request: Request, reserve: fn(Int) -> Bool) ->
     :confirm => @confirm(reserve)
     :cancel => {
       _ = @pending.take() else fail nothing_pending()
-      "OK nothing saved\n"
+      report.nothing_saved
     }
-    :discard_drawing => "OK nothing saved\n"
-    :quit => "OK bye\n"
-  } catch e {
-    match e {
-      Refusal(reason) => reply.refused(reason)
-      error.Error(failure) => describe_save_failure(failure)
-    }
+    :discard_drawing => report.nothing_saved
+    :quit => report.bye
+  } catch Refusal(reason) {
+    reply.refused(reason)
   }
 }
 
@@ -120,7 +115,7 @@ fn ask(query: Query, reserve: fn(Int) -> Bool) -> Text {
 
 fn Session.propose(edit self, request: Edit, reserve: fn(Int) -> Bool) -> Text {
   edits = if @pending is some(pending) { pending.joined_by(request) } else { [request] }
-  @submit(edits, [], is_confirming: false, reserve)
+  @save_or_keep_waiting(edits, [], is_confirming: false, reserve)
 }
 
 fn Pending.joined_by(self, request: Edit) -> List<Edit> {
@@ -140,112 +135,29 @@ fn Pending.joined_by(self, request: Edit) -> List<Edit> {
 
 fn Session.confirm(edit self, reserve: fn(Int) -> Bool) -> Text {
   pending = @pending else fail nothing_pending()
-  @submit(pending.edits, pending.changes, is_confirming: true, reserve)
+  @save_or_keep_waiting(pending.edits, pending.changes, is_confirming: true, reserve)
 }
 
-fn Session.submit(
+// Afterward these edits are either saved, or waiting in place of any that were. If they're refused,
+// what was waiting still is.
+fn Session.save_or_keep_waiting(
   edit self,
   take edits: List<Edit>,
   approved: [Change],
   is_confirming: Bool,
   reserve: fn(Int) -> Bool,
 ) -> Text {
-  match save(edits, approved) {
+  match commit_in_own_task(edits, approved) {
     :saved(after) => {
       @pending = none
-      describe_saved(after)
+      report.saved(after)
     }
     :previewed(preview) => {
       budget.make_room(pictures.memory_for_preview(preview), reserve)
       @pending = Pending { edits, changes: preview.changes }
-      describe_preview(preview, is_repeated: is_confirming)
+      report.previewed(preview, is_repeated: is_confirming)
     }
   }
-}
-
-type Outcome = saved(Survey) | previewed(Preview)
-
-// Running out of memory stops just the change, and not the connection with its waiting edits.
-fn save(edits: [Edit], approved: [Change]) -> Outcome {
-  claim change_font.calls.size <= 1
-  claim before change_font(tried, seen) { identical(tried, edits) and seen == approved }
-  claim if succeeds {
-    any change_font returned outcome { identical(outcome, result) }
-  }
-
-  tasks.isolated(() => change_font(edits, approved)) catch tasks.StopReport(stop) {
-    fail isolation.refusal_for(stop)
-  }
-}
-
-// Saves the edits, or else previews them. They and their review are one change to the store, so a
-// crash keeps all or none, and no other edit can come between review and save.
-fn change_font(edits: [Edit], approved: [Change]) -> Outcome {
-  claim saved_state.Database.change.calls.size <= 1
-
-  // An edit's work mustn't include building the whole font, or pasting one takes minutes.
-  claim never uses survey.of
-
-  // They count as saved only once the store has taken a change with all of these edits.
-  claim if succeeds and result is :saved(kept) {
-    saved_state.Database.change returned _ and any review.apply(_, applied) returned surveyed {
-      identical(applied, edits) and identical(surveyed, kept)
-    }
-  }
-
-  // The review is of these edits and this approval. If it asks for a preview, the change failed, so
-  // the store kept none of it.
-  claim before review.apply(_, applied, seen) { identical(applied, edits) and seen == approved }
-  claim if succeeds and result is :previewed(_) { saved_state.Database.change never returned _ }
-
-  after = database.change(rules.no_caller(), (font, _) => {
-    // The store is left with the font that was reviewed.
-    claim if succeeds {
-      any review.apply(reviewed, _, _) returned _ { identical(reviewed, font) }
-    }
-
-    // Nothing else changes the store, so its cache is always fresh, whichever client edited last.
-    claim if succeeds and cache.is_fresh(old font) { cache.is_fresh(font) }
-
-    review.apply(edit font, edits, approved)
-  }) catch Preview(preview) {
-    return :previewed(preview)
-  }
-
-  :saved(after)
-}
-
-fn describe_saved(after: Survey) -> Text {
-  claim result == indented(survey.warnings(after)) + "OK saved\n"
-
-  var answer = Reply()
-  answer.add_all(survey.warnings(after))
-  answer.finish("OK saved")
-}
-
-fn describe_preview(preview: Preview, is_repeated: Bool) -> Text {
-  claim result.starts_with(indented(pictures.before_and_after(preview)))
-  claim result.contains(indented(survey.warnings(preview.after)))
-  claim result.ends_with("; confirm or cancel\n")
-
-  var answer = Reply()
-  answer.add_all(pictures.before_and_after(preview))
-  if not preview.left_alone.is_empty() {
-    answer.add("detached, so left alone: {labels(preview.left_alone)}")
-  }
-
-  answer.add_all(survey.warnings(preview.after))
-  if is_repeated {
-    answer.add("the font has been edited since the last preview")
-  }
-
-  count = preview.changes.size.with_noun("character", "characters")
-  answer.finish("PREVIEW {count} would change; confirm or cancel")
 }
 
 fn nothing_pending() -> Refusal { refusal.missing("there's no preview waiting") }
-
-fn describe_save_failure(failure: error.Error) -> Text {
-  Log.line("can't save an edit: {failure}")
-  reply.refused(refusal.storage(failure.had_no_effect()))
-}
