@@ -3,7 +3,7 @@
 import server/store
 import ./font { Font }
 import ./ink { Ink }
-import ./survey { Look, Survey }
+import ./survey { Look, Looks, Shortlist }
 
 // A suspect is unbuilt, or had another's fingerprint when it was added.
 pub data Entry { look: Look, fingerprint: u64, is_suspect: Bool }
@@ -32,9 +32,10 @@ fn fingerprint_of(look: Look) -> u64 {
   mixed
 }
 
-// Takes in the new looks of some characters, and returns all the looks that may need a warning.
-pub fn refresh(edit font: Font, codes: [Char], looks: Survey) -> Survey {
-  proved require survey.is_of_some(looks, font, codes)
+// Takes in the new looks of the characters that were rebuilt, and returns the whole font's
+// shortlist.
+pub fn refresh(edit font: Font, codes: [Char], looks: Looks) -> Shortlist {
+  proved require survey.are_looks_of(looks, font, codes)
   claim font.differs_only_in_cache(old font)
   claim if is_fresh_except(old font, codes) {
     is_fresh(font) and survey.has_every_warning(result, font)
@@ -52,11 +53,11 @@ pub fn refresh(edit font: Font, codes: [Char], looks: Survey) -> Survey {
     survey.one_look_is_true(font, c)
   }
 
-  suspects(font.cache)
+  shortlist_of(font.cache)
 }
 
 // Gives these characters their new looks, and forgets those of them that have none.
-fn update(edit cache: Cache, codes: [Char], looks: Survey) {
+fn update(edit cache: Cache, codes: [Char], looks: Looks) {
   claim if is_well_marked(old cache) { is_well_marked(cache) }
   claim every c: Char {
     if looks.get(c) is some(look) {
@@ -82,7 +83,7 @@ fn add(edit cache: Cache, c: Char, look: Look) {
 }
 
 // The looks of the suspects, and of the characters that may be their twins.
-fn suspects(cache: Cache) -> Survey {
+fn shortlist_of(cache: Cache) -> Shortlist {
   claim every c, look in result { cache.row(c)?.look == look }
   claim if is_well_marked(cache) {
     (every c: Char {
@@ -114,14 +115,14 @@ fn suspects(cache: Cache) -> Survey {
     if cache.row(c) is some(entry) and entry.is_suspect { marked.has(c) and codes.has(c) }
   }
 
-  looks_of(cache, codes.keys().sorted())
+  cached_looks(cache, codes.keys().sorted())
 }
 
-fn looks_of(cache: Cache, codes: [Char]) -> Survey {
+fn cached_looks(cache: Cache, codes: [Char]) -> Looks {
   claim every c: Char { result.has(c) == codes.has(c) }
   claim every c, look in result { cache.row(c)?.look == look }
 
-  var found = Survey()
+  var found = Looks()
   for c in codes { found[c] = entry_of(cache, c).look }
   found
 }

@@ -1,4 +1,4 @@
-// The saved typeface, and the edits that can be made to it.
+// The typeface, and the edits that can be made to it.
 import server/saved_state
 import server/store
 import ./builder { Component }
@@ -17,6 +17,7 @@ pub type FontName = Text
   where 1 <= it.size <= max_font_name_size
     and it.bytes.all(c => c is 'A'..='Z' | 'a'..='z' | '0'..='9' | ' ')
 
+// All of it is saved but the cache, which is empty after each start.
 pub type Font {
   pub readonly cell: Cell = Cell { width: 8, height: 16 },
   pub readonly parts: store.Table<Name, Part> = store.Table(max_rows: max_parts),

@@ -3,7 +3,7 @@ import ./cache
 import ./font { Edit, Font }
 import ./ink { Cell, Ink }
 import ./refusal { Refusal }
-import ./survey { Look, Survey }
+import ./survey { Look, Looks, Shortlist }
 
 // A character has no ink while it's unbuilt, or once it's removed.
 pub data Change {
@@ -19,13 +19,13 @@ pub type Preview {
   pub readonly left_alone: List<Char>,  // Detached, or they would have followed a part.
   pub readonly old_cell: Cell,
   pub readonly new_cell: Cell,
-  pub readonly after: Survey,  // It has every character that would need a warning.
+  pub readonly shortlist: Shortlist,  // It's of the font as the edits would leave it.
 }
 
-// Makes the edits in order and returns the looks to warn of, or else fails with a Preview.
+// Makes the edits in order and returns the font's new shortlist, or else fails with a Preview.
 // `approved` is the changes that she has seen, so a preview that another client has made stale no
 // longer counts. If this fails, discard the font.
-pub fn apply(edit font: Font, edits: [Edit], approved: [Change]) -> Survey {
+pub fn apply(edit font: Font, edits: [Edit], approved: [Change]) -> Shortlist {
   // Every character either keeps its pixels, or changes in just the way that was approved.
   claim if succeeds and survey.of(old font) returns before and survey.of(font) returns after {
     every c, look in before {
@@ -56,7 +56,7 @@ pub fn apply(edit font: Font, edits: [Edit], approved: [Change]) -> Survey {
   }
 
   claim if fails Preview(preview) and cache.is_fresh(old font) {
-    survey.has_every_warning(preview.after, font)
+    survey.has_every_warning(preview.shortlist, font)
   }
 
   // No edit is skipped.
@@ -110,7 +110,7 @@ pub fn apply(edit font: Font, edits: [Edit], approved: [Change]) -> Survey {
   spec start = font
   old_cell = font.cell
   codes = to_rebuild(font, edits)
-  old_looks = survey.of_some(font, codes)
+  old_looks = survey.looks_of(font, codes)
   for request in edits {
     invariant every c: Char { codes.has(c) or start.agrees_on(font, c) }
 
@@ -119,17 +119,17 @@ pub fn apply(edit font: Font, edits: [Edit], approved: [Change]) -> Survey {
 
   prove is_left_by_edits(font, start)
   proof cache.stays_fresh(start, font, codes)
-  new_looks = survey.of_some(font, codes)
+  new_looks = survey.looks_of(font, codes)
   found = changes(old_looks, new_looks)
-  after = cache.refresh(edit font, codes, new_looks)
+  shortlist = cache.refresh(edit font, codes, new_looks)
   prove is_left_by_edits(font, start)  // Without these two steps, that claim takes a long search.
   proof others_are_unchanged(start, font, codes, old_looks, new_looks, found)
   if not found.is_empty() and found != approved {
     left_alone = detached_users(font, edits)
-    fail Preview { changes: found, left_alone, old_cell, new_cell: font.cell, after }
+    fail Preview { changes: found, left_alone, old_cell, new_cell: font.cell, shortlist }
   }
 
-  after
+  shortlist
 }
 
 spec fn is_left_by_edits(font: Font, start: Font) -> Bool {
@@ -142,12 +142,13 @@ proof fn others_are_unchanged(
   before: Font,
   after: Font,
   codes: [Char],
-  old_looks: Survey,
-  new_looks: Survey,
+  old_looks: Looks,
+  new_looks: Looks,
   found: [Change],
 ) {
   require every c: Char { codes.has(c) or before.agrees_on(after, c) }
-  require survey.is_of_some(old_looks, before, codes), survey.is_of_some(new_looks, after, codes)
+  require survey.are_looks_of(old_looks, before, codes),
+    survey.are_looks_of(new_looks, after, codes)
   require are_changes(found, old_looks, new_looks)
   claim if survey.of(before) returns first {
     if survey.of(after) returns second { are_changes(found, first, second) }
@@ -230,7 +231,7 @@ fn detached_users(font: Font, edits: [Edit]) -> List<Char> {
 }
 
 // A new character isn't a change, since it replaces nothing.
-fn changes(before: Survey, after: Survey) -> List<Change> {
+fn changes(before: Looks, after: Looks) -> List<Change> {
   claim are_changes(result, before, after)
 
   var found = List<Change>()
@@ -243,8 +244,8 @@ fn changes(before: Survey, after: Survey) -> List<Change> {
   found
 }
 
-// The list has every change from one survey to the other, and nothing else.
-spec fn are_changes(list: [Change], before: Survey, after: Survey) -> Bool {
+// The list has every change from the first looks to the second, and nothing else.
+spec fn are_changes(list: [Change], before: Looks, after: Looks) -> Bool {
   (every c, look in before {
     ink = after.get(c)?.ink()
     lost = lost_pixels(look, after.get(c))

@@ -8,12 +8,11 @@ import ./font { database, Edit }
 import ./isolation
 import ./refusal { Refusal }
 import ./review { Change, Preview }
-import ./survey { Survey }
+import ./survey { Shortlist }
 
-pub type Outcome = saved(Survey) | previewed(Preview)
+pub type Outcome = saved(Shortlist) | previewed(Preview)
 
-// Whatever goes wrong is a refusal, whether an edit can't be made, the store fails or memory runs
-// out.
+// This fails with a refusal if an edit can't be made, the store fails or memory runs out.
 pub fn commit_in_own_task(edits: [Edit], approved: [Change]) -> Outcome {
   claim commit_if_approved.calls.size <= 1
   claim before commit_if_approved(tried, seen) { identical(tried, edits) and seen == approved }
@@ -42,9 +41,9 @@ fn commit_if_approved(edits: [Edit], approved: [Change]) -> Outcome {
   claim never uses survey.of
 
   // They count as saved only once the store has taken a change with all of these edits.
-  claim if succeeds and result is :saved(kept) {
-    saved_state.Database.change returned _ and any review.apply(_, applied) returned surveyed {
-      identical(applied, edits) and identical(surveyed, kept)
+  claim if succeeds and result is :saved(reported) {
+    saved_state.Database.change returned _ and any review.apply(_, applied) returned reviewed {
+      identical(applied, edits) and identical(reviewed, reported)
     }
   }
 
@@ -53,7 +52,7 @@ fn commit_if_approved(edits: [Edit], approved: [Change]) -> Outcome {
   claim before review.apply(_, applied, seen) { identical(applied, edits) and seen == approved }
   claim if succeeds and result is :previewed(_) { saved_state.Database.change never returned _ }
 
-  after = database.change(rules.no_caller(), (font, _) => {
+  shortlist = database.change(rules.no_caller(), (font, _) => {
     // The store is left with the font that was reviewed.
     claim if succeeds {
       any review.apply(reviewed, _, _) returned _ { identical(reviewed, font) }
@@ -67,5 +66,5 @@ fn commit_if_approved(edits: [Edit], approved: [Change]) -> Outcome {
     return :previewed(preview)
   }
 
-  :saved(after)
+  :saved(shortlist)
 }

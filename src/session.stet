@@ -48,7 +48,7 @@ pub fn Session.respond(edit self, request: Request, reserve: fn(Int) -> Bool) ->
   // there's no memory to show them, they're refused.
   claim every commit_in_own_task(edits, _) returned outcome {
     match outcome {
-      :saved(after) => @pending is none and result == report.saved(after)
+      :saved(shortlist) => @pending is none and result == report.saved(shortlist)
       :previewed(_) if budget.make_room failed _ =>
         identical(@pending, old @pending) and result.starts_with("ERR ")
       :previewed(preview) => @pending is some(pending)
@@ -148,9 +148,9 @@ fn Session.save_or_keep_waiting(
   reserve: fn(Int) -> Bool,
 ) -> Text {
   match commit_in_own_task(edits, approved) {
-    :saved(after) => {
+    :saved(shortlist) => {
       @pending = none
-      report.saved(after)
+      report.saved(shortlist)
     }
     :previewed(preview) => {
       budget.make_room(pictures.memory_for_preview(preview), reserve)

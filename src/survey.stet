@@ -1,4 +1,4 @@
-// Builds every character of the font, and finds what the designer has to be told about.
+// Builds the font's characters, and finds what the designer has to be told about.
 import ./builder { Component }
 import ./characters { Character, label, labels }
 import ./explain
@@ -16,8 +16,14 @@ pub fn Look.hidden(self) -> Ink? {
   if self is :unbuilt(_, hidden) { hidden } else { none }
 }
 
-// The looks of a font's characters, or of some of them, in the order of their codes.
-pub type Survey = Map<Char, Look>
+// The looks of any characters, in the order of their codes.
+pub type Looks = Map<Char, Look>
+
+// The looks of all of a font's characters.
+pub type Survey = Looks
+
+// The looks of just the characters that may need a warning.
+pub type Shortlist = Looks
 
 pub fn look_of(font: Font, character: Character) -> Look {
   // A character's pixels are always those of a Glyph, made from its parts as they are now.
@@ -85,20 +91,20 @@ pub fn of(font: Font) -> Survey {
 }
 
 // The looks of those of these characters that are defined.
-pub fn of_some(font: Font, codes: [Char]) -> Survey {
-  claim is_of_some(result, font, codes)
+pub fn looks_of(font: Font, codes: [Char]) -> Looks {
+  claim are_looks_of(result, font, codes)
 
-  var survey = Survey()
+  var looks = Looks()
   for c in codes {
-    if font.characters.get(c) is some(character) { survey[c] = look_of(font, character) }
+    if font.characters.get(c) is some(character) { looks[c] = look_of(font, character) }
   }
 
-  survey
+  looks
 }
 
-pub spec fn is_of_some(survey: Survey, font: Font, codes: [Char]) -> Bool {
+pub spec fn are_looks_of(looks: Looks, font: Font, codes: [Char]) -> Bool {
   every c: Char {
-    if codes.has(c) { is_true(survey.get(c), font, c) } else { not survey.has(c) }
+    if codes.has(c) { is_true(looks.get(c), font, c) } else { not looks.has(c) }
   }
 }
 
@@ -121,41 +127,41 @@ pub proof fn one_look_is_true(font: Font, c: Char) {
   }
 }
 
-// These looks give the same warnings as the whole font's: they're true, and they include each
+// The shortlist gives the same warnings as the whole font: its looks are true, and it has each
 // unbuilt character and each twin.
-pub spec fn has_every_warning(part: Survey, font: Font) -> Bool {
-  (every c, look in part { is_true(look, font, c) })
+pub spec fn has_every_warning(shortlist: Shortlist, font: Font) -> Bool {
+  (every c, look in shortlist { is_true(look, font, c) })
     and (every c: Char, look: Look {
-      if look is :unbuilt(_, _) and is_true(look, font, c) { part.has(c) }
+      if look is :unbuilt(_, _) and is_true(look, font, c) { shortlist.has(c) }
     })
     and every a: Char, b: Char, look: Look {
-      if a != b and is_true(look, font, a) and is_true(look, font, b) { part.has(a) }
+      if a != b and is_true(look, font, a) and is_true(look, font, b) { shortlist.has(a) }
     }
 }
 
 // The groups of different characters that have the same pixels.
-pub fn twins(survey: Survey) -> List<List<Char>> {
+pub fn twins(looks: Looks) -> List<List<Char>> {
   // No pair is missed.
   claim every a: Char, b: Char {
-    if a != b and are_identical(survey, a, b) {
+    if a != b and are_identical(looks, a, b) {
       any group in result { group.has(a) and group.has(b) }
     }
   }
 
   // No pair is made up, and no character is listed as its own twin.
-  claim every group in result { are_twins(survey, group) }
+  claim every group in result { are_twins(looks, group) }
 
-  built = survey.keys().filter(c => survey.get(c)?.ink() is not none)
-  groups = built.group_by(c => survey.get(c)?.ink())
+  built = looks.keys().filter(c => looks.get(c)?.ink() is not none)
+  groups = built.group_by(c => looks.get(c)?.ink())
   prove every ink, group in groups {
-    ink is not none and every c in group { survey.get(c)?.ink() == ink }
+    ink is not none and every c in group { looks.get(c)?.ink() == ink }
   }
 
   prove every group in groups.values() {
-    every a in group, b in group { are_identical(survey, a, b) }
+    every a in group, b in group { are_identical(looks, a, b) }
   }
 
-  prove every c in built { survey.keys().count_of(c) <= 1 }
+  prove every c in built { looks.keys().count_of(c) <= 1 }
   prove every c in built { built.count_of(c) <= 1 }
   prove every _, group in groups {
     every c in group { group.count_of(c) == 1 }
@@ -166,10 +172,10 @@ pub fn twins(survey: Survey) -> List<List<Char>> {
   }
 
   prove every a: Char, b: Char {
-    if a != b and are_identical(survey, a, b) {
+    if a != b and are_identical(looks, a, b) {
       built.has(a)
         and built.has(b)
-        and groups.get(survey.get(a)?.ink()) is some(group)
+        and groups.get(looks.get(a)?.ink()) is some(group)
         and group.has(a)
         and group.has(b)
         and group.size >= 2
@@ -180,26 +186,26 @@ pub fn twins(survey: Survey) -> List<List<Char>> {
   groups.values().filter(group => group.size >= 2)
 }
 
-spec fn are_identical(survey: Survey, a: Char, b: Char) -> Bool {
-  survey.get(a) is some(:built(first)) and survey.get(b) is some(:built(second)) and first == second
+spec fn are_identical(looks: Looks, a: Char, b: Char) -> Bool {
+  looks.get(a) is some(:built(first)) and looks.get(b) is some(:built(second)) and first == second
 }
 
-spec fn are_twins(survey: Survey, group: [Char]) -> Bool {
+spec fn are_twins(looks: Looks, group: [Char]) -> Bool {
   group.size >= 2
-    and (every a in group, b in group { are_identical(survey, a, b) })
+    and (every a in group, b in group { are_identical(looks, a, b) })
     and every c in group { group.count_of(c) == 1 }
 }
 
 // A line for each character that can't be built, and for each group of twins.
-pub fn warnings(survey: Survey) -> List<Text> {
+pub fn warnings(looks: Looks) -> List<Text> {
   // Every unbuilt character has a line, and every identical pair is named in one line.
-  claim every c, look in survey {
+  claim every c, look in looks {
     if look is :unbuilt(reason, _) { result.has("unbuilt: {label(c)}: {reason}") }
   }
 
   claim every a: Char, b: Char {
-    if a != b and are_identical(survey, a, b) {
-      any group in twins(survey) {
+    if a != b and are_identical(looks, a, b) {
+      any group in twins(looks) {
         group.has(a) and group.has(b) and result.has("identical: {labels(group)}")
       }
     }
@@ -207,18 +213,18 @@ pub fn warnings(survey: Survey) -> List<Text> {
 
   // There are no other lines.
   claim every line in result {
-    (any c, look in survey {
+    (any c, look in looks {
       look is :unbuilt(reason, _) and line == "unbuilt: {label(c)}: {reason}"
-    }) or any group in twins(survey) { line == "identical: {labels(group)}" }
+    }) or any group in twins(looks) { line == "identical: {labels(group)}" }
   }
 
   var lines = List<Text>()
-  for c, look in survey {
+  for c, look in looks {
     if look is :unbuilt(reason, _) { lines.push("unbuilt: {label(c)}: {reason}") }
   }
 
-  for group in twins(survey) { lines.push("identical: {labels(group)}") }
+  for group in twins(looks) { lines.push("identical: {labels(group)}") }
 
-  prove every group in twins(survey) { lines.has("identical: {labels(group)}") }
+  prove every group in twins(looks) { lines.has("identical: {labels(group)}") }
   lines
 }
