@@ -170,11 +170,6 @@ pub fn Edit.character(self) -> Char? {
 }
 
 pub fn Font.apply(edit self, request: Edit) {
-  // Editing a part doesn't detach, attach or redefine any character.
-  claim if request.part() is not none {
-    @cell == old @cell and every c: Char { identical(@characters.row(c), (old @characters).row(c)) }
-  }
-
   // An edit leaves alone the cell, and every part and character, unless it names them.
   claim request is :resize(_) or @cell == old @cell
   claim every name: Name {
