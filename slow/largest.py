@@ -3,30 +3,18 @@
 
 Run it with PROGRAM set to the built server.
 """
-import os
 import random
-import socket
-import subprocess
+import sys
 import tempfile
 import threading
 import time
+from pathlib import Path
+
+sys.path.append(str(Path(__file__).resolve().parent.parent / "test"))
+from workshop import Server
 
 QUOTA = 4096
 MAX_WAITING = 1000
-
-
-class Client:
-    def __init__(self, port):
-        self.stream = socket.create_connection(("127.0.0.1", port), timeout=120).makefile("rwb")
-
-    def send(self, request, expected="OK"):
-        self.stream.write(request.encode() + b"\n")
-        self.stream.flush()
-        size = 0
-        while (line := self.stream.readline()).startswith(b"  "):
-            size += len(line)
-        assert line.decode().startswith(expected), (request[:40], line)
-        return size
 
 
 def noise(height):
@@ -39,9 +27,9 @@ def noise(height):
     return "\n".join([full, *rows, full]).replace("1", "#").replace("0", ".")
 
 
-def timed(port, client, request, expected="OK"):
+def timed(server, client, request, expected="OK"):
     """Prints how long a request takes, and the longest that it holds up another client."""
-    other, waits, done = Client(port), [0], threading.Event()
+    other, waits, done = server.connect(), [0], threading.Event()
 
     def keep_asking():
         while not done.wait(0.01):
@@ -53,11 +41,12 @@ def timed(port, client, request, expected="OK"):
     thread.start()
     start = time.time()
     try:
-        size = client.send(request, expected)
+        lines = client.send(request, expected)
     finally:
         seconds = time.time() - start
         done.set()
         thread.join()
+    size = sum(len(line.encode()) for line in lines)
     print(f"{request[:28]!r:34} {seconds:5.2f} s {size:9} bytes, others waited {max(waits):.2f} s")
 
 
@@ -80,60 +69,53 @@ def fill(client):
     client.send("define a p0", "ERR full")
 
 
-def main():
-    with tempfile.TemporaryDirectory() as folder:
-        command = [os.environ["PROGRAM"], "--port", "0", "--data", f"{folder}/data"]
-        server = subprocess.Popen(command, stdout=subprocess.PIPE, text=True)
-        try:
-            port = int(server.stdout.readline().rpartition(":")[2])
-            client, start = Client(port), time.time()
-            fill(client)
-            print(f"filled in {time.time() - start:.0f} s")
+def check(server):
+    client, start = server.connect(), time.time()
+    fill(client)
+    print(f"filled in {time.time() - start:.0f} s")
 
-            for request in ["list", "check", "part p0", "show 一", "proof", "proof " + "一" * 1360]:
-                timed(port, client, request)
-            for request in ["name " + "n" * 40, "baseline 63", "export", "export 4x"]:
-                timed(port, client, request)
-            for request in ["export bold", "export bold 4x"]:
-                timed(port, client, request, "OK exported 4097")
-            timed(port, client, "mark high hook top -1 0", "PREVIEW 4,096")
-            timed(port, client, "confirm")
+    for request in ["list", "check", "part p0", "show 一", "proof", "proof " + "一" * 1360]:
+        timed(server, client, request)
+    for request in ["name " + "n" * 40, "baseline 63", "export", "export 4x"]:
+        timed(server, client, request)
+    for request in ["export bold", "export bold 4x"]:
+        timed(server, client, request, "OK exported 4097")
+    timed(server, client, "mark high hook top -1 0", "PREVIEW 4,096")
+    timed(server, client, "confirm")
 
-            # The most edits that can wait, each to a different part, and the last to every character.
-            client.send(largest_drawing("p0"), "PREVIEW")
-            for i in range(1, MAX_WAITING - 1):
-                client.send(largest_drawing(f"p{i}/a"), "PREVIEW")
-            timed(port, client, "mark high hook top -2 0", "PREVIEW 4,096")
-            timed(port, client, "mark p0 at 0 7", "ERR full")
-            timed(port, client, "confirm")
+    # The most edits that can wait, each to a different part, and the last to every character.
+    client.send(largest_drawing("p0"), "PREVIEW")
+    for i in range(1, MAX_WAITING - 1):
+        client.send(largest_drawing(f"p{i}/a"), "PREVIEW")
+    timed(server, client, "mark high hook top -2 0", "PREVIEW 4,096")
+    timed(server, client, "mark p0 at 0 7", "ERR full")
+    timed(server, client, "confirm")
 
-            # A detached character that's unbuilt would lose its kept pixels.
-            client.send("detach 一")
-            client.send("cell 32 62", "PREVIEW 4,096")
-            client.send("confirm")
-            for request in ["attach 一", "define 一 p1", "undefine 一"]:
-                timed(port, client, request, "PREVIEW 1 ")
-                client.send("cancel")
-            client.send("cell 32 64", "PREVIEW 4,096")
-            client.send("confirm")
-            client.send("attach 一")
+    # A detached character that's unbuilt would lose its kept pixels.
+    client.send("detach 一")
+    client.send("cell 32 62", "PREVIEW 4,096")
+    client.send("confirm")
+    for request in ["attach 一", "define 一 p1", "undefine 一"]:
+        timed(server, client, request, "PREVIEW 1 ")
+        client.send("cancel")
+    client.send("cell 32 64", "PREVIEW 4,096")
+    client.send("confirm")
+    client.send("attach 一")
 
-            # Now every character tries all 256 choices of shapes, and each fails at its last piece.
-            for alternate in "abc":
-                client.send(f"draw low/{alternate}\n#\nhook top 0 0\nanchor top 0 -2\nsave")
-                client.send(f"draw high/{alternate}\n#\nhook top 0 -1\nsave")
-            timed(port, client, "mark high hook top 0 -1", "PREVIEW 4,096")
-            for request in ["confirm", "check", "show 一", "proof", "mark p0 at 0 7"]:
-                timed(port, client, request)
-            timed(port, client, "export", "ERR unbuilt")
-            timed(port, client, "export draft 4x")
-            timed(port, client, "export bold", "ERR unbuilt")
-            timed(port, client, "export bold draft")
-            with open(f"/proc/{server.pid}/status") as status:
-                print(next(line for line in status if line.startswith("VmHWM")), end="")
-        finally:
-            server.terminate()
-            server.wait()
+    # Now every character tries all 256 choices of shapes, and each fails at its last piece.
+    for alternate in "abc":
+        client.send(f"draw low/{alternate}\n#\nhook top 0 0\nanchor top 0 -2\nsave")
+        client.send(f"draw high/{alternate}\n#\nhook top 0 -1\nsave")
+    timed(server, client, "mark high hook top 0 -1", "PREVIEW 4,096")
+    for request in ["confirm", "check", "show 一", "proof", "mark p0 at 0 7"]:
+        timed(server, client, request)
+    timed(server, client, "export", "ERR unbuilt")
+    timed(server, client, "export draft 4x")
+    timed(server, client, "export bold", "ERR unbuilt")
+    timed(server, client, "export bold draft")
+    with open(f"/proc/{server.process.pid}/status") as status:
+        print(next(line for line in status if line.startswith("VmHWM")), end="")
 
 
-main()
+with tempfile.TemporaryDirectory() as folder, Server(f"{folder}/data") as server:
+    check(server)

@@ -8,7 +8,7 @@ data/before_bold.tar.gz has two data folders that the program wrote at commit c7
 import subprocess
 from pathlib import Path
 
-from workshop import Client, serving
+from workshop import Server
 
 
 def refusal(character):
@@ -39,7 +39,7 @@ def check_demo(client):
 
 
 subprocess.run(["tar", "-xzf", Path(__file__).parent / "data/before_bold.tar.gz"], check=True)
-with serving("caron") as port:
-    check_caron(Client(port))
-with serving("demo") as port:
-    check_demo(Client(port))
+with Server("caron") as server:
+    check_caron(server.connect())
+with Server("demo") as server:
+    check_demo(server.connect())

@@ -2,7 +2,7 @@
 """Checks that when parts fill much of the memory, no request drops a waiting edit."""
 import shutil
 
-from workshop import Client, serving
+from workshop import Server
 
 ANCHORS = "".join(f"anchor {j:064} 0 0\n" for j in range(16))
 
@@ -37,9 +37,9 @@ def add_largest_part(client, i):
     return True
 
 
-def check_as_memory_fills(port):
+def check_as_memory_fills(server):
     """One client waits with a preview and asks, while another adds parts until memory is full."""
-    client, other = Client(port), Client(port)
+    client, other = server.connect(), server.connect()
     for i in range(64):
         row = f"{i:08b}".replace("0", ".").replace("1", "#")
         client.send(f"draw {name(i)}\n{row}\nanchor t 0 2\nhook t 0 0\nsave")
@@ -74,16 +74,16 @@ def check_with_little_memory(client):
     return {request for request, status in statuses.items() if status.startswith("ERR busy")}
 
 
-with serving("list", STET_MEMORY="64M") as port:
-    check_list(Client(port))
-with serving("filling", STET_MEMORY="40M") as port:
-    check_as_memory_fills(port)
+with Server("list", STET_MEMORY="64M") as server:
+    check_list(server.connect())
+with Server("filling", STET_MEMORY="40M") as server:
+    check_as_memory_fills(server)
 
 # That font is opened with anything from too little memory to enough.
 busy = []
 for megabytes in range(36, 52, 2):
     shutil.copytree("filling", "copy")
-    with serving("copy", STET_MEMORY=f"{megabytes}M") as port:
-        busy.append(check_with_little_memory(Client(port)))
+    with Server("copy", STET_MEMORY=f"{megabytes}M") as server:
+        busy.append(check_with_little_memory(server.connect()))
     shutil.rmtree("copy")
 assert {"list", "undefine U+E001"} <= busy[0] and not busy[-1], busy

@@ -6,7 +6,7 @@ It counts the server's own work. Each edit also waits for the disk, whose speed 
 import os
 from concurrent.futures import ThreadPoolExecutor
 
-from workshop import Client, serving
+from workshop import Server
 
 MAX_SECONDS = 5
 TWINS = ["  identical: a U+E000\n"]
@@ -48,8 +48,8 @@ def paste(client, requests, warnings=()):
             assert client.read_reply() == (list(warnings), "OK saved\n"), request
 
 
-def check_new_font(port):
-    first, second = Client(port), Client(port)
+def check_new_font(server):
+    first, second = server.connect(), server.connect()
     paste(first, LETTERS + ACCENTS + DEFINITIONS)
 
     second.send("undefine U+EFFF", "PREVIEW 1 ")
@@ -58,9 +58,9 @@ def check_new_font(port):
     assert first.send("name Big", "OK saved") == TWINS
 
 
-def check_other_edits(port):
+def check_other_edits(server):
     """No kind of edit is slow just because the font is large, or has a warning."""
-    client = Client(port)
+    client = server.connect()
     paste(client, LETTERS + ACCENTS + DEFINITIONS[:-1], TWINS)
     for command in ["detach", "attach"]:
         paste(client, [f"{command} U+{0xE000 + i:X}" for i in range(4095)], TWINS)
@@ -68,9 +68,9 @@ def check_other_edits(port):
     paste(client, others * 800, TWINS)
 
 
-def check_two_clients(port):
+def check_two_clients(server):
     """Each draws a letter just before its character, while the other does the same."""
-    first, second = Client(port), Client(port)
+    first, second = server.connect(), server.connect()
     paste(first, ACCENTS)
     groups = [letter(f"L{i}", i % 256) + [definition(i, f"L{i}")] for i in range(4092)]
     halves = [[request for group in groups[start::2] for request in group] for start in [0, 1]]
@@ -80,8 +80,8 @@ def check_two_clients(port):
 
 for check, folder in [(check_new_font, "one"), (check_other_edits, "one"), (check_two_clients, "two")]:
     start = os.times().children_user
-    with serving(folder) as port:
-        check(port)
+    with Server(folder) as server:
+        check(server)
     seconds = os.times().children_user - start
     print(f"{check.__name__}: {seconds:.1f} s")
     assert seconds < MAX_SECONDS, check.__name__

@@ -1,13 +1,11 @@
 #!/usr/bin/env python3
-"""Runs README.md's command for saving both faces, on the demo and on replies that are cut short.
-
-The test runner sets PROGRAM.
-"""
-import os
+"""Runs README.md's command for saving both faces, on the demo and on replies that are cut short."""
 import socket
 import subprocess
 import threading
 from pathlib import Path
+
+from workshop import Server
 
 PROJECT = Path(__file__).resolve().parent.parent
 SAVED = Path("pampa.bdf")
@@ -25,10 +23,11 @@ def save_export(port):
     return done.stdout, done.returncode == 0
 
 
-def send(port, requests):
-    with socket.create_connection(("127.0.0.1", port), timeout=60) as connection:
-        connection.sendall(requests + b"quit\n")
-        return connection.makefile("rb").read().removesuffix(b"OK bye\n")
+def replies_to(server, requests):
+    """Sends the requests on a connection of their own, and returns the bytes of their replies."""
+    client = server.connect(timeout=60)
+    client.write(f"{requests}\nquit")
+    return client.read_to_end().removesuffix(b"OK bye\n")
 
 
 def save_from(*replies):
@@ -49,61 +48,52 @@ def save_from(*replies):
     return outcome
 
 
-def check(port):
-    send(port, (PROJECT / "demo/pampa.txt").read_bytes())
-    assert save_export(port) == (EXPORTED * 2, True)
+def check(server):
+    replies_to(server, (PROJECT / "demo/pampa.txt").read_text(encoding="utf-8"))
+    assert save_export(server.port) == (EXPORTED * 2, True)
     lines = SAVED.read_text(encoding="ascii").splitlines()
     assert 'FAMILY_NAME "Pampa"' in lines and "FONTBOUNDINGBOX 6 11 0 -2" in lines
     rows = lines[lines.index("STARTCHAR U+00F1") + 6:][:12]
     assert rows == "00 68 90 00 B0 C8 88 88 88 00 00 ENDCHAR".split()
-    assert [f"  {line}" for line in lines] == send(port, b"export\n").decode().splitlines()[:-1]
+    assert [f"  {line}" for line in lines] == replies_to(server, "export").decode().splitlines()[:-1]
     earlier, earlier_bold = SAVED.read_bytes(), BOLD.read_bytes()
 
     assert sorted(Path().glob("pampa*")) == [BOLD, SAVED]
     assert b'WEIGHT_NAME "Bold"' in earlier_bold and b"WEIGHT_NAME" not in earlier
-    bold_reply = send(port, b"export bold\n")
+    bold_reply = replies_to(server, "export bold")
     assert [b"  " + line for line in earlier_bold.splitlines()] == bold_reply.splitlines()[:-1]
 
     # The regular face arrives, but only half of the bold one does.
-    halves = send(port, b"export\n"), bold_reply[:len(bold_reply) // 2]
+    halves = replies_to(server, "export"), bold_reply[:len(bold_reply) // 2]
     assert save_from(*halves) == (EXPORTED + "the reply was cut short\n", False)
     assert BOLD.read_bytes() == earlier_bold
 
     # Another export stops at each of these points.
-    reply = send(port, b"export 2x\n")
+    reply = replies_to(server, "export 2x")
     status = reply.index(b"OK exported")
     for size in [0, 1, 2, len(reply) // 2, status - 1, status, status + 1]:
         assert save_from(reply[:size]) == ("the reply was cut short\n", False), size
     assert save_from(reply[:status + 13]) == ("OK exported 3\n", False)
     assert SAVED.read_bytes() == earlier
 
-    send(port, b"cell 6 10\nconfirm\n")
+    replies_to(server, "cell 6 10\nconfirm")
     refusal = "ERR unbuilt: 4 characters are unbuilt, starting with g; try check or export draft\n"
-    assert save_export(port) == (refusal, False)
+    assert save_export(server.port) == (refusal, False)
     assert SAVED.read_bytes() == earlier
 
     # What was left of the failed tries doesn't get into the next file.
-    send(port, b"cell 6 11\nconfirm\nname Other\n")
-    assert save_export(port)[1]
+    replies_to(server, "cell 6 11\nconfirm\nname Other")
+    assert save_export(server.port)[1]
     assert SAVED.read_bytes() == earlier.replace(b"Pampa", b"Other")
     assert BOLD.read_bytes() == earlier_bold.replace(b"Pampa", b"Other")
 
     # A character that isn't thickened makes the bold face's last line longer.
-    send(port, b"draw under\n######\nat 0 10\nsave\ndefine _ under\n")
+    replies_to(server, "draw under\n######\nat 0 10\nsave\ndefine _ under")
     counts = "OK exported 35, left out 0, identical 0"
-    assert save_export(port) == (f"{counts}\n{counts}, not thickened 1\n", True)
+    assert save_export(server.port) == (f"{counts}\n{counts}, not thickened 1\n", True)
     assert b"STARTCHAR U+005F\n" in SAVED.read_bytes()
     assert b"COMMENT U+005F is not thickened\n" in BOLD.read_bytes()
 
 
-def main():
-    command = [os.environ["PROGRAM"], "--port", "0", "--data", "data"]
-    server = subprocess.Popen(command, stdout=subprocess.PIPE, text=True)
-    try:
-        check(int(server.stdout.readline().rpartition(":")[2]))
-    finally:
-        server.terminate()
-        server.wait()
-
-
-main()
+with Server() as server:
+    check(server)

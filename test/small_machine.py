@@ -6,7 +6,7 @@ The test runner sets PROGRAM.
 """
 from concurrent.futures import ThreadPoolExecutor
 
-from workshop import Client, serving
+from workshop import Server
 
 QUOTA = 4096
 
@@ -35,8 +35,8 @@ SMALL_REQUESTS = [
 ]
 
 
-def check(port):
-    client, other = Client(port), Client(port)
+def check(server):
+    client, other = server.connect(), server.connect()
     commands = {line.split()[0] for line in client.send("help")}
     assert commands == {request.split()[0] for request, _ in SMALL_REQUESTS} | {"cell", "export", "quit"}
 
@@ -74,5 +74,5 @@ def check(port):
     client.send("quit")
 
 
-with serving(STET_MEMORY="64M") as port:
-    check(port)
+with Server(STET_MEMORY="64M") as server:
+    check(server)

@@ -2,24 +2,39 @@
 import os
 import socket
 import subprocess
-from contextlib import contextmanager
 
 
-@contextmanager
-def serving(folder="data", **settings):
-    """Runs the server on this data, with these environment variables, and gives its port."""
-    command = [os.environ["PROGRAM"], "--port", "0", "--data", folder]
-    server = subprocess.Popen(command, env={**os.environ, **settings}, stdout=subprocess.PIPE, text=True)
-    try:
-        yield int(server.stdout.readline().rpartition(":")[2])
-    finally:
-        server.terminate()
-        server.wait()
+class Server:
+    """In a `with`, runs the server on this data, with these environment variables."""
+
+    def __init__(self, folder="data", port=0, **settings):
+        self.folder, self.port, self.settings = folder, port, settings
+
+    def __enter__(self):
+        self.start()
+        return self
+
+    def __exit__(self, *_):
+        self.stop()
+
+    def start(self):
+        command = [os.environ["PROGRAM"], "--port", str(self.port), "--data", self.folder]
+        environment = {**os.environ, **self.settings}
+        self.process = subprocess.Popen(command, env=environment, stdout=subprocess.PIPE, text=True)
+        self.port = int(self.process.stdout.readline().rpartition(":")[2])
+
+    def stop(self):
+        """Sends SIGTERM, and returns the exit code."""
+        self.process.terminate()
+        return self.process.wait()
+
+    def connect(self, timeout=120):
+        return Client(socket.create_connection(("127.0.0.1", self.port), timeout))
 
 
 class Client:
-    def __init__(self, port):
-        self.stream = socket.create_connection(("127.0.0.1", port), timeout=120).makefile("rwb")
+    def __init__(self, connection):
+        self.stream = connection.makefile("rwb")
 
     def write(self, text):
         self.stream.write(text.encode() + b"\n")
@@ -31,6 +46,10 @@ class Client:
         while (line := self.stream.readline().decode()).startswith("  "):
             lines.append(line)
         return lines, line
+
+    def read_to_end(self):
+        """Returns all the bytes that come before the server closes the connection."""
+        return self.stream.read()
 
     def send(self, request, expected="OK"):
         """Checks how the reply's status begins, and returns its other lines."""
