@@ -28,6 +28,12 @@ class Server:
         self.process.terminate()
         return self.process.wait()
 
+    def kill_and_restart(self):
+        """It comes back on the same port."""
+        self.process.kill()
+        self.process.wait()
+        self.start()
+
     def connect(self, timeout=120):
         return Client(socket.create_connection(("127.0.0.1", self.port), timeout))
 
