@@ -1,5 +1,5 @@
 #!/usr/bin/env python3
-"""Runs README.md's command for saving both faces, on the demo and on replies that are cut short."""
+"""Runs README.md's command for saving both faces, on the demo and on replies that fail."""
 import socket
 import subprocess
 import threading
@@ -48,7 +48,7 @@ def save_from(*replies):
     return outcome
 
 
-def check(server):
+def check_demo(server):
     replies_to(server, (PROJECT / "demo/pampa.txt").read_text(encoding="utf-8"))
     assert save_export(server.port) == (EXPORTED * 2, True)
     lines = SAVED.read_text(encoding="ascii").splitlines()
@@ -95,5 +95,28 @@ def check(server):
     assert b"COMMENT U+005F is not thickened\n" in BOLD.read_bytes()
 
 
-with Server() as server:
-    check(server)
+def check_refused_bold(server):
+    """The regular file has been replaced by then, and the old bold one stays."""
+    client = server.connect()
+    letter, accent = "draw l\n#\n#\n#\nanchor r 2 0\nsave", "draw caron\n#\nhook r 0 0\nsave"
+    for request in ["cell 4 4", "baseline 3", letter, accent, "define l l"]:
+        client.send(request, "OK saved")
+    assert save_export(server.port) == ("OK exported 2, left out 0, identical 0\n" * 2, True)
+
+    client.send("define ľ l caron", "OK saved")
+    advice = "starting with ľ (U+013E); in bold, caron touches l; try export bold draft\n"
+    shown = f"OK exported 3, left out 0, identical 0\nERR unbuilt: 1 character is unbuilt, {advice}"
+    assert save_export(server.port) == (shown, False)
+    assert b"\nCHARS 3\n" in SAVED.read_bytes() and b"\nCHARS 2\n" in BOLD.read_bytes()
+
+    client.send("define ž l l", "OK saved")
+    client.send("export bold", f"ERR unbuilt: 2 characters are unbuilt, {advice}")
+    client.send(
+        "export bold 2x",
+        "ERR unbuilt: 1 character is unbuilt, starting with ž (U+017E); try check or export draft\n",
+    )
+
+
+for check in [check_demo, check_refused_bold]:
+    with Server(check.__name__) as server:
+        check(server)

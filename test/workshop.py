@@ -40,11 +40,15 @@ class Server:
 
 class Client:
     def __init__(self, connection):
+        self.connection = connection
         self.stream = connection.makefile("rwb")
 
-    def write(self, text):
-        self.stream.write(text.encode() + b"\n")
+    def write(self, text, end="\n"):
+        self.stream.write((text + end).encode())
         self.stream.flush()
+
+    def close_sending_side(self):
+        self.connection.shutdown(socket.SHUT_WR)
 
     def read_reply(self):
         """Returns the next reply's indented lines, and its status."""
