@@ -1,5 +1,11 @@
 import ./helpers { apply }
 
+fn font_after(commands: [Text]) -> Font {
+  var font = Font()
+  apply(edit font, commands.map(command => command[..]))
+  font
+}
+
 fn reason_in(verdict: Verdict) -> Text {
   match verdict {
     :as_regular(:built(_)) => ""
@@ -9,15 +15,19 @@ fn reason_in(verdict: Verdict) -> Text {
 
 // Why x is unbuilt in bold, or "" if it's built.
 fn objection(commands: [Text], scale: Scale = 1) -> Text {
-  var font = Font()
-  apply(edit font, commands.map(command => command[..]))
+  font = font_after(commands)
   reason_in(judge(font, font.character('x'), scale))
+}
+
+// The same, for an x that an earlier version detached after `before`, so that it kept no pieces.
+fn objection_to_old(before: [Text], after: [Text], scale: Scale = 1) -> Text {
+  font = font_after(before + ["detach x"] + after)
+  reason_in(judge(font, Character { ..font.character('x'), kept_pieces: [] }, scale))
 }
 
 // Whether x is built in bold, and has room to be thickened.
 fn is_thickened(commands: [Text]) -> Bool {
-  var font = Font()
-  apply(edit font, commands.map(command => command[..]))
+  font = font_after(commands)
   can_thicken(judge(font, font.character('x'), 1).ink() else panic("x is built in bold"), font.cell)
 }
 
@@ -91,15 +101,6 @@ test "once it's attached, it's judged by its parts again" {
   expect objection(moved + [each("attach x", "define x stem dot")]) == ""
 }
 
-// The same, for an x that an earlier version detached after `before`.
-fn objection_to_old(before: [Text], after: [Text], scale: Scale = 1) -> Text {
-  var font = Font()
-  apply(edit font, before.map(command => command[..]) + ["detach x"])
-  character = Character { ..font.character('x'), kept_pieces: [] }
-  apply(edit font, after.map(command => command[..]))
-  reason_in(judge(font, character, scale))
-}
-
 const unsure = "an accent might touch (use a scale, or attach it and detach it again)"
 
 test "without kept pieces, its parts aren't trusted, even while they give its pixels" {
@@ -156,9 +157,7 @@ test "without kept pieces, no accent comes to touch in bold, however the parts a
     }
 
     commands.push(recipe)
-    var font = Font()
-    apply(edit font, commands.map(command => command[..]))
-    ink = survey.of(font)['x'].ink() else continue
+    ink = survey.of(font_after(commands))['x'].ink() else continue
 
     // The letter takes every dot, so that the parts give the same pixels with no accent in sight.
     whole = "draw p0; {ink.to_rows(16, 16).join("; ")}; anchor letter 0 0; anchor last 0 0"

@@ -571,14 +571,24 @@ fn Model.export(self, scale: Int, is_draft: Bool, is_bold: Bool) -> Answer {
     count += 1
   }
 
+  var status = "OK exported {count}, left out {left_out}, identical {twins}"
+  if unthickened > 0 { status.add(", not thickened {unthickened}") }
+  ["STARTFONT 2.1"] + comments + @header(scale, is_bold, count) + entries + ["ENDFONT", status]
+}
+
+fn Model.header(self, scale: Int, is_bold: Bool, count: Int) -> List<Text> {
   (width, height, descent) = (@width * scale, @height * scale, @descent(scale))
   name = @title?.name else "Untitled"
-  var header: Answer = [
-    "FONT -misc-{name}-Medium-R-Normal--{height}-{height}0-72-72-C-{width}0-ISO10646-1",
+  weight = if is_bold { "Bold" } else { "Medium" }
+  start: Answer = [
+    "FONT -misc-{name}-{weight}-R-Normal--{height}-{height}0-72-72-C-{width}0-ISO10646-1",
     "SIZE {height} 72 72",
     "FONTBOUNDINGBOX {width} {height} 0 {-descent}",
-    "STARTPROPERTIES 8",
+    "STARTPROPERTIES {if is_bold { 9 } else { 8 }}",
     "FAMILY_NAME \"{name}\"",
+  ]
+  weight_name: Answer = if is_bold { ["WEIGHT_NAME \"Bold\""] } else { [] }
+  start + weight_name + [
     "PIXEL_SIZE {height}",
     "SPACING \"C\"",
     "AVERAGE_WIDTH {width}0",
@@ -589,15 +599,6 @@ fn Model.export(self, scale: Int, is_draft: Bool, is_bold: Bool) -> Answer {
     "ENDPROPERTIES",
     "CHARS {count}",
   ]
-  if is_bold {
-    header[0] = header[0].replace("-Medium-", "-Bold-")
-    header[3] = "STARTPROPERTIES 9"
-    header.insert(5, "WEIGHT_NAME \"Bold\"")
-  }
-
-  var status = "OK exported {count}, left out {left_out}, identical {twins}"
-  if unthickened > 0 { status.add(", not thickened {unthickened}") }
-  ["STARTFONT 2.1"] + comments + header + entries + ["ENDFONT", status]
 }
 
 fn Model.descent(self, scale: Int) -> Int {
@@ -707,32 +708,21 @@ test "whatever two designers send, each edit waits until it's saved with the res
   }
 }
 
-test "in any cell, an export has the rows that show prints" (
-  cell: Cell,
-  dots: [u32; 64],
-  scale: Scale,
-  is_detached: Bool,
-) {
-  var font = Font()
-  for size in [cell, Cell { width: 32, height: 64 }] {
-    rows = Ink { rows: dots }.to_rows(size.width, size.height).join(";")
-    apply(edit font, [
-      "cell {size.width} {size.height}",
-      "baseline 0",
-      "draw p;{rows}",
-      "define x p",
-    ])
-    if is_detached { apply(edit font, ["detach x", "draw p; #"]) }
+// ## One character, in any cell
 
-    shown = answer_in(queries.answer(font, :show('x')))[2..][..size.height].map(row => copy row)
-    file = answer_in(queries.answer(font, :export(export.Options { face: Face { scale } })))
-    start = file.find("STARTCHAR U+0078") else panic("x is in the file")
-    expect file[start + 6..file.size - 3]
-      == shown.flat_map(row => List.filled(scale, in_hex(row, scale)))
-  }
+fn expect_exported_as_shown(font: Font, face: Face) {
+  shown = answer_in(queries.answer(font, :show('x')))[2..][..font.cell.height].map(row => copy row)
+  is_left_thin = face.is_bold and shown.any(row => row.ends_with("#"))
+  file = answer_in(queries.answer(font, :export(export.Options { face })))
+  expect file.has("COMMENT U+0078 is not thickened") == is_left_thin
+  expect file[file.size - 1].ends_with(", not thickened 1") == is_left_thin
+
+  rows = shown.map(row => in_hex(row, face.scale, is_bold: face.is_bold and not is_left_thin))
+  start = file.find("STARTCHAR U+0078") else panic("x is in the file")
+  expect file[start + 6..file.size - 3] == rows.flat_map(row => List.filled(face.scale, copy row))
 }
 
-test "in any cell, a bold export thickens the rows that show prints, unless they reach its edge" (
+test "in any cell, an export has the rows that show prints, thickened in bold if they have room" (
   cell: Cell,
   dots: [u32; 64],
   scale: Scale,
@@ -750,18 +740,7 @@ test "in any cell, a bold export thickens the rows that show prints, unless they
       ])
       if is_detached { apply(edit font, ["detach x", "draw p; #"]) }
 
-      shown = answer_in(queries.answer(font, :show('x')))[2..][..size.height].map(row => copy row)
-      is_full_width = shown.any(row => row.ends_with("#"))
-      file = answer_in(queries.answer(font, :export(export.Options {
-        face: Face { scale, is_bold: true },
-      })))
-
-      expect file.has("COMMENT U+0078 is not thickened") == is_full_width
-      expect file[file.size - 1].ends_with(", not thickened 1") == is_full_width
-
-      start = file.find("STARTCHAR U+0078") else panic("x is in the file")
-      expect file[start + 6..file.size - 3]
-        == shown.flat_map(row => List.filled(scale, in_hex(row, scale, is_bold: not is_full_width)))
+      for is_bold in [false, true] { expect_exported_as_shown(font, Face { scale, is_bold }) }
     }
   }
 }
