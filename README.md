@@ -1,17 +1,23 @@
 # Fixed Width Glyph Workshop
 
-A TCP console for drawing a terminal typeface. You draw letters and accents once, and it builds ñ, ü and Á from them, falls back on your shorter shapes when space runs out, and tells you about collisions and look-alikes.
+This is a console for drawing a terminal typeface, in which every character fills the same small grid of dots. You draw each letter and accent once, and it builds characters such as ñ, ü and Á from them. It falls back on your shorter shapes when space runs out, and tells you about collisions and look-alikes. When you're done, it exports the font as BDF files, in a regular face and a bold one.
 
-Build it with `stet build`, and then:
+## From a letter to a font
+Build the server and start it, from the top of this project. It keeps your font in the folder `data`.
 
+    stet build
     tmp/main --port 7070 --data data
 
-It listens on 127.0.0.1 and has no sign-in, so anyone on your machine may edit. Connect from a UTF-8 terminal with `nc 127.0.0.1 7070`.
+It listens on 127.0.0.1 and has no sign-in, so anyone on your machine may edit. In a second terminal, which has to use UTF-8, connect to it. If you have `nc`, then `nc 127.0.0.1 7070` does the same.
 
-## A first character
-Paste this. The tilde has no room above this n, so the flat one is previewed, and then saved.
+    workshop() { bash -c 'exec 3<>/dev/tcp/127.0.0.1/7070; cat <&3 & cat >&3; wait'; }
+    workshop
 
-    cell 5 7
+Paste these lines. They draw an n and a tilde, and build ñ from them. The tilde has no room above this n, so they add a flat one, which is previewed and then confirmed.
+
+    cell 6 7
+    name Pampa
+    baseline 5
     draw n
     #.##.
     ##..#
@@ -20,6 +26,7 @@ Paste this. The tilde has no room above this n, so the flat one is previewed, an
     at 0 2
     anchor top 2 -2
     save
+    define n n
     draw tilde
     .##.#
     #..#.
@@ -33,23 +40,43 @@ Paste this. The tilde has no room above this n, so the flat one is previewed, an
     confirm
     show ñ
 
-The last reply is:
+The last reply shows the character, and the shapes that were tried for it.
 
       ñ (U+00F1) = n tilde
       n + tilde: tilde leaves the cell
       n + tilde/flat: fits
-      ####.
-      .....
-      #.##.
-      ##..#
-      #...#
-      #...#
-      .....
+      ####..
+      ......
+      #.##..
+      ##..#.
+      #...#.
+      #...#.
+      ......
     OK built
 
-For more to play with, load the demo into a server with no data, and try `proof Ñandú pingüino Il1 O0`:
+Type `quit` and press Ctrl-D to get back to the shell, and then run this. It saves the regular face as pampa.bdf, and the bold one beside it as pampa-bold.bdf. It replaces each file only if the whole export arrived.
 
-    (cat demo/pampa.txt; echo quit) | nc 127.0.0.1 7070
+    save_face() {
+      bash -c 'exec 3<>/dev/tcp/127.0.0.1/7070 && printf "%s\nquit\n" "$0" >&3 && cat <&3' "$1" |
+        awk -v part="$2.part" '/^  / { print substr($0, 3) > part; next }
+          { last = $0; exit }
+          END {
+            print (last ~ /^(OK|ERR) / ? last : "the reply was cut short")
+            exit (last !~ /^OK exported .* identical [0-9]+(, not thickened [0-9]+)?$/)
+          }' &&
+        mv "$2.part" "$2"
+    }
+    save_face "export" pampa.bdf &&
+      save_face "export bold" pampa-bold.bdf
+
+It shows the last line of each reply. The three characters are n, ñ and a blank space.
+
+    OK exported 3, left out 0, identical 0
+    OK exported 3, left out 0, identical 0
+
+For more to play with, stop the server, start it again with `--data tmp/demo` so that it has an empty font, and load the demo. Then connect, and try `proof Ñandú pingüino Il1 O0`.
+
+    (cat demo/pampa.txt; echo quit) | workshop
 
 ## Commands
 | Command | What it does |
@@ -95,23 +122,8 @@ While a preview is waiting on your connection:
 
 A cell or a drawing can be 32 by 64. A font can have 4,096 parts and 4,096 characters, a part 3 alternates, a shape 16 anchors, and a character 3 accents. Up to 1,000 edits can wait in one preview, and any more are refused.
 
-## Taking the font out
-Set the `baseline`, and then run this in a shell. It saves the regular face as pampa.bdf, and the bold one beside it as pampa-bold.bdf. For each, it shows the reply's last line, and replaces the file only if the whole export arrived.
-
-    save_face() {
-      bash -c 'exec 3<>/dev/tcp/127.0.0.1/7070 && printf "%s\nquit\n" "$0" >&3 && cat <&3' "$1" |
-        awk -v part="$2.part" '/^  / { print substr($0, 3) > part; next }
-          { last = $0; exit }
-          END {
-            print (last ~ /^(OK|ERR) / ? last : "the reply was cut short")
-            exit (last !~ /^OK exported .* identical [0-9]+(, not thickened [0-9]+)?$/)
-          }' &&
-        mv "$2.part" "$2"
-    }
-    save_face "export" pampa.bdf &&
-      save_face "export bold" pampa-bold.bdf
-
-For another size, give both the same scale, as in `"export 2x"` and `"export bold 2x"`.
+## Exports
+To save another size with the shell command above, give both faces the same scale, as in `"export 2x"` and `"export bold 2x"`.
 
 `export` prints the saved font as it stood at one moment, and changes nothing. The reply's indented lines are the file, in ASCII.
 - Each character has its whole cell. If you haven't defined U+0020, the file gets a blank one. An unnamed font is called Untitled.
@@ -141,43 +153,57 @@ A refused export prints none of the file. It gets the first of these that applie
 - If bold is refused, the shell command has already replaced the regular file, and the old bold file stays.
 
 ## What's proved
-These rules say what happens when a request is carried out. That a good request isn't refused, and that what you type is understood correctly, are only tested.
+Everything in this section is proved for every input, by `stet prove`. It says what happens when a request is carried out, once it has been understood.
+
+The proofs have two limits. They take the word of the store, which keeps the font on disk, that it keeps a change that it accepts and none of one that fails, and that it starts with an empty cache of warnings. And they cover only requests that finish. When the server is nearly out of memory, a large reply can on rare occasions still reset the connection, which drops its waiting edits.
 
 Building a character, in the regular face:
-- Rows of `#` and `.` become just those dots, and a drawing is stored whole. Picking the rows and marks out of what you type, and refusing rows that are indented unevenly, is only tested. So is what `mark` and `erase` do to the part that they name, and that `draw` keeps its other shapes.
+- Rows of `#` and `.` become just those dots, and a drawing is stored whole.
 - A built character has every dot of its chosen shapes and no others, all inside the cell. The letter is where its `at` puts it.
 - Each accent's hook lies on the anchor of that name. It hangs from the nearest earlier part that has the anchor, going by the main shapes.
 - An accent without `:touch` touches neither its letter nor an earlier accent, even at a corner. With `:touch`, it touches none of them but the one that it hangs from.
-- Alternates are used only if the main shapes leave the cell or touch. If the main shapes have their hooks and anchors, and any choice of shapes fits, the character is built from the first such choice, in the order given above. That alternates stay in the order that you drew them is only tested.
+- Alternates are used only if the main shapes leave the cell or touch. If the main shapes have their hooks and anchors, and any choice of shapes fits, the character is built from the first such choice. Each part's shapes are tried in the order that they're stored, the last accent's first and the letter's last.
 - A character that isn't detached is built from its parts as they are now.
 - `define`, `undefine`, `attach`, `cell`, `name` and `baseline` do what they say. No edit alters a part, a definition, kept pixels or a setting that it doesn't name.
 - Detaching keeps exactly the pixels that a character had. It then has those whenever the cell holds them, and none otherwise, whatever becomes of its parts.
 
 Warnings, which are about the regular face:
 - They have a line for every unbuilt character, and name every identical pair together in one line. They have no other lines, and no false pairs.
-- The replies to `check`, `proof`, a saved edit and a previewed edit have all of them. An edit takes them from a cache that's empty when the server starts, and that every edit, by any client, leaves true of the whole font. The order of the lines, how a character's name is spelled, and the reason that it's unbuilt, are only tested.
+- The replies to `check`, `proof`, a saved edit and a previewed edit have all of them. An edit takes them from a cache, which every edit, by any client, leaves true of the whole font.
 
 Previews and saving:
 - Edits are made once each, in the order sent.
 - An edit that changes an existing character's pixels, or drops an unbuilt one's kept pixels, gets a preview. It isn't saved until you confirm exactly those changes. Other edits need no preview.
-- A preview is drawn from a list that has every such change and no others. That the reply pictures each of them, with every dot, is only tested. So is its list of characters left alone.
-- A detached character's kept pixels are lost only if the preview that you confirmed listed those very pixels, or its parts now give them.
+- A preview is drawn from a list that has every such change and no others.
+- A detached character's kept pixels are lost only if that list had those very pixels when you confirmed, or its parts now give them.
 - Only the line `confirm` approves anything, and it approves the changes in the last preview that your connection was given. Each reply is handed to the connection before the next request runs.
-- A previewed edit waits behind any that were already waiting. If there's no memory for its preview, it's refused.
+- A previewed edit waits behind any that were already waiting. If memory can't be set aside for its preview, it's refused.
 - Waiting edits go on waiting, in order, until they're all saved, you `cancel`, or the connection ends. Meanwhile, commands such as `show` and `export` answer from the saved font.
-- Once a request has run, the server ends the connection only on `quit`, or when reading from it or writing to it fails. A line that's too long doesn't end it. That no part of such a line is run, and how long the server waits for you, are only tested.
-- An edit gets `OK saved` only once the store, which keeps the font on disk, has accepted it. Edits that wait together go to the store as one change.
+- Once a request has run, the server chooses to end the connection only on `quit`, or when reading from it or writing to it fails. A line that's too long doesn't end it.
+- An edit gets `OK saved` only once the store has accepted it. Edits that wait together go to the store as one change.
 
 Exporting:
-- An export is of one saved font. It has characters once each, in order of code. A regular export has every built character, and no others but the blank space.
-- It's refused if the cell has no baseline. Unless it's a draft, it's also refused if any character is unbuilt. That these come before `ERR busy` is only tested.
+- An export is of one saved font. It has every character that's built in its face, once each and in order of code, and no others but the blank space.
+- It's refused if the cell has no baseline. Unless it's a draft, it's also refused if any character is unbuilt in its face.
 - A character's hex rows have exactly the dots that it's built with, each a square at the scale. In bold they also have the file's dot to the right of each, unless the character has ink in the last column, and they have no others. No dot is cut off in either face.
-- The rule for bold calls a character built just when it's built in the regular face, and either has ink in the last column or has no accent that would touch what it may not at that scale. That a bold export goes by this rule, at the scale that you asked for, is only tested. So are the accents of a character that was detached before this program had bold.
-- That rule gives the same answer for a detached character whatever becomes of its parts, whenever it was detached.
-- There's a comment for each character that's left out as unbuilt, and for each that a bold file doesn't thicken. No other character gets either.
-- Of any two characters with the same dots in the file, one's comment names the other, or both name the same lowest one. There are no false pairs.
-- The rest of the file's text is only tested: how each comment is written, including its codes, the header, the sizes before each character's rows, and the counts in the last line. So is that both faces have the same sizes and baseline, and so is the shell command.
+- A character is built in bold just when it's built in the regular face, and either has ink in the last column or has no accent that would touch what it may not, at the scale that you asked for. This leaves out characters that were detached before this program had bold.
+- Whether a detached character is built in bold doesn't depend on what becomes of its parts, whenever it was detached.
+- The comments are written from a list. It has an entry for each character that's left out as unbuilt, and for each that a bold file doesn't thicken. No other character gets either.
+- Of any two characters with the same dots in the file, one's entry in that list names the other, or both name the same lowest one. There are no false pairs.
 
-The proofs are about requests that finish, and take the store's word that it keeps a change that it accepts, and none of one that fails. That this holds through a crash or a full disk is tested by simulation.
+## What's only tested
+Everything else is only tested, by `stet test --scripts`. That includes these things:
+- A good request isn't refused, and what you type is understood correctly. The rows and marks are picked out of a drawing, uneven indents are refused, and no part of a line that's too long is run.
+- `mark` and `erase` do the right thing to the part that they name, and `draw` keeps its other shapes. Alternates stay in the order that you drew them.
+- The warnings are in order, spell each character's name correctly, and give the right reason that it's unbuilt.
+- A preview pictures each of its changes, with every dot, and lists the characters that are left alone.
+- `show`, `part`, `list` and `proof` print the right text and pictures, and look-alikes are ranked correctly.
+- Saved edits survive a crash or a full disk, and clients can edit at once. These are simulated, and the built server is also killed.
+- The server waits as long as it should for you, and answers `ERR busy` when memory is short. An export's other refusals come before that one.
+- The rest of an export's text is right. That's the header, the sizes before each character's rows, the counts in the last line, and the order, wording and codes of the comments. Both faces have the same sizes and baseline.
+- Bold keeps the accents apart in a character that was detached before this program had bold.
+- The example above runs as shown, and its shell command keeps the old file if an export fails.
 
-Every save checks, at run time, that each character's parts exist. The rest is only tested, including what `show` prints, other pictures, the ranking and clients that edit at once. The ranking is compared with a plain model. So are sessions of two designers, with every kind of edit and accents above and below, where the model reads each reply's pictures and warnings, and writes each export in full, in both faces. slow/largest.py times a font at its quotas, and test/paste.py times pasting one. test/small_machine.py and test/large_parts.py work on large fonts in 64 MB of memory.
+Every save also checks, as it runs, that each character's parts exist.
+
+The tests compare the ranking with a plain model. They do the same with whole sessions of two designers, where the model reads each reply's pictures and warnings, and writes each export in full. test/paste.py times pasting a font at its quotas, and test/small_machine.py and test/large_parts.py work on large fonts in little memory. slow/largest.py, which is run by hand, times each kind of request on the largest font.

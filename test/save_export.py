@@ -1,7 +1,8 @@
 #!/usr/bin/env python3
-"""Runs README.md's command for saving both faces, on the demo and on replies that fail."""
+"""Runs README.md's example, and tries its command for saving both faces on replies that fail."""
 import socket
 import subprocess
+import textwrap
 import threading
 from pathlib import Path
 
@@ -13,14 +14,24 @@ BOLD = Path("pampa-bold.bdf")
 EXPORTED = "OK exported 34, left out 0, identical 0\n"
 
 
-def save_export(port):
-    """Returns what the command shows, and whether it succeeded."""
+def readme_block(words):
+    """Returns the one indented block of README.md that has these words."""
     paragraphs = (PROJECT / "README.md").read_text(encoding="utf-8").split("\n\n")
-    [command] = [text for text in paragraphs if text.startswith("    ") and SAVED.name in text]
+    [block] = [text for text in paragraphs if text.startswith("    ") and words in text]
+    return textwrap.dedent(block) + "\n"
+
+
+def run_shell(command, port, typed="", folder="."):
+    """Returns what the command shows, and whether it succeeded."""
+    arguments = ["sh", "-c", command.replace("7070", str(port))]
     done = subprocess.run(
-        ["sh", "-c", command.replace("7070", str(port))], capture_output=True, text=True, timeout=60
+        arguments, input=typed, cwd=folder, capture_output=True, encoding="utf-8", timeout=60
     )
     return done.stdout, done.returncode == 0
+
+
+def save_export(port):
+    return run_shell(readme_block(SAVED.name), port)
 
 
 def replies_to(server, requests):
@@ -48,8 +59,20 @@ def save_from(*replies):
     return outcome
 
 
+def check_example(server):
+    typed = readme_block("draw n") + "quit\n"
+    shown, succeeded = run_shell(readme_block("workshop()"), server.port, typed)
+    assert succeeded and "ERR" not in shown and shown.count("PREVIEW") == 1
+    assert shown.endswith(readme_block("OK built") + "OK bye\n")
+
+    assert save_export(server.port) == (readme_block("OK exported 3"), True)
+    assert b"\nBITMAP\nF0\n00\nB0\nC8\n88\n88\n00\n" in SAVED.read_bytes()
+    assert b"\nBITMAP\nF8\n00\nF8\nEC\nCC\nCC\n00\n" in BOLD.read_bytes()
+
+
 def check_demo(server):
-    replies_to(server, (PROJECT / "demo/pampa.txt").read_text(encoding="utf-8"))
+    load = readme_block("workshop()").removesuffix("workshop\n") + readme_block("demo/pampa.txt")
+    assert run_shell(load, server.port, folder=PROJECT) == ("OK saved\n" * 66 + "OK bye\n", True)
     assert save_export(server.port) == (EXPORTED * 2, True)
     lines = SAVED.read_text(encoding="ascii").splitlines()
     assert 'FAMILY_NAME "Pampa"' in lines and "FONTBOUNDINGBOX 6 11 0 -2" in lines
@@ -117,6 +140,8 @@ def check_refused_bold(server):
     )
 
 
-for check in [check_demo, check_refused_bold]:
+for check in [check_example, check_demo, check_refused_bold]:
     with Server(check.__name__) as server:
         check(server)
+    for file in [SAVED, BOLD]:
+        file.unlink()
