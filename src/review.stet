@@ -112,6 +112,7 @@ pub fn apply(edit font: Font, edits: [Edit], approved: [Change]) -> Shortlist {
   codes = to_rebuild(font, edits)
   old_looks = survey.looks_of(font, codes)
   for request in edits {
+    // This is why only those characters need to be rebuilt.
     invariant every c: Char { codes.has(c) or start.agrees_on(font, c) }
 
     font.apply(request)
